@@ -1,0 +1,103 @@
+// Keeps track of who knows too much: who has seen which puzzle, and which answers each puzzle
+// gives away.
+
+// The service's own ids for people and puzzles. They're compared byte for byte.
+pub type Person = Text
+pub type PuzzleName = Text
+
+pub type Spoilers {
+  // The answers that each puzzle uses, directly or through other puzzles.
+  used: Map<PuzzleName, Set<PuzzleName>> = Map(),
+  // When each person first saw each puzzle, or its answer.
+  seen: Map<Person, Map<PuzzleName, Moment>> = Map(),
+}
+  // A puzzle gives away all that the puzzles under it do, however long the chain.
+  claim every puzzle, answers in @used {
+    every answer in answers {
+      if @used.get(answer) is some(deeper) {
+        every other in deeper { other == puzzle or answers.has(other) }
+      }
+    }
+  }
+
+pub fn Spoilers.new() -> Spoilers { Spoilers {} }
+
+// Whether seeing `puzzle` gives away the answer of the puzzle named `answer`.
+pub fn Spoilers.shows(self, puzzle: Str, answer: Str) -> Bool {
+  puzzle == answer or (@used.get(puzzle) is some(answers) and answers.has(answer))
+}
+
+pub fn Spoilers.has_seen(self, person: Str, puzzle: Str) -> Bool {
+  @seen.get(person) is some(puzzles) and puzzles.has(puzzle)
+}
+
+// Two puzzles are related if there's an answer that both give away.
+pub spec fn Spoilers.share_an_answer(self, a: Str, b: Str) -> Bool {
+  any answer: PuzzleName { @shows(a, answer) and @shows(b, answer) }
+}
+
+pub spec fn Spoilers.knows_too_much(self, person: Str, puzzle: Str) -> Bool {
+  any other: PuzzleName { @has_seen(person, other) and @share_an_answer(other, puzzle) }
+}
+
+pub fn Spoilers.are_related(self, a: Str, b: Str) -> Bool {
+  claim result == @share_an_answer(a, b)
+
+  @shows(b, a) or (@used.get(a) is some(answers) and answers.any(answer => @shows(b, answer)))
+}
+
+pub fn Spoilers.is_fresh(self, person: Str, puzzle: Str) -> Bool {
+  claim result == not @knows_too_much(person, puzzle)
+
+  puzzles = @seen.get(person) else return true
+  not puzzles.any((other, _) => @are_related(other, puzzle))
+}
+
+// Records that `person` saw `puzzle`, or its answer.
+pub fn Spoilers.expose(edit self, person: Str, puzzle: Str, at: Moment) {
+  claim every who: Person {
+    every what: PuzzleName {
+      @has_seen(who, what) == ((old self).has_seen(who, what) or (who == person and what == puzzle))
+    }
+  }
+
+  claim identical(@used, old @used)
+
+  edit first = @seen.get_or_insert(person, Map()).get_or_insert(puzzle, at)
+  if at < first { first = at }
+}
+
+// Records that `puzzle` uses the answer of `feeder`. Puzzles may use each other's answers.
+pub fn Spoilers.link(edit self, puzzle: Str, feeder: Str) {
+  claim every above: PuzzleName {
+    every below: PuzzleName {
+      @shows(above, below)
+        == ((old self).shows(above, below)
+          or ((old self).shows(above, puzzle) and (old self).shows(feeder, below)))
+    }
+  }
+
+  claim identical(@seen, old @seen)
+
+  var gained = copy (@used.get(feeder) else Set<PuzzleName>())
+  gained.add(feeder)
+
+  _ = @used.get_or_insert(puzzle, Set())
+  add_under(edit @used, puzzle, gained)
+}
+
+// Adds `gained` to the answers that `puzzle` uses, and to those of every puzzle above it.
+fn add_under(edit used: Map<PuzzleName, Set<PuzzleName>>, puzzle: Str, gained: Set<PuzzleName>) {
+  claim every above: PuzzleName { used.has(above) == (old used).has(above) }
+  claim every above, answers in used {
+    every answer: PuzzleName {
+      answers.has(answer)
+        == ((old used)[above].has(answer)
+          or (gained.has(answer) and (above == puzzle or (old used)[above].has(puzzle))))
+    }
+  }
+
+  for above, edit answers in used {
+    if above == puzzle or answers.has(puzzle) { answers.add_all(gained) }
+  }
+}
