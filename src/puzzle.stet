@@ -1,0 +1,127 @@
+// One puzzle's drafts and tests, and what should happen to it next.
+import ./spoilers { Person }
+
+pub type Positive = u16 where it >= 1, "must be at least 1"
+
+// How a puzzle is to be tested.
+pub data Policy {
+  // How many people test it together.
+  group_size: Positive = 3,
+  // How many clean solves a draft needs in order to pass.
+  required_solves: Positive = 2,
+  // A draft is sent back for revision after this many setbacks.
+  setbacks_before_revision: Positive = 2,
+  // How long every member has to be free for a group to start.
+  session_minutes: Positive = 60,
+}
+
+// How a test ended.
+pub type Outcome =
+  // The group found the answer.
+  | solved
+  // The group tried, and didn't find it.
+  | gave_up
+  // The group found a mistake that has to be fixed.
+  | broken
+  // The test stopped for a reason that says nothing about the puzzle.
+  | called_off
+
+pub data Ending { outcome: Outcome, at: Moment }
+
+// One group's attempt at one version of a puzzle.
+pub data Test {
+  version: Size,
+  members: List<Person>,
+  started: Moment,
+  // There's none while the test is running.
+  ending: Ending? = none,
+}
+
+// Where a puzzle stands, and so what to do about it next.
+pub type Verdict = needs_draft | needs_test | being_tested | needs_revision | passed
+
+pub type Puzzle {
+  pub readonly policy: Policy,
+  // Drafts are numbered from 1, so this is 0 until there is one.
+  pub readonly version: Size = 0,
+  pub readonly tests: List<Test> = [],
+}
+  // No two groups have a member in common, even if they tested different versions.
+  claim every i, test in @tests {
+    every earlier in 0..i {
+      every person in test.members { not @tests[earlier].members.has(person) }
+    }
+  }
+  // No test is of a draft that's yet to come.
+  claim every test in @tests { test.version <= @version }
+
+pub fn Puzzle.new(policy: Policy) -> Puzzle { Puzzle { policy } }
+
+pub fn Puzzle.set_policy(edit self, policy: Policy) { @policy = policy }
+
+pub fn Puzzle.submit_draft(edit self) {
+  // A new draft inherits no solves.
+  claim @clean_solves() == 0
+
+  @version += 1
+}
+
+pub fn Puzzle.start_test(edit self, take members: List<Person>, now: Moment) {
+  proved require every test in @tests {
+    every person in members { not test.members.has(person) }
+  }
+
+  @tests.push(Test { version: @version, members, started: now })
+}
+
+pub fn Puzzle.finish_test(edit self, number: Size, ending: Ending) {
+  require number < @tests.size
+
+  @tests[number].ending = ending
+}
+
+pub fn Test.is_running(self) -> Bool { @ending is none }
+
+fn Test.ended_as(self, outcome: Outcome) -> Bool {
+  @ending is some(ending) and ending.outcome == outcome
+}
+
+fn Test.is_clean_solve(self) -> Bool { @ended_as(:solved) }
+
+// A setback suggests that the draft is too hard.
+fn Test.is_setback(self) -> Bool { @ended_as(:gave_up) }
+
+pub fn Puzzle.clean_solves(self) -> Int {
+  @tests.count(test => test.version == @version and test.is_clean_solve())
+}
+
+// The spec's rule for passing, written apart from the code that decides it.
+pub spec fn Puzzle.has_required_solves(self) -> Bool {
+  solves = @tests.count(test => {
+    test.version == @version and test.ending is some(ending) and ending.outcome is :solved
+  })
+
+  solves >= @policy.required_solves
+}
+
+// A draft is tested by one group at a time, so that a flaw costs only one group's fresh eyes.
+pub fn Puzzle.verdict(self) -> Verdict {
+  spec is_broken = any test in @tests {
+    test.version == @version and test.ending is some(ending) and ending.outcome is :broken
+  }
+
+  claim (result is :passed) == (@version > 0 and @has_required_solves() and not is_broken)
+
+  if @version == 0 { return :needs_draft }
+  if @tests.any(test => test.version == @version and test.ended_as(:broken)) {
+    return :needs_revision
+  }
+
+  if @clean_solves() >= @policy.required_solves { return :passed }
+
+  setbacks = @tests.count(test => test.version == @version and test.is_setback())
+  if setbacks >= @policy.setbacks_before_revision { return :needs_revision }
+
+  is_under_way = @tests.any(test => test.version == @version and test.is_running())
+  if is_under_way { :being_tested } else { :needs_test }
+}
