@@ -80,6 +80,20 @@ pub fn Puzzle.finish_test(edit self, number: Size, ending: Ending) {
   @tests[number].ending = ending
 }
 
+// Adds the members of this puzzle's running tests to `people`.
+pub fn Puzzle.add_current_testers(self, edit people: Set<Person>) {
+  claim every person in old people { people.has(person) }
+  claim every test in @tests {
+    if test.is_running() {
+      every person in test.members { people.has(person) }
+    }
+  }
+
+  for test in @tests {
+    if test.is_running() { people.extend(test.members) }
+  }
+}
+
 pub fn Test.is_running(self) -> Bool { @ending is none }
 
 fn Test.ended_as(self, outcome: Outcome) -> Bool {

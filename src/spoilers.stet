@@ -31,6 +31,8 @@ pub fn Spoilers.has_seen(self, person: Str, puzzle: Str) -> Bool {
   @seen.get(person) is some(puzzles) and puzzles.has(puzzle)
 }
 
+pub fn Spoilers.seen_count(self, person: Str) -> Size { @seen.get(person)?.size else 0 }
+
 // Two puzzles are related if there's an answer that both give away.
 pub spec fn Spoilers.share_an_answer(self, a: Str, b: Str) -> Bool {
   any answer: PuzzleName { @shows(a, answer) and @shows(b, answer) }
@@ -38,6 +40,18 @@ pub spec fn Spoilers.share_an_answer(self, a: Str, b: Str) -> Bool {
 
 pub spec fn Spoilers.knows_too_much(self, person: Str, puzzle: Str) -> Bool {
   any other: PuzzleName { @has_seen(person, other) and @share_an_answer(other, puzzle) }
+}
+
+// Whether every sighting and every link in `earlier` is still here.
+pub spec fn Spoilers.includes(self, earlier: Spoilers) -> Bool {
+  every puzzle: PuzzleName {
+    (every person: Person {
+      if earlier.has_seen(person, puzzle) { @has_seen(person, puzzle) }
+    })
+      and every answer: PuzzleName {
+        if earlier.shows(puzzle, answer) { @shows(puzzle, answer) }
+      }
+  }
 }
 
 pub fn Spoilers.are_related(self, a: Str, b: Str) -> Bool {
