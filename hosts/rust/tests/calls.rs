@@ -1,0 +1,80 @@
+//! Checks that values, refusals and bad arguments cross between Rust and the library.
+use std::error::Error;
+use std::time::{Duration, SystemTime};
+use stet_fresheyes::{stet, Availability, Hunt, Outcome, Policy, Problem, Verdict};
+
+type TestResult = Result<(), Box<dyn Error>>;
+
+/// The time that's this many minutes into the test.
+fn minute(minutes: u64) -> SystemTime {
+    SystemTime::UNIX_EPOCH + Duration::from_secs(1_800_000_000 + 60 * minutes)
+}
+
+/// A hunt with one draft, whose author is a volunteer, and enough others for two groups.
+fn hunt_with_maze() -> Result<Hunt, Box<dyn Error>> {
+    let mut hunt = Hunt::new()?;
+    for person in ["zoë", "ann", "bo", "cy", "di", "ed", "flo"] {
+        hunt.set_availability(person, &Availability::FreeUntil(minute(600)))?;
+    }
+    hunt.add_puzzle("maze", &["zoë".into()], &Policy::with_defaults(), minute(0))?;
+    hunt.submit_draft("maze")?;
+    Ok(hunt)
+}
+
+#[test]
+fn two_separate_groups_pass_a_draft() -> TestResult {
+    let mut hunt = hunt_with_maze()?;
+    let first = hunt.form_group(minute(0))?.ok_or("no group")?;
+    assert_eq!(first.members, ["ann", "bo", "cy"]);
+    let verdict = hunt.report_result(&first.test, Outcome::Solved, minute(30))?;
+    assert_eq!(verdict, Verdict::NeedsTest);
+
+    let second = hunt.form_group(minute(30))?.ok_or("no group")?;
+    assert_eq!(second.members, ["di", "ed", "flo"]);
+    let verdict = hunt.report_result(&second.test, Outcome::Solved, minute(60))?;
+    assert_eq!(verdict, Verdict::Passed);
+    Ok(())
+}
+
+#[test]
+fn a_refusal_arrives_as_a_problem_with_a_message() -> TestResult {
+    let Err(stet::Error::Failed(problem)) = hunt_with_maze()?.submit_draft("mace") else {
+        panic!("an unknown puzzle got a draft");
+    };
+    assert_eq!(problem, Problem::UnknownPuzzle("mace".into()));
+    assert_eq!(problem.to_string(), "there's no puzzle called mace");
+    Ok(())
+}
+
+#[test]
+fn a_policy_that_needs_no_solves_is_rejected_and_the_hunt_survives() -> TestResult {
+    let mut hunt = hunt_with_maze()?;
+    let policy = Policy {
+        required_solves: 0,
+        ..Policy::with_defaults()
+    };
+    let result = hunt.set_policy("maze", &policy);
+    assert!(matches!(result, Err(stet::Error::Call(_))));
+    assert_eq!(hunt.verdict("maze")?, Verdict::NeedsTest);
+    Ok(())
+}
+
+#[test]
+fn threads_that_share_a_hunt_never_get_the_same_person() -> TestResult {
+    let mut hunt = hunt_with_maze()?;
+    for name in ["riddle", "cipher", "acrostic"] {
+        hunt.add_puzzle(name, &["zoë".into()], &Policy::with_defaults(), minute(0))?;
+        hunt.submit_draft(name)?;
+    }
+
+    let hunt = std::sync::Mutex::new(hunt);
+    let form_group = || hunt.lock().unwrap().form_group(minute(0)).unwrap();
+    let mut people: Vec<String> = std::thread::scope(|scope| {
+        let threads: Vec<_> = (0..8).map(|_| scope.spawn(form_group)).collect();
+        let groups = threads.into_iter().filter_map(|t| t.join().unwrap());
+        groups.flat_map(|group| group.members).collect()
+    });
+    people.sort();
+    assert_eq!(people, ["ann", "bo", "cy", "di", "ed", "flo"]);
+    Ok(())
+}
