@@ -1,7 +1,7 @@
 // Assigns volunteer solvers to draft puzzles, and keeps track of who knows too much. The caller
 // keeps the chat, the calendar and the clock, and reports what happens to a `Hunt`.
 
-import ./src/puzzle { Ending, Outcome, Policy, Puzzle, Verdict }
+import ./src/puzzle { Advice, Ending, Outcome, Policy, Puzzle, Verdict }
 import ./src/spoilers { Person, PuzzleName, Spoilers }
 
 // A panic would cost the caller its hunt.
@@ -19,6 +19,8 @@ pub data TestId { puzzle: PuzzleName, number: Size }
 
 // A group that's asked to test one version of a puzzle.
 pub data Assignment { test: TestId, version: Size, members: List<Person> }
+
+pub data RunningTest { group: Assignment, advice: Advice }
 
 // Why a call was refused. A refused call changes nothing.
 pub type Problem =
@@ -220,6 +222,42 @@ fn Hunt.busy_people(self) -> Set<Person> {
   var busy = Set<Person>()
   for _, puzzle in @puzzles { puzzle.add_current_testers(edit busy) }
   busy
+}
+
+// Lists the tests that have no result yet, and says what to do about each. Call it every minute or
+// so. It gives the same advice until you report a hint, progress or a result.
+export fn Hunt.running_tests(self, now: Moment) -> List<RunningTest> {
+  var running = List<RunningTest>()
+  for name, puzzle in @puzzles {
+    for number, test in puzzle.tests {
+      if not test.is_running() { continue }
+
+      id = TestId { puzzle: name, number }
+      group = Assignment { test: id, version: test.version, members: test.members }
+      running.push(RunningTest { group, advice: puzzle.advice(test, now) })
+    }
+  }
+
+  running
+}
+
+// Records that a group got somewhere, which puts off its next hint.
+export fn Hunt.report_progress(edit self, id: TestId, at: Moment) fails Problem {
+  edit puzzle = @puzzles.get(id.puzzle) else fail :unknown_test(id)
+  if id.number >= puzzle.tests.size { fail :unknown_test(id) }
+  puzzle.note_progress(id.number, at)
+}
+
+// Records that a group was given a hint, so that its solve won't count. That holds even if the
+// result has already been reported, so a draft that had passed may need another test.
+export fn Hunt.report_hint(edit self, id: TestId, at: Moment) -> Verdict fails Problem {
+  claim if succeeds { @puzzles[id.puzzle].tests[id.number].hints.has(at) }
+  claim if succeeds and result is :passed { @puzzles[id.puzzle].has_required_solves() }
+
+  edit puzzle = @puzzles.get(id.puzzle) else fail :unknown_test(id)
+  if id.number >= puzzle.tests.size { fail :unknown_test(id) }
+  puzzle.note_hint(id.number, at)
+  puzzle.verdict()
 }
 
 // Records how a test ended, frees its members, and says where its puzzle now stands.

@@ -1,5 +1,6 @@
 const noon = Moment.from_seconds(1_800_000_000)
 const pairs = Policy { group_size: 2 }
+const first_maze = TestId { puzzle: "maze", number: 0 }
 
 // Returns a hunt whose volunteers are free for the next ten hours.
 fn hunt_with(people: Str) -> Hunt {
@@ -22,6 +23,10 @@ fn Hunt.next(edit self) -> Text {
 // Ends a test at one o'clock.
 fn Hunt.finish(edit self, puzzle: Str, number: Size, outcome: Outcome = :solved) -> Verdict {
   @report_result(TestId { puzzle, number }, outcome, noon + 1h)
+}
+
+fn Hunt.advice_at(self, now: Moment) -> List<Advice> {
+  @running_tests(now).map(test => test.advice)
 }
 
 test "a draft goes to one new group after another, until it passes" {
@@ -113,8 +118,54 @@ test "a report that makes no sense is refused" {
 
   id = TestId { puzzle: "maze", number: 0 }
   expect hunt.report_result(id, :solved, noon) fails :unknown_test(_)
+  expect hunt.report_hint(id, noon) fails :unknown_test(_)
+  expect hunt.report_progress(id, noon) fails :unknown_test(_)
   expect hunt.next() == "maze: ann bo"
   expect hunt.report_result(id, :solved, noon - 1s) fails :ends_before_start(_)
   expect hunt.report_result(id, :solved, noon) == :needs_test
   expect hunt.report_result(id, :solved, noon) fails :already_finished(_)
+}
+
+test "a stuck group gets its hints one at a time, and is then told to give up" {
+  var hunt = hunt_with("ann bo")
+  hunt.add_draft("maze")
+  group = hunt.form_group(noon) else panic("two people are free")
+  expect hunt.running_tests(noon + 20m - 1s) == [RunningTest { group, advice: :carry_on }]
+  expect hunt.advice_at(noon + 20m) == [:give_hint]
+
+  // The same report arrives twice.
+  for _ in 0..2 { _ = hunt.report_hint(first_maze, noon + 25m) }
+  expect hunt.advice_at(noon + 44m) == [:carry_on] and hunt.advice_at(noon + 45m) == [:give_hint]
+
+  _ = hunt.report_hint(first_maze, noon + 45m)
+  expect hunt.advice_at(noon + 64m) == [:carry_on] and hunt.advice_at(noon + 65m) == [:give_up]
+  expect hunt.finish("maze", 0, :gave_up) == :needs_test
+  expect hunt.advice_at(noon + 65m).is_empty()
+}
+
+test "progress puts off a hint, in whatever order it's reported" {
+  var hunt = hunt_with("ann bo")
+  hunt.add_draft("maze")
+  expect hunt.next() == "maze: ann bo"
+  hunt.report_progress(first_maze, noon + 15m)
+  hunt.report_progress(first_maze, noon + 5m)
+  expect hunt.advice_at(noon + 34m) == [:carry_on] and hunt.advice_at(noon + 35m) == [:give_hint]
+  expect hunt.advice_at(noon - 1h) == [:carry_on]
+}
+
+test "a hint that's reported after the solve takes the pass back" {
+  var hunt = hunt_with("ann bo")
+  hunt.add_draft("maze", Policy { ..pairs, required_solves: 1 })
+  expect hunt.next() == "maze: ann bo"
+  expect hunt.finish("maze", 0) == :passed
+  expect hunt.report_hint(first_maze, noon + 30m) == :needs_test
+}
+
+test "a test of a draft that has been replaced should be called off" {
+  var hunt = hunt_with("ann bo cy di")
+  hunt.add_draft("maze")
+  expect hunt.next() == "maze: ann bo"
+  _ = hunt.submit_draft("maze")
+  expect hunt.next() == "maze: cy di"
+  expect hunt.advice_at(noon) == [:call_off, :carry_on]
 }

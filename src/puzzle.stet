@@ -13,6 +13,10 @@ pub data Policy {
   setbacks_before_revision: Positive = 2,
   // How long every member has to be free for a group to start.
   session_minutes: Positive = 60,
+  // A group is stuck after this long without progress or a hint.
+  stuck_minutes: Positive = 20,
+  // A group that's still stuck after this many hints should give up.
+  max_hints: u16 = 2,
 }
 
 // How a test ended.
@@ -33,12 +37,26 @@ pub data Test {
   version: Size,
   members: List<Person>,
   started: Moment,
+  // The latest of its start, its progress and its hints.
+  stuck_since: Moment,
+  // When each hint was given. A report that's sent twice is only one hint.
+  hints: Set<Moment> = Set(),
   // There's none while the test is running.
   ending: Ending? = none,
 }
 
 // Where a puzzle stands, and so what to do about it next.
 pub type Verdict = needs_draft | needs_test | being_tested | needs_revision | passed
+
+// What to do about a running test.
+pub type Advice =
+  | carry_on
+  // The group is stuck.
+  | give_hint
+  // The group is stuck, and has had all its hints.
+  | give_up
+  // The test can no longer count.
+  | call_off
 
 pub type Puzzle {
   pub readonly policy: Policy,
@@ -71,13 +89,30 @@ pub fn Puzzle.start_test(edit self, take members: List<Person>, now: Moment) {
     every person in members { not test.members.has(person) }
   }
 
-  @tests.push(Test { version: @version, members, started: now })
+  @tests.push(Test { version: @version, members, started: now, stuck_since: now })
 }
 
 pub fn Puzzle.finish_test(edit self, number: Size, ending: Ending) {
   require number < @tests.size
 
   @tests[number].ending = ending
+}
+
+// Reports may arrive out of order, so an old one never turns the clock back.
+pub fn Puzzle.note_progress(edit self, number: Size, at: Moment) {
+  require number < @tests.size
+  claim @tests[number].stuck_since >= at
+  claim @tests[number].stuck_since >= (old @tests)[number].stuck_since
+
+  if at > @tests[number].stuck_since { @tests[number].stuck_since = at }
+}
+
+pub fn Puzzle.note_hint(edit self, number: Size, at: Moment) {
+  require number < @tests.size
+  claim @tests[number].hints.has(at)
+
+  @tests[number].hints.add(at)
+  @note_progress(number, at)
 }
 
 // Adds the members of this puzzle's running tests to `people`.
@@ -100,10 +135,29 @@ fn Test.ended_as(self, outcome: Outcome) -> Bool {
   @ending is some(ending) and ending.outcome == outcome
 }
 
-fn Test.is_clean_solve(self) -> Bool { @ended_as(:solved) }
+fn Test.is_clean_solve(self) -> Bool { @ended_as(:solved) and @hints.is_empty() }
 
 // A setback suggests that the draft is too hard.
-fn Test.is_setback(self) -> Bool { @ended_as(:gave_up) }
+fn Test.is_setback(self) -> Bool {
+  @ended_as(:gave_up) or (@ended_as(:solved) and not @hints.is_empty())
+}
+
+// Whether a test's result could still matter.
+fn Puzzle.is_live(self, test: Test) -> Bool { test.is_running() and test.version == @version }
+
+pub fn Puzzle.advice(self, test: Test, now: Moment) -> Advice {
+  spec is_stuck = now - test.stuck_since >= 1m * @policy.stuck_minutes
+
+  claim (result is :give_hint)
+    == (@is_live(test) and is_stuck and test.hints.size < @policy.max_hints)
+
+  // A stuck group is never left to sit.
+  claim if is_stuck { result is not :carry_on }
+
+  if not @is_live(test) { return :call_off }
+  if now - test.stuck_since < 1m * @policy.stuck_minutes { return :carry_on }
+  if test.hints.size < @policy.max_hints { :give_hint } else { :give_up }
+}
 
 pub fn Puzzle.clean_solves(self) -> Int {
   @tests.count(test => test.version == @version and test.is_clean_solve())
@@ -112,7 +166,10 @@ pub fn Puzzle.clean_solves(self) -> Int {
 // The spec's rule for passing, written apart from the code that decides it.
 pub spec fn Puzzle.has_required_solves(self) -> Bool {
   solves = @tests.count(test => {
-    test.version == @version and test.ending is some(ending) and ending.outcome is :solved
+    test.version == @version
+      and test.ending is some(ending)
+      and ending.outcome is :solved
+      and test.hints.size == 0
   })
 
   solves >= @policy.required_solves
@@ -136,6 +193,5 @@ pub fn Puzzle.verdict(self) -> Verdict {
   setbacks = @tests.count(test => test.version == @version and test.is_setback())
   if setbacks >= @policy.setbacks_before_revision { return :needs_revision }
 
-  is_under_way = @tests.any(test => test.version == @version and test.is_running())
-  if is_under_way { :being_tested } else { :needs_test }
+  if @tests.any(test => @is_live(test)) { :being_tested } else { :needs_test }
 }

@@ -72,3 +72,12 @@ test "a draft that has passed needs another test if more is asked of it" {
   puzzle.set_policy(Policy { required_solves: 2 })
   expect puzzle.verdict() == :needs_test
 }
+
+test "a hinted solve is a setback, and not a step toward passing" {
+  var puzzle = drafted(Policy { required_solves: 1 })
+  for verdict in [Verdict.needs_test, :needs_revision] {
+    number = puzzle.start()
+    puzzle.note_hint(number, noon + 20m)
+    expect puzzle.finish(number, :solved) == verdict
+  }
+}
