@@ -77,7 +77,8 @@ export fn Hunt.add_puzzle(edit self, name: Str, authors: [Person], policy: Polic
 }
 
 // Records that `puzzle` uses the answer of `feeder`, or gives it away. From then on, whoever has
-// seen either of them is spoiled for the other.
+// seen either of them is spoiled for the other. The link may always have been there, so a test
+// stops counting if a member had seen a puzzle that turns out to be related.
 export fn Hunt.link(edit self, puzzle: Str, feeder: Str) fails Problem {
   claim succeeds == ((old @puzzles).has(puzzle) and (old @puzzles).has(feeder))
   claim if succeeds { @spoilers.shows(puzzle, feeder) }
@@ -85,6 +86,13 @@ export fn Hunt.link(edit self, puzzle: Str, feeder: Str) fails Problem {
   if not @puzzles.has(puzzle) { fail :unknown_puzzle(puzzle) }
   if not @puzzles.has(feeder) { fail :unknown_puzzle(feeder) }
   @spoilers.link(puzzle, feeder)
+  for name, edit tested in @puzzles {
+    for person in tested.tests.flat_map(test => test.members) {
+      if @spoilers.first_related_sighting(person, name) is some(at) {
+        tested.note_spoiler(person, at)
+      }
+    }
+  }
 }
 
 // Changes how a puzzle is tested. The tests that it has had are judged by the new policy.
@@ -113,12 +121,22 @@ export fn Hunt.remove_volunteer(edit self, person: Str) {
 }
 
 // Records that someone saw a puzzle or its answer, outside a test. They needn't be a volunteer yet.
+// If they have tested it or a related puzzle, that test stops counting, unless it ended before
+// `seen_at`. So a draft that had passed may need another test.
 export fn Hunt.report_spoiler(edit self, person: Str, puzzle: Str, seen_at: Moment) fails Problem {
   claim succeeds == (old @puzzles).has(puzzle)
   claim if succeeds { @spoilers.has_seen(person, puzzle) }
+  claim if succeeds {
+    every name, tested in @puzzles {
+      if @spoilers.share_an_answer(puzzle, name) { tested.is_spoiled_by(person, seen_at) }
+    }
+  }
 
   if not @puzzles.has(puzzle) { fail :unknown_puzzle(puzzle) }
   @spoilers.expose(person, puzzle, seen_at)
+  for name, edit tested in @puzzles {
+    if @spoilers.are_related(puzzle, name) { tested.note_spoiler(person, seen_at) }
+  }
 }
 
 // Whether someone could still test a puzzle with fresh eyes.

@@ -169,3 +169,45 @@ test "a test of a draft that has been replaced should be called off" {
   expect hunt.next() == "maze: cy di"
   expect hunt.advice_at(noon) == [:call_off, :carry_on]
 }
+
+test "a group with a member who is spoiled partway is replaced, and its solve doesn't count" {
+  var hunt = hunt_with("ann bo cy di")
+  hunt.add_draft("maze", Policy { ..pairs, required_solves: 1 })
+  expect hunt.next() == "maze: ann bo"
+  hunt.report_spoiler("bo", "maze", noon + 5m)
+  expect hunt.advice_at(noon + 5m) == [:call_off]
+  expect hunt.finish("maze", 0) == :needs_test
+  expect hunt.next() == "maze: cy di"
+}
+
+test "a spoiler undoes a solve unless it came afterward, whichever is reported first" {
+  var hunt = hunt_with("ann bo")
+  hunt.add_draft("maze", Policy { ..pairs, required_solves: 1 })
+  expect hunt.next() == "maze: ann bo"
+  hunt.add_puzzle("final", [], pairs, noon)
+  hunt.link("final", "maze")
+
+  (seen_at, verdict) = each(
+    (noon - 24h, Verdict.needs_test),
+    (noon + 1h, Verdict.needs_test),
+    (noon + 1h + 1s, Verdict.passed),
+  )
+
+  is_result_first = each(true, false)
+  if is_result_first { expect hunt.finish("maze", 0) == :passed }
+  hunt.report_spoiler("ann", each("maze", "final"), seen_at)
+  hunt.report_spoiler("ann", "maze", noon + 5h)
+  if not is_result_first { _ = hunt.finish("maze", 0) }
+  expect hunt.verdict("maze") == verdict
+}
+
+test "a late link undoes the solve of whichever puzzle its testers saw second" {
+  var hunt = hunt_with("ann bo")
+  for name in ["maze", "final"] { hunt.add_draft(name, Policy { ..pairs, required_solves: 1 }) }
+  expect hunt.next() == "maze: ann bo" and hunt.finish("maze", 0) == :passed
+  second = hunt.form_group(noon + 2h) else panic("both people are free")
+  expect hunt.report_result(second.test, :solved, noon + 3h) == :passed
+
+  hunt.link("final", "maze")
+  expect hunt.verdict("maze") == :passed and hunt.verdict("final") == :needs_test
+}

@@ -41,6 +41,8 @@ pub data Test {
   stuck_since: Moment,
   // When each hint was given. A report that's sent twice is only one hint.
   hints: Set<Moment> = Set(),
+  // When a member first learned too much, apart from by taking this test.
+  spoiled_at: Moment? = none,
   // There's none while the test is running.
   ending: Ending? = none,
 }
@@ -115,6 +117,24 @@ pub fn Puzzle.note_hint(edit self, number: Size, at: Moment) {
   @note_progress(number, at)
 }
 
+// Records that `person` has known too much about this puzzle since `at`.
+pub fn Puzzle.note_spoiler(edit self, person: Str, at: Moment) {
+  claim @is_spoiled_by(person, at)
+  claim @tests.size == (old @tests).size
+  claim every i, test in @tests { test.members == (old @tests)[i].members }
+
+  for edit test in @tests {
+    if test.members.has(person) { test.spoiled_at = min(test.spoiled_at else at, at) }
+  }
+}
+
+// Whether each test that `person` took is marked as spoiled from `at`, or earlier.
+pub spec fn Puzzle.is_spoiled_by(self, person: Str, at: Moment) -> Bool {
+  every test in @tests {
+    if test.members.has(person) { test.spoiled_at is some(since) and since <= at }
+  }
+}
+
 // Adds the members of this puzzle's running tests to `people`.
 pub fn Puzzle.add_current_testers(self, edit people: Set<Person>) {
   claim every person in old people { people.has(person) }
@@ -135,7 +155,16 @@ fn Test.ended_as(self, outcome: Outcome) -> Bool {
   @ending is some(ending) and ending.outcome == outcome
 }
 
-fn Test.is_clean_solve(self) -> Bool { @ended_as(:solved) and @hints.is_empty() }
+// What a member learns once the test is over does it no harm.
+fn Test.is_spoiled(self) -> Bool {
+  since = @spoiled_at else return false
+  ending = @ending else return true
+  since <= ending.at
+}
+
+fn Test.is_clean_solve(self) -> Bool {
+  @ended_as(:solved) and @hints.is_empty() and not @is_spoiled()
+}
 
 // A setback suggests that the draft is too hard.
 fn Test.is_setback(self) -> Bool {
@@ -143,7 +172,9 @@ fn Test.is_setback(self) -> Bool {
 }
 
 // Whether a test's result could still matter.
-fn Puzzle.is_live(self, test: Test) -> Bool { test.is_running() and test.version == @version }
+fn Puzzle.is_live(self, test: Test) -> Bool {
+  test.is_running() and test.version == @version and not test.is_spoiled()
+}
 
 pub fn Puzzle.advice(self, test: Test, now: Moment) -> Advice {
   spec is_stuck = now - test.stuck_since >= 1m * @policy.stuck_minutes
@@ -170,6 +201,7 @@ pub spec fn Puzzle.has_required_solves(self) -> Bool {
       and test.ending is some(ending)
       and ending.outcome is :solved
       and test.hints.size == 0
+      and if test.spoiled_at is some(since) { since > ending.at }
   })
 
   solves >= @policy.required_solves

@@ -67,6 +67,16 @@ pub fn Spoilers.is_fresh(self, person: Str, puzzle: Str) -> Bool {
   not puzzles.any((other, _) => @are_related(other, puzzle))
 }
 
+// Returns when `person` first saw any other puzzle that's related to this one.
+pub fn Spoilers.first_related_sighting(self, person: Str, puzzle: Str) -> Moment? {
+  sightings = try @seen.get(person)
+  related = sightings.filter_map((other, at) => {
+    if other != puzzle and @are_related(other, puzzle) { at } else { none }
+  })
+
+  related.min()
+}
+
 // Records that `person` saw `puzzle`, or its answer.
 pub fn Spoilers.expose(edit self, person: Str, puzzle: Str, at: Moment) {
   claim every who: Person {
