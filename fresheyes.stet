@@ -112,6 +112,12 @@ export fn Hunt.submit_draft(edit self, puzzle: Str) -> Size fails Problem {
   found.version
 }
 
+// Cuts a puzzle from the hunt, until it gets a new draft. Its spoilers and links still count.
+export fn Hunt.withdraw(edit self, puzzle: Str) fails Problem {
+  edit found = @puzzles.get(puzzle) else fail :unknown_puzzle(puzzle)
+  found.withdraw()
+}
+
 // Says when someone can test, and makes them a volunteer if they weren't one.
 export fn Hunt.set_availability(edit self, person: Str, availability: Availability) {
   @volunteers[person] = availability

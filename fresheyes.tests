@@ -114,6 +114,7 @@ test "a report that makes no sense is refused" {
   expect hunt.submit_draft("mace") fails :unknown_puzzle("mace")
   expect hunt.report_spoiler("ann", "mace", noon) fails :unknown_puzzle("mace")
   expect hunt.is_fresh("ann", "mace") fails :unknown_puzzle("mace")
+  expect hunt.withdraw("mace") fails :unknown_puzzle("mace")
   expect hunt.verdict("mace") fails :unknown_puzzle("mace")
 
   id = TestId { puzzle: "maze", number: 0 }
@@ -210,4 +211,16 @@ test "a late link undoes the solve of whichever puzzle its testers saw second" {
 
   hunt.link("final", "maze")
   expect hunt.verdict("maze") == :passed and hunt.verdict("final") == :needs_test
+}
+
+test "a withdrawn puzzle isn't tested until it has a new draft" {
+  var hunt = hunt_with("ann bo cy di")
+  hunt.add_draft("maze")
+  expect hunt.next() == "maze: ann bo"
+  hunt.withdraw("maze")
+  expect hunt.advice_at(noon) == [:call_off]
+  expect hunt.finish("maze", 0, :called_off) == :withdrawn and hunt.next() == "nobody"
+
+  _ = hunt.submit_draft("maze")
+  expect hunt.next() == "maze: cy di"
 }

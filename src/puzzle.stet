@@ -48,7 +48,7 @@ pub data Test {
 }
 
 // Where a puzzle stands, and so what to do about it next.
-pub type Verdict = needs_draft | needs_test | being_tested | needs_revision | passed
+pub type Verdict = needs_draft | needs_test | being_tested | needs_revision | passed | withdrawn
 
 // What to do about a running test.
 pub type Advice =
@@ -65,6 +65,7 @@ pub type Puzzle {
   // Drafts are numbered from 1, so this is 0 until there is one.
   pub readonly version: Size = 0,
   pub readonly tests: List<Test> = [],
+  is_withdrawn: Bool = false,
 }
   // No two groups have a member in common, even if they tested different versions.
   claim every i, test in @tests {
@@ -84,7 +85,10 @@ pub fn Puzzle.submit_draft(edit self) {
   claim @clean_solves() == 0
 
   @version += 1
+  @is_withdrawn = false
 }
+
+pub fn Puzzle.withdraw(edit self) { @is_withdrawn = true }
 
 pub fn Puzzle.start_test(edit self, take members: List<Person>, now: Moment) {
   proved require every test in @tests {
@@ -173,7 +177,7 @@ fn Test.is_setback(self) -> Bool {
 
 // Whether a test's result could still matter.
 fn Puzzle.is_live(self, test: Test) -> Bool {
-  test.is_running() and test.version == @version and not test.is_spoiled()
+  test.is_running() and test.version == @version and not test.is_spoiled() and not @is_withdrawn
 }
 
 pub fn Puzzle.advice(self, test: Test, now: Moment) -> Advice {
@@ -213,8 +217,10 @@ pub fn Puzzle.verdict(self) -> Verdict {
     test.version == @version and test.ending is some(ending) and ending.outcome is :broken
   }
 
-  claim (result is :passed) == (@version > 0 and @has_required_solves() and not is_broken)
+  claim (result is :passed)
+    == (@version > 0 and @has_required_solves() and not is_broken and not @is_withdrawn)
 
+  if @is_withdrawn { return :withdrawn }
   if @version == 0 { return :needs_draft }
   if @tests.any(test => test.version == @version and test.ended_as(:broken)) {
     return :needs_revision
