@@ -1,7 +1,7 @@
 // Assigns volunteer solvers to draft puzzles, and keeps track of who knows too much. The caller
 // keeps the chat, the calendar and the clock, and reports what happens to a `Hunt`.
 
-part src/groups
+part src/groups, src/reserves, proofs/reserves
 
 import ./src/puzzle { Advice, Ending, Outcome, Policy, Puzzle, Verdict }
 import ./src/spoilers { Person, PuzzleName, Spoilers }
@@ -75,7 +75,7 @@ export fn Hunt.add_puzzle(edit self, name: Str, authors: [Person], policy: Polic
 
   if @puzzles.has(name) { fail :duplicate_puzzle(name) }
   @puzzles[name] = Puzzle.new(policy)
-  for author in authors { @spoilers.expose(author, name, now) }
+  @spoilers.expose_all(authors, name, now)
 }
 
 // Records that `puzzle` uses the answer of `feeder`, or gives it away. From then on, whoever has
@@ -171,13 +171,24 @@ export fn Hunt.form_group(edit self, now: Moment) -> Assignment? {
 
   claim if result is none { identical(self, old self) }
 
+  // Every other final keeps the people that it needs, or all that it has if it's already short.
+  claim if result is some(group) {
+    every final, other in old @puzzles {
+      if final != group.test.puzzle and (old self).spoilers.is_final(final) {
+        @fresh_count(final) >= min((old self).fresh_count(final), other.people_needed())
+      }
+    }
+  }
+
   (name, members) = try @next_group(now)
-  for person in members { @spoilers.expose(person, name, now) }
+  @spoilers.expose_all(members, name, now)
 
   edit puzzle = @puzzles.get(name) else panic("a group is only chosen for one of the puzzles")
   number = puzzle.tests.size
   puzzle.start_test(members, now)
-  Assignment { test: TestId { puzzle: name, number }, version: puzzle.version, members }
+  version = puzzle.version
+  proof reserves_are_kept(old self, self, members, name)
+  Assignment { test: TestId { puzzle: name, number }, version, members }
 }
 
 // What has to be true of any group that's formed.

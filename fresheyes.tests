@@ -224,3 +224,100 @@ test "a withdrawn puzzle isn't tested until it has a new draft" {
   _ = hunt.submit_draft("maze")
   expect hunt.next() == "maze: cy di"
 }
+
+// A puzzle with this policy needs two people, and no more.
+const one_pair = Policy { group_size: 2, required_solves: 1, spare_groups: 0 }
+
+fn Hunt.add_final(edit self, name: Str, feeders: Str, policy: Policy = one_pair) {
+  @add_puzzle(name, [], policy, noon)
+  for feeder in feeders.words() { @link(name, feeder) }
+}
+
+test "feeders share the same testers, and leave a final its reserve until it passes" {
+  var hunt = hunt_with("ann bo cy di")
+  hunt.add_draft("maze")
+  hunt.add_draft("riddle")
+  hunt.add_final("final", "maze riddle")
+  expect hunt.next() == "maze: ann bo" and hunt.next() == "nobody"
+  expect hunt.finish("maze", 0) == :needs_test
+  expect hunt.next() == "riddle: ann bo" and hunt.next() == "nobody"
+  expect hunt.reserves() == [Reserve { puzzle: "final", fresh: 2, needed: 2 }]
+
+  _ = hunt.submit_draft("final")
+  expect hunt.next() == "final: cy di" and hunt.finish("final", 0) == :passed
+  expect hunt.reserves().is_empty()
+}
+
+test "people who are spoiled for a final go first, even when there are plenty" {
+  var hunt = hunt_with("ann bo cy di ed flo gus hal")
+  hunt.add_draft("maze", one_pair)
+  hunt.add_draft("riddle", one_pair)
+  hunt.add_final("final", "maze riddle")
+  hunt.report_spoiler("hal", "riddle", noon)
+  expect hunt.next() == "maze: hal ann"
+}
+
+test "people who are held back may test unrelated puzzles" {
+  var hunt = hunt_with("ann bo")
+  hunt.add_draft("maze")
+  hunt.add_draft("other")
+  hunt.add_final("final", "maze")
+  expect hunt.next() == "other: ann bo"
+}
+
+test "people who are away fill a reserve, but those who have left don't" {
+  var hunt = hunt_with("ann bo")
+  hunt.add_draft("maze")
+  hunt.add_final("final", "maze")
+  for person in ["cy", "di"] { hunt.set_availability(person, :away) }
+  hunt.remove_volunteer("di")
+  expect hunt.next() == "nobody"
+
+  hunt.set_availability("di", :away)
+  expect hunt.next() == "maze: ann bo"
+}
+
+test "a reserve covers the solves to come and the spare groups" {
+  var hunt = hunt_with("ann bo cy di ed flo")
+  hunt.add_puzzle("maze", [], pairs, noon)
+  hunt.add_final("final", "maze", Policy { group_size: 2, required_solves: 2, spare_groups: 1 })
+  expect hunt.reserves()[0].needed == 6
+
+  _ = hunt.submit_draft("final")
+  expect hunt.next() == "final: ann bo" and hunt.reserves()[0].needed == 4
+  expect hunt.finish("final", 0) == :needs_test and hunt.reserves()[0].needed == 4
+  expect hunt.next() == "final: cy di" and hunt.reserves()[0].needed == 2
+  expect hunt.finish("final", 1, :broken) == :needs_revision
+  expect hunt.reserves() == [Reserve { puzzle: "final", fresh: 2, needed: 6 }]
+}
+
+test "a final that's short holds up its feeders, until the editors act" {
+  var hunt = hunt_with("ann bo cy di")
+  hunt.add_draft("maze")
+  hunt.add_final("final", "maze", pairs)
+  expect hunt.reserves() == [Reserve { puzzle: "final", fresh: 4, needed: 8 }]
+  expect hunt.next() == "nobody"
+
+  if each(true, false) { hunt.set_policy("final", one_pair) } else { hunt.withdraw("final") }
+  expect hunt.next() == "maze: ann bo"
+}
+
+test "finals that spoil each other don't count on the same people" {
+  var hunt = hunt_with("ann bo cy di")
+  hunt.add_draft("maze", one_pair)
+  hunt.add_final("east", "maze")
+  hunt.add_final("last", each("east", "maze"))
+  expect hunt.next() == "nobody"
+
+  for name in ["east", "last"] { _ = hunt.submit_draft(name) }
+  expect hunt.next() == "east: ann bo" and hunt.next() == "last: cy di"
+}
+
+test "a final is staffed before other puzzles" {
+  var hunt = hunt_with("ann bo")
+  hunt.add_draft("other")
+  hunt.add_puzzle("maze", [], pairs, noon)
+  hunt.add_final("final", "maze")
+  _ = hunt.submit_draft("final")
+  expect hunt.next() == "final: ann bo"
+}

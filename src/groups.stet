@@ -2,42 +2,69 @@
 part of fresheyes
 
 fn Hunt.next_group(self, now: Moment) -> (PuzzleName, List<Person>)? {
-  claim if result is some((name, members)) { @may_test(members, name, now) }
+  claim if result is some((name, members)) {
+    @may_test(members, name, now) and @can_spare(members, name)
+  }
 
   busy = @busy_people()
-  for name, puzzle in @puzzles {
-    if puzzle.verdict() is not :needs_test { continue }
+  needs = @needs()
 
-    session = 1m * puzzle.policy.session_minutes
-    var candidates = List<Person>()
-    for person, availability in @volunteers {
-      is_free = availability is :free_until(until) and until - now >= session
-      if is_free and not busy.has(person) and @spoilers.is_fresh(person, name) {
-        candidates.push(person)
-      }
-    }
-
-    // Those who have seen least go first, which shares the work around.
-    candidates.sort_by_int(person => @spoilers.seen_count(person))
-    if choose_group(candidates, puzzle.policy.group_size) is some(members) {
-      return (name, members)
-    }
+  // Finals go first, since fewer people can test them, and passing one releases its reserve.
+  for name in @puzzles.keys().sorted_by(name => not @spoilers.is_final(name)) {
+    if @group_for(name, busy, needs, now) is some(members) { return (name, members) }
   }
 
   none
 }
 
-// Takes the first `size` people, or returns none if there aren't enough.
-fn choose_group(candidates: [Person], size: Size) -> List<Person>? {
+fn Hunt.group_for(self, name: Str, busy: Set<Person>, needs: [Need], now: Moment) -> List<Person>? {
+  proved require every person: Person {
+    if @is_testing(person) { busy.has(person) }
+  }
+
+  proved require @lists_every_final(needs)
+  claim if result is some(members) { @may_test(members, name, now) }
+  claim if result is some(members) { @can_spare(members, name) }
+
+  puzzle = try @puzzles.get(name)
+  if puzzle.verdict() is not :needs_test { return none }
+
+  session = 1m * puzzle.policy.session_minutes
+  var candidates = List<Person>()
+  for person, availability in @volunteers {
+    is_free = availability is :free_until(until) and until - now >= session
+    if is_free and not busy.has(person) and @spoilers.is_fresh(person, name) {
+      candidates.push(person)
+    }
+  }
+
+  if candidates.size < puzzle.policy.group_size { return none }
+
+  // Those whom the finals have already lost go first, which saves unspoiled people for later. Then
+  // come those who have seen least, which shares the work around.
+  quotas = @quotas(name, needs)
+  candidates.sort_by(person => {
+    (quotas.count(quota => @spoilers.is_fresh(person, quota.final)), @spoilers.seen_count(person))
+  })
+
+  @first_spare(candidates, puzzle.policy.group_size, quotas)
+}
+
+// Takes the first `size` people whom the finals can spare, or returns none if there aren't enough.
+fn Hunt.first_spare(self, candidates: [Person], size: Size, quotas: [Quota]) -> List<Person>? {
   claim if result is some(group) {
     group.size == size
+      and @is_within(group, quotas)
       and every i, person in group { candidates.has(person) and not group[..i].has(person) }
   }
 
   var group = List<Person>()
   for person in candidates {
     if group.size == size { break }
-    if not group.has(person) { group.push(person) }
+    if group.has(person) { continue }
+
+    group.push(person)
+    if not @is_within(group, quotas) { _ = group.pop() }
   }
 
   if group.size == size { group } else { none }

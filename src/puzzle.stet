@@ -11,6 +11,9 @@ pub data Policy {
   required_solves: Positive = 2,
   // A draft is sent back for revision after this many setbacks.
   setbacks_before_revision: Positive = 2,
+  // For a puzzle that uses other answers, how many groups to hold back for setbacks and revisions,
+  // on top of those that its required solves will take.
+  spare_groups: u16 = 2,
   // How long every member has to be free for a group to start.
   session_minutes: Positive = 60,
   // A group is stuck after this long without progress or a hint.
@@ -232,4 +235,17 @@ pub fn Puzzle.verdict(self) -> Verdict {
   if setbacks >= @policy.setbacks_before_revision { return :needs_revision }
 
   if @tests.any(test => @is_live(test)) { :being_tested } else { :needs_test }
+}
+
+// How many more fresh people it takes to pass this puzzle, with its spare groups.
+pub fn Puzzle.people_needed(self) -> Size {
+  required = Int(@policy.required_solves)
+  solves_to_start = match @verdict() {
+    :passed | :withdrawn => return 0
+    :needs_draft | :needs_revision => required
+    :needs_test => required - @clean_solves()
+    :being_tested => required - @clean_solves() - 1
+  }
+
+  (solves_to_start + @policy.spare_groups) * @policy.group_size
 }

@@ -27,6 +27,11 @@ pub fn Spoilers.shows(self, puzzle: Str, answer: Str) -> Bool {
   puzzle == answer or (@used.get(puzzle) is some(answers) and answers.has(answer))
 }
 
+// Whether `puzzle` uses another puzzle's answer.
+pub fn Spoilers.is_final(self, puzzle: Str) -> Bool {
+  @used.get(puzzle) is some(answers) and answers.any(answer => answer != puzzle)
+}
+
 pub fn Spoilers.has_seen(self, person: Str, puzzle: Str) -> Bool {
   @seen.get(person) is some(puzzles) and puzzles.has(puzzle)
 }
@@ -89,6 +94,28 @@ pub fn Spoilers.expose(edit self, person: Str, puzzle: Str, at: Moment) {
 
   edit first = @seen.get_or_insert(person, Map()).get_or_insert(puzzle, at)
   if at < first { first = at }
+}
+
+pub fn Spoilers.expose_all(edit self, people: [Person], puzzle: Str, at: Moment) {
+  claim every who: Person {
+    every what: PuzzleName {
+      @has_seen(who, what)
+        == ((old self).has_seen(who, what) or (people.has(who) and what == puzzle))
+    }
+  }
+
+  claim identical(@used, old @used)
+
+  // It spoils those people for the related puzzles, and does nothing else.
+  claim every who: Person {
+    every what: PuzzleName {
+      @knows_too_much(who, what)
+        == ((old self).knows_too_much(who, what)
+          or (people.has(who) and (old self).share_an_answer(puzzle, what)))
+    }
+  }
+
+  for person in people { @expose(person, puzzle, at) }
 }
 
 // Records that `puzzle` uses the answer of `feeder`. Puzzles may use each other's answers.

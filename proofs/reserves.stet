@@ -1,0 +1,83 @@
+// Why a group that the finals can spare leaves each of them enough people.
+part of fresheyes
+
+proof fn reserves_are_kept(earlier: Hunt, later: Hunt, members: [Person], name: Str) {
+  require earlier.can_spare(members, name), identical(later.volunteers, earlier.volunteers)
+  require every who: Person {
+    every what: PuzzleName {
+      later.spoilers.knows_too_much(who, what)
+        == (earlier.spoilers.knows_too_much(who, what)
+          or (members.has(who) and earlier.spoilers.share_an_answer(name, what)))
+    }
+  }
+
+  claim every final, other in earlier.puzzles {
+    if final != name and earlier.spoilers.is_final(final) {
+      later.fresh_count(final) >= min(earlier.fresh_count(final), other.people_needed())
+    }
+  } by {
+    loses_only_members(earlier, later, members, name, final)
+  }
+}
+
+proof fn loses_only_members(earlier: Hunt, later: Hunt, members: [Person], name: Str, final: Str) {
+  require identical(later.volunteers, earlier.volunteers)
+  require every who: Person {
+    later.spoilers.knows_too_much(who, final)
+      == (earlier.spoilers.knows_too_much(who, final)
+        or (members.has(who) and earlier.spoilers.share_an_answer(name, final)))
+  }
+
+  claim later.fresh_count(final)
+    >= earlier.fresh_count(final)
+      - if earlier.spoilers.share_an_answer(name, final) {
+        members.count(person => earlier.spoilers.is_fresh(person, final))
+      } else {
+        0
+      }
+
+  people = earlier.volunteers.keys()
+  if earlier.spoilers.share_an_answer(name, final) {
+    count_without(people, members, person => earlier.spoilers.is_fresh(person, final))
+    count_same(
+      people,
+      person => later.spoilers.is_fresh(person, final),
+      person => earlier.spoilers.is_fresh(person, final) and not members.has(person),
+    )
+  } else {
+    count_same(
+      people,
+      person => later.spoilers.is_fresh(person, final),
+      person => earlier.spoilers.is_fresh(person, final),
+    )
+  }
+}
+
+// Leaving some people out of a count lowers it by no more than the count of those people.
+proof fn count_without(people: [Person], gone: [Person], counts: fn(Person) -> Bool) {
+  require every i in 0..people.size {
+    every j in 0..i { people[i] != people[j] }
+  }
+
+  claim people.count(person => counts(person) and not gone.has(person))
+    >= people.count(counts) - gone.count(counts)
+
+  if gone.last() is some(last) {
+    rest = gone[..gone.size - 1]
+    count_without(people, rest, counts)
+    if people.find(last) is some(at) {
+      count_differs_at(
+        people,
+        at,
+        person => counts(person) and not gone.has(person),
+        person => counts(person) and not rest.has(person),
+      )
+    } else {
+      count_same(
+        people,
+        person => counts(person) and not gone.has(person),
+        person => counts(person) and not rest.has(person),
+      )
+    }
+  }
+}
