@@ -3,6 +3,8 @@
 
 part src/groups, src/reserves, proofs/reserves
 
+import bytes { Bytes }
+import crc
 import ./src/puzzle { Advice, Ending, Outcome, Policy, Puzzle, Verdict }
 import ./src/spoilers { Person, PuzzleName, Spoilers }
 
@@ -31,6 +33,7 @@ pub type Problem =
   | unknown_test(TestId)
   | already_finished(TestId)
   | ends_before_start(TestId)
+  | unreadable_save
 
 TestId is Shown {
   fn text(self) -> Text { "test {@number} of {@puzzle}" }
@@ -44,6 +47,7 @@ Problem is Shown {
       :unknown_test(id) => "there's no {id}"
       :already_finished(id) => "{id} already has a result"
       :ends_before_start(id) => "{id} can't end before it started"
+      :unreadable_save => "that isn't a saved hunt, or it's damaged"
     }
   }
 }
@@ -63,7 +67,25 @@ pub type Hunt {
   // No sighting and no link is ever forgotten.
   claim every method { @spoilers.includes((old self).spoilers) }
 
+Hunt is Bytes { is_saved = true }
+
 export fn Hunt.new() -> Hunt { Hunt {} }
+
+// Returns the whole hunt, for you to store. Store it before you send a group its puzzle, or a crash
+// could forget that they saw it.
+export fn Hunt.save(self) -> List<u8> {
+  // Without a checksum, one damaged letter in a name would make a spoiled person look fresh.
+  var saved = bytes.encode(self)
+  saved.put_le32(crc.crc32(0, saved))
+  saved
+}
+
+// Reads back what `save` returned.
+export fn Hunt.restore(saved: [u8]) -> Hunt fails Problem {
+  body = saved.slice(0, saved.size - 4) else fail :unreadable_save
+  if saved.le32(body.size) != crc.crc32(0, body) { fail :unreadable_save }
+  bytes.try_decode<Hunt>(body) else fail :unreadable_save
+}
 
 // Adds a puzzle, which needn't have a draft yet. Its authors will never be asked to test it.
 export fn Hunt.add_puzzle(edit self, name: Str, authors: [Person], policy: Policy, now: Moment)

@@ -321,3 +321,34 @@ test "a final is staffed before other puzzles" {
   _ = hunt.submit_draft("final")
   expect hunt.next() == "final: ann bo"
 }
+
+test "a restored hunt carries on where it left off" {
+  var hunt = hunt_with("ann bo cy di ed flo gus")
+  hunt.add_draft("maze")
+  hunt.add_final("final", "maze")
+  hunt.report_spoiler("cy", "final", noon)
+  expect hunt.next() == "maze: ann bo"
+  _ = hunt.report_hint(first_maze, noon + 20m)
+
+  var restored = Hunt.restore(hunt.save())
+  expect restored == hunt
+  expect restored.finish("maze", 0) == :needs_test
+  expect restored.next() == "maze: di ed"
+}
+
+test "a save that's cut short or has any bit changed is refused" {
+  var hunt = hunt_with("ann bo")
+  hunt.add_draft("maze")
+  hunt.report_spoiler("cy", "maze", noon)
+  expect hunt.next() == "maze: ann bo"
+
+  saved = hunt.save()
+  for at in 0..saved.size {
+    expect Hunt.restore(saved[..at]) fails :unreadable_save
+    for bit in 0..8 {
+      var damaged = copy saved
+      damaged[at] ^= u8(1 << bit)
+      expect Hunt.restore(damaged) fails :unreadable_save
+    }
+  }
+}

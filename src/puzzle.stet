@@ -1,4 +1,5 @@
 // One puzzle's drafts and tests, and what should happen to it next.
+import bytes { Bytes }
 import ./spoilers { Person }
 
 pub type Positive = u16 where it >= 1, "must be at least 1"
@@ -71,13 +72,16 @@ pub type Puzzle {
   is_withdrawn: Bool = false,
 }
   // No two groups have a member in common, even if they tested different versions.
+  // allow(slow-guard): each test of a puzzle uses up a group of people, so there are few.
   claim every i, test in @tests {
-    every earlier in 0..i {
-      every person in test.members { not @tests[earlier].members.has(person) }
+    every j, other in @tests {
+      i == j or every person in test.members { not other.members.has(person) }
     }
   }
   // No test is of a draft that's yet to come.
   claim every test in @tests { test.version <= @version }
+
+pub Puzzle is Bytes
 
 pub fn Puzzle.new(policy: Policy) -> Puzzle { Puzzle { policy } }
 

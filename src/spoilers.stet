@@ -1,6 +1,8 @@
 // Keeps track of who knows too much: who has seen which puzzle, and which answers each puzzle
 // gives away.
 
+import bytes { Bytes }
+
 // The service's own ids for people and puzzles. They're compared byte for byte.
 pub type Person = Text
 pub type PuzzleName = Text
@@ -19,6 +21,8 @@ pub type Spoilers {
       }
     }
   }
+
+pub Spoilers is Bytes
 
 pub fn Spoilers.new() -> Spoilers { Spoilers {} }
 

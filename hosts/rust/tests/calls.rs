@@ -78,3 +78,14 @@ fn threads_that_share_a_hunt_never_get_the_same_person() -> TestResult {
     assert_eq!(people, ["ann", "bo", "cy", "di", "ed", "flo"]);
     Ok(())
 }
+
+#[test]
+fn a_restart_forgets_nobody() -> TestResult {
+    let mut hunt = hunt_with_maze()?;
+    let group = hunt.form_group(minute(0))?.ok_or("no group")?;
+
+    let restored = Hunt::restore(&hunt.save()?)?;
+    assert!(!restored.is_fresh("ann", "maze")? && restored.is_fresh("di", "maze")?);
+    assert_eq!(restored.running_tests(minute(0))?[0].group, group);
+    Ok(())
+}
