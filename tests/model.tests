@@ -1,0 +1,293 @@
+// Plays random hunts against a plain model. The model only keeps lists of what happened, and works
+// out each answer afresh from the rules in SPEC.md and README.md.
+import random
+import ../fresheyes { Assignment, Hunt }
+import ../src/puzzle { Advice, Outcome, Policy, Verdict }
+
+const noon = Moment.from_seconds(1_800_000_000)
+const puzzle_count = 5
+const people_count = 14
+
+// People and puzzles are numbers here, and their names are those numbers written out.
+data Sighting { person: Int, puzzle: Int, at: Moment, is_in_test: Bool }
+
+data Attempt {
+  group: Assignment,
+  puzzle: Int,
+  members: List<Int>,
+  activity: List<Moment>,
+  hints: Int = 0,
+  outcome: Outcome? = none,
+  ended: Moment? = none,
+}
+
+data Draft { policy: Policy, version: Int = 0, is_withdrawn: Bool = false }
+
+data Model {
+  now: Moment = noon,
+  drafts: List<Draft> = [],
+  links: List<(Int, Int)> = [],
+  // Someone who is away was free until noon.
+  free_until: Map<Int, Moment> = Map(),
+  sightings: List<Sighting> = [],
+  attempts: List<Attempt> = [],
+}
+
+fn Model.answers_in(self, puzzle: Int) -> List<Int> {
+  var answers: List<Int> = [puzzle]
+  for _ in 0..puzzle_count {
+    for (above, below) in @links {
+      if answers.has(above) { answers.push_unique(below) }
+    }
+  }
+
+  answers
+}
+
+fn Model.overlap(self, a: Int, b: Int) -> Bool {
+  answers = @answers_in(b)
+  @answers_in(a).any(answer => answers.has(answer))
+}
+
+fn Model.is_fresh(self, person: Int, puzzle: Int) -> Bool {
+  not @sightings.any(seen => seen.person == person and @overlap(seen.puzzle, puzzle))
+}
+
+fn Model.was_fair(self, attempt: Attempt) -> Bool {
+  not @sightings.any(seen => {
+    attempt.members.has(seen.person)
+      and not (seen.is_in_test and seen.puzzle == attempt.puzzle)
+      and seen.at <= (attempt.ended else seen.at)
+      and @overlap(seen.puzzle, attempt.puzzle)
+  })
+}
+
+fn Model.current(self, puzzle: Int) -> List<Attempt> {
+  @attempts.filter(it => it.puzzle == puzzle and it.group.version == @drafts[puzzle].version)
+}
+
+fn Model.solves(self, puzzle: Int) -> Int {
+  @current(puzzle).count(it => it.outcome == :solved and it.hints == 0 and @was_fair(it))
+}
+
+fn Model.verdict(self, puzzle: Int) -> Verdict {
+  draft = @drafts[puzzle]
+  attempts = @current(puzzle)
+  setbacks =
+    attempts.count(it => it.outcome == :gave_up or (it.outcome == :solved and it.hints > 0))
+
+  if draft.is_withdrawn { return :withdrawn }
+  if draft.version == 0 { return :needs_draft }
+  if attempts.any(it => it.outcome == :broken) { return :needs_revision }
+  if @solves(puzzle) >= draft.policy.required_solves { return :passed }
+  if setbacks >= draft.policy.setbacks_before_revision { return :needs_revision }
+  if attempts.any(it => it.ended is none and @was_fair(it)) { :being_tested } else { :needs_test }
+}
+
+fn Model.advice(self, attempt: Attempt) -> Advice {
+  draft = @drafts[attempt.puzzle]
+  if draft.is_withdrawn or attempt.group.version != draft.version or not @was_fair(attempt) {
+    return :call_off
+  }
+
+  if attempt.activity.any(at => at + 1m * draft.policy.stuck_minutes > @now) { return :carry_on }
+  if attempt.hints >= draft.policy.max_hints { :give_up } else { :give_hint }
+}
+
+// How many people have to be held back for this puzzle.
+fn Model.need(self, puzzle: Int) -> Int {
+  verdict = @verdict(puzzle)
+  if @answers_in(puzzle).size == 1 or verdict is :passed | :withdrawn { return 0 }
+
+  policy = @drafts[puzzle].policy
+  done = if verdict is :needs_revision {
+    0
+  } else {
+    @solves(puzzle) + Int(verdict is :being_tested)
+  }
+
+  (Int(policy.required_solves) + policy.spare_groups - done) * policy.group_size
+}
+
+fn all_puzzles() -> List<Int> { List.filled_by(puzzle_count, puzzle => puzzle) }
+
+// Returns the other finals that a test of `puzzle` could take people from.
+fn Model.finals_near(self, puzzle: Int) -> List<Int> {
+  all_puzzles().filter(final => final != puzzle and @need(final) > 0 and @overlap(final, puzzle))
+}
+
+fn Model.can_join(self, person: Int, puzzle: Int) -> Bool {
+  until = @free_until.get(person) else return false
+  until >= @now + 1m * @drafts[puzzle].policy.session_minutes
+    and not @attempts.any(it => it.ended is none and it.members.has(person))
+    and @is_fresh(person, puzzle)
+}
+
+fn Model.spares(self, members: [Int], puzzle: Int) -> Bool {
+  @finals_near(puzzle).all(final => {
+    rivals = @finals_near(final).filter(other => {
+      other != puzzle and (@answers_in(other).has(final) or not @answers_in(final).has(other))
+    })
+
+    fresh = @free_until.keys().filter(person => @is_fresh(person, final))
+    left = fresh.count(person => not members.has(person))
+    left == fresh.size or left >= @need(final) + rivals.sum(other => @need(other))
+  })
+}
+
+// Tries every group of one or two.
+fn Model.has_group(self, puzzle: Int) -> Bool {
+  people = @free_until.keys().filter(person => @can_join(person, puzzle))
+  if @drafts[puzzle].policy.group_size == 1 { return people.any(a => @spares([a], puzzle)) }
+  people.any(a => people.any(b => a < b and @spares([a, b], puzzle)))
+}
+
+fn number(name: Str) -> Int { name.to_int() else panic("every name is a number") }
+
+fn form_group(edit hunt: Hunt, edit model: Model) {
+  group = hunt.form_group(model.now) else {
+    // Among three or more finals, the search isn't promised to find every group (README.md).
+    for puzzle in all_puzzles() {
+      if model.verdict(puzzle) is :needs_test and model.finals_near(puzzle).size <= 2 {
+        expect not model.has_group(puzzle)
+      }
+    }
+
+    return
+  }
+
+  puzzle = number(group.test.puzzle)
+  members = group.members.map(name => number(name))
+  expect model.verdict(puzzle) == :needs_test and group.version == model.drafts[puzzle].version
+  expect Set.of(members).size == model.drafts[puzzle].policy.group_size
+  expect members.all(person => model.can_join(person, puzzle)) and model.spares(members, puzzle)
+
+  for person in members {
+    model.sightings.push(Sighting { person, puzzle, at: model.now, is_in_test: true })
+  }
+
+  model.attempts.push(Attempt { group, puzzle, members, activity: [model.now] })
+}
+
+// Reports on one of the latest tests, which may be over.
+fn report(edit hunt: Hunt, edit model: Model, edit rng: random.Rng) {
+  if model.attempts.is_empty() { return }
+
+  now = model.now
+  at = max(model.attempts.size - 1 - rng.below(3), 0)
+  edit attempt = model.attempts[at]
+  id = attempt.group.test
+  match rng.below(10) {
+    0 => {
+      _ = hunt.report_hint(id, now)
+      attempt.hints += 1
+      attempt.activity.push(now)
+    }
+    1 => {
+      hunt.report_progress(id, now - 10m)
+      attempt.activity.push(now - 10m)
+    }
+    _ if attempt.ended is not none => expect hunt.report_result(id, :solved, now) fails _
+    else => {
+      outcome = if rng.below(2) == 0 { Outcome.solved } else { Outcome.all[rng.below(4)] }
+      verdict = hunt.report_result(id, outcome, now)
+      (attempt.outcome, attempt.ended) = (outcome, now)
+      expect verdict == model.verdict(number(id.puzzle))
+    }
+  }
+}
+
+fn random_policy(edit rng: random.Rng) -> Policy {
+  Policy {
+    group_size: u16(1 + rng.below(2)),
+    required_solves: u16(1 + rng.below(2)),
+    setbacks_before_revision: u16(1 + rng.below(2)),
+    spare_groups: u16(rng.below(2)),
+    max_hints: u16(rng.below(2)),
+  }
+}
+
+fn take_step(edit hunt: Hunt, edit model: Model, edit rng: random.Rng) {
+  model.now += 1m * (1 + rng.below(9))
+  person = rng.below(people_count)
+  puzzle = rng.below(puzzle_count)
+  match rng.below(50) {
+    0..=14 => form_group(edit hunt, edit model)
+    15..=32 => report(edit hunt, edit model, edit rng)
+    33..=36 => {
+      model.drafts[puzzle].version += 1
+      model.drafts[puzzle].is_withdrawn = false
+      expect hunt.submit_draft("{puzzle}") == model.drafts[puzzle].version
+    }
+    37..=39 => {
+      at = model.now - 1m * rng.below(120)
+      hunt.report_spoiler("{person}", "{puzzle}", at)
+      model.sightings.push(Sighting { person, puzzle, at, is_in_test: false })
+    }
+    40..=41 => {
+      feeder = rng.below(puzzle_count)
+      hunt.link("{puzzle}", "{feeder}")
+      model.links.push((puzzle, feeder))
+    }
+    42..=44 => {
+      until = model.now + 30m * rng.below(10)
+      hunt.set_availability("{person}", :free_until(until))
+      model.free_until[person] = until
+    }
+    45 => {
+      hunt.set_availability("{person}", :away)
+      model.free_until[person] = noon
+    }
+    46 => {
+      hunt.remove_volunteer("{person}")
+      _ = model.free_until.swap_remove(person)
+    }
+    47 => {
+      hunt.withdraw("{puzzle}")
+      model.drafts[puzzle].is_withdrawn = true
+    }
+    48 => {
+      model.drafts[puzzle].policy = random_policy(edit rng)
+      hunt.set_policy("{puzzle}", model.drafts[puzzle].policy)
+    }
+    else => hunt = Hunt.restore(hunt.save())
+  }
+}
+
+fn expect_agreement(hunt: Hunt, model: Model) {
+  for puzzle in all_puzzles() { expect hunt.verdict("{puzzle}") == model.verdict(puzzle) }
+
+  running = hunt.running_tests(model.now)
+  expect running.size == model.attempts.count(it => it.ended is none)
+  for attempt in model.attempts.filter(it => it.ended is none) {
+    expect running.first_where(it => it.group == attempt.group)?.advice == model.advice(attempt)
+  }
+}
+
+test "a hunt agrees with a plain model" (seed: u64) {
+  set_time_limit(120s)
+  var rng = random.new(seed), hunt = Hunt.new(), model = Model {}
+  for person in 0..people_count {
+    hunt.set_availability("{person}", :free_until(noon + 24h))
+    model.free_until[person] = noon + 24h
+  }
+
+  for puzzle in all_puzzles() {
+    policy = random_policy(edit rng)
+    author = rng.below(people_count)
+    hunt.add_puzzle("{puzzle}", ["{author}"], policy, noon)
+    model.drafts.push(Draft { policy })
+    model.sightings.push(Sighting { person: author, puzzle, at: noon, is_in_test: false })
+  }
+
+  for _ in 0..120 {
+    take_step(edit hunt, edit model, edit rng)
+    expect_agreement(hunt, model)
+  }
+
+  for puzzle in all_puzzles() {
+    for person in 0..people_count {
+      expect hunt.is_fresh("{person}", "{puzzle}") == model.is_fresh(person, puzzle)
+    }
+  }
+}
