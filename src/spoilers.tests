@@ -50,3 +50,11 @@ test "a link also counts for those who saw the puzzle before it was made" {
   spoilers.link("final", "maze")
   expect not spoilers.is_fresh("ann", "maze")
 }
+
+test "the earliest sighting is the one that's kept" {
+  var spoilers = linked([("final", "maze"), ("final", "riddle")])
+  for at in [noon + 2h, noon + 1h, noon + 3h] { spoilers.expose("ann", "maze", at) }
+  spoilers.expose("ann", "riddle", noon + 4h)
+  spoilers.expose("ann", "final", noon)
+  expect spoilers.first_related_sighting("ann", "final") == noon + 1h
+}
