@@ -1,0 +1,58 @@
+//! The editors' side of the library: turns its decisions into chat messages.
+use std::error::Error;
+use std::time::SystemTime;
+use stet_fresheyes::{Advice, Hunt, Outcome, TestId, Verdict};
+
+pub type Result<T> = std::result::Result<T, Box<dyn Error>>;
+
+/// Looks after the running tests and starts new ones. A service would call this every minute,
+/// store `hunt.save()`, and only then post the messages.
+pub fn tick(hunt: &mut Hunt, now: SystemTime) -> Result<Vec<String>> {
+    let mut messages = Vec::new();
+    for running in hunt.running_tests(now)? {
+        let test = &running.group.test;
+        match running.advice {
+            Advice::CarryOn => {}
+            Advice::GiveHint => {
+                hunt.report_hint(test, now)?;
+                messages.push(format!(
+                    "{}: the group is stuck, and gets a hint",
+                    test.puzzle
+                ));
+            }
+            Advice::GiveUp => messages.push(finish(hunt, test, Outcome::GaveUp, now)?),
+            Advice::CallOff => messages.push(finish(hunt, test, Outcome::CalledOff, now)?),
+        }
+    }
+
+    while let Some(group) = hunt.form_group(now)? {
+        let (puzzle, version) = (group.test.puzzle, group.version);
+        let members = group.members.join(" and ");
+        messages.push(format!(
+            "{puzzle}: {members}, please test version {version}"
+        ));
+    }
+    Ok(messages)
+}
+
+/// Reports how a test ended, and returns the message that announces it.
+pub fn finish(hunt: &mut Hunt, test: &TestId, outcome: Outcome, now: SystemTime) -> Result<String> {
+    let what_happened = match outcome {
+        Outcome::Solved => "solved",
+        Outcome::GaveUp => "the group gave up",
+        Outcome::Broken => "the group found a mistake",
+        Outcome::CalledOff => "the test is called off",
+    };
+    let what_next = match hunt.report_result(test, outcome, now)? {
+        Verdict::NeedsDraft => "needs a draft",
+        Verdict::NeedsTest => "needs another test",
+        Verdict::BeingTested => "is with another group",
+        Verdict::NeedsRevision => "needs a revision",
+        Verdict::Passed => "has passed",
+        Verdict::Withdrawn => "has been withdrawn",
+    };
+    Ok(format!(
+        "{}: {what_happened}, and it {what_next}",
+        test.puzzle
+    ))
+}

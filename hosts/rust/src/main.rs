@@ -1,0 +1,88 @@
+//! Plays one evening of a small hunt, and prints the editors' chat.
+use editors::{finish, tick, Result};
+use std::time::{Duration, SystemTime};
+use stet_fresheyes::{Availability, Hunt, Outcome, Policy, TestId};
+
+const VOLUNTEERS: &str = "Ann Bo Cy Di Ed Flo Gus Hal Ivy Jo Kit Lu Max Ned Oz Pia";
+
+/// Something that the service hears about.
+enum Event {
+    Draft(&'static str),
+    Spoiler(&'static str, &'static str),
+    Ended(&'static str, usize, Outcome),
+}
+
+/// What happens, by the minute of the evening.
+const EVENING: &[(u64, Event)] = &[
+    (0, Event::Draft("maze")),
+    (0, Event::Draft("riddle")),
+    (10, Event::Ended("riddle", 0, Outcome::Broken)),
+    (15, Event::Draft("riddle")),
+    (25, Event::Ended("maze", 0, Outcome::Solved)),
+    (30, Event::Ended("riddle", 1, Outcome::Solved)),
+    (35, Event::Spoiler("Di", "maze")),
+    (45, Event::Ended("riddle", 2, Outcome::Solved)),
+    (50, Event::Ended("maze", 2, Outcome::Solved)),
+    (60, Event::Ended("maze", 3, Outcome::Solved)),
+    (70, Event::Draft("final")),
+    (85, Event::Ended("final", 0, Outcome::Solved)),
+    (100, Event::Ended("final", 1, Outcome::Solved)),
+];
+
+fn plan_hunt(start: SystemTime) -> Result<Hunt> {
+    let mut hunt = Hunt::new()?;
+    let midnight = start + Duration::from_secs(5 * 3600);
+    for person in VOLUNTEERS.split(' ') {
+        hunt.set_availability(person, &Availability::FreeUntil(midnight))?;
+    }
+
+    let policy = Policy {
+        group_size: 2,
+        spare_groups: 1,
+        ..Policy::with_defaults()
+    };
+    for (puzzle, author) in [("maze", "Ann"), ("riddle", "Bo"), ("final", "Ann")] {
+        hunt.add_puzzle(puzzle, &[author.into()], &policy, start)?;
+    }
+    hunt.link("final", "maze")?;
+    hunt.link("final", "riddle")?;
+    Ok(hunt)
+}
+
+fn report(hunt: &mut Hunt, event: &Event, now: SystemTime) -> Result<String> {
+    match *event {
+        Event::Draft(puzzle) => {
+            let version = hunt.submit_draft(puzzle)?;
+            let mut message = format!("{puzzle}: version {version} is in");
+            if let Some(reserve) = hunt.reserves()?.iter().find(|it| it.puzzle == puzzle) {
+                message += &format!(", and {} people are still fresh for it", reserve.fresh);
+            }
+            Ok(message)
+        }
+        Event::Spoiler(person, puzzle) => {
+            hunt.report_spoiler(person, puzzle, now)?;
+            Ok(format!("{puzzle}: {person} saw the answer by accident"))
+        }
+        Event::Ended(puzzle, number, outcome) => {
+            let puzzle = puzzle.into();
+            finish(hunt, &TestId { puzzle, number }, outcome, now)
+        }
+    }
+}
+
+fn main() -> Result<()> {
+    let start = SystemTime::now();
+    let mut hunt = plan_hunt(start)?;
+    for minute in 0..120 {
+        let now = start + Duration::from_secs(60 * minute);
+        let mut messages = Vec::new();
+        for (_, event) in EVENING.iter().filter(|(at, _)| *at == minute) {
+            messages.push(report(&mut hunt, event, now)?);
+        }
+        messages.extend(tick(&mut hunt, now)?);
+        for message in messages {
+            println!("{}:{:02}  {message}", 19 + minute / 60, minute % 60);
+        }
+    }
+    Ok(())
+}
