@@ -66,6 +66,10 @@ pub type Hunt {
   }
   // No sighting and no link is ever forgotten.
   claim every method { @spoilers.includes((old self).spoilers) }
+  // Nor is any test, hint or result.
+  claim every method {
+    every name, was in old @puzzles { @puzzles.get(name) is some(now) and now.includes(was) }
+  }
 
 Hunt is Bytes { is_saved = true }
 
@@ -110,12 +114,17 @@ export fn Hunt.link(edit self, puzzle: Str, feeder: Str) fails Problem {
   if not @puzzles.has(puzzle) { fail :unknown_puzzle(puzzle) }
   if not @puzzles.has(feeder) { fail :unknown_puzzle(feeder) }
   @spoilers.link(puzzle, feeder)
-  for name, edit tested in @puzzles {
-    for person in tested.tests.flat_map(test => test.members) {
-      if @spoilers.first_related_sighting(person, name) is some(at) {
-        tested.note_spoiler(person, at)
-      }
-    }
+  for name, edit tested in @puzzles { recheck_testers(edit tested, name, @spoilers) }
+}
+
+// Marks the tests of a puzzle whose members have seen another that's related to it.
+fn recheck_testers(edit puzzle: Puzzle, name: Str, spoilers: Spoilers) {
+  claim puzzle.tests.size == (old puzzle).tests.size and puzzle.includes(old puzzle)
+
+  for person in puzzle.tests.flat_map(test => test.members) {
+    invariant puzzle.tests.size == (old puzzle).tests.size and puzzle.includes(old puzzle)
+
+    if spoilers.first_related_sighting(person, name) is some(at) { puzzle.note_spoiler(person, at) }
   }
 }
 
@@ -171,6 +180,8 @@ export fn Hunt.report_spoiler(edit self, person: Str, puzzle: Str, seen_at: Mome
 
 // Whether someone could still test a puzzle with fresh eyes.
 export fn Hunt.is_fresh(self, person: Str, puzzle: Str) -> Bool fails Problem {
+  claim if succeeds { result == not @spoilers.knows_too_much(person, puzzle) }
+
   if not @puzzles.has(puzzle) { fail :unknown_puzzle(puzzle) }
   @spoilers.is_fresh(person, puzzle)
 }
@@ -189,6 +200,12 @@ export fn Hunt.form_group(edit self, now: Moment) -> Assignment? {
   claim if result is some(group) {
     (old self).may_test(group.members, group.test.puzzle, now)
       and every person in group.members { @spoilers.has_seen(person, group.test.puzzle) }
+  }
+
+  claim if result is some(group) {
+    @puzzles[group.test.puzzle].tests[group.test.number].members == group.members
+      and @puzzles[group.test.puzzle].tests[group.test.number].version == group.version
+      and (old @puzzles)[group.test.puzzle].version == group.version
   }
 
   claim if result is none { identical(self, old self) }
@@ -271,6 +288,10 @@ export fn Hunt.report_hint(edit self, id: TestId, at: Moment) -> Verdict fails P
 export fn Hunt.report_result(edit self, id: TestId, outcome: Outcome, at: Moment) -> Verdict
     fails Problem {
   claim if succeeds and result is :passed { @puzzles[id.puzzle].has_required_solves() }
+  claim if succeeds {
+    @puzzles[id.puzzle].tests[id.number].ending == Ending { outcome, at }
+  }
+
   claim if fails { identical(self, old self) }
 
   edit puzzle = @puzzles.get(id.puzzle) else fail :unknown_test(id)

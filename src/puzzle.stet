@@ -81,6 +81,17 @@ pub type Puzzle {
   // No test is of a draft that's yet to come.
   claim every test in @tests { test.version <= @version }
 
+// Whether every test that `earlier` had is still here, with its group, version, hints and result.
+pub spec fn Puzzle.includes(self, earlier: Puzzle) -> Bool {
+  @tests.size >= earlier.tests.size and every i, was in earlier.tests {
+    @tests[i].members == was.members
+      and @tests[i].version == was.version
+      and (was.ending is none or @tests[i].ending == was.ending)
+      and (every at in was.hints { @tests[i].hints.has(at) })
+      and if was.spoiled_at is some(at) { @tests[i].spoiled_at is some(since) and since <= at }
+  }
+}
+
 pub Puzzle is Bytes
 
 pub fn Puzzle.new(policy: Policy) -> Puzzle { Puzzle { policy } }
@@ -131,8 +142,7 @@ pub fn Puzzle.note_hint(edit self, number: Size, at: Moment) {
 // Records that `person` has known too much about this puzzle since `at`.
 pub fn Puzzle.note_spoiler(edit self, person: Str, at: Moment) {
   claim @is_spoiled_by(person, at)
-  claim @tests.size == (old @tests).size
-  claim every i, test in @tests { test.members == (old @tests)[i].members }
+  claim @tests.size == (old @tests).size and @includes(old self)
 
   for edit test in @tests {
     if test.members.has(person) { test.spoiled_at = min(test.spoiled_at else at, at) }
