@@ -122,8 +122,6 @@ fn recheck_testers(edit puzzle: Puzzle, name: Str, spoilers: Spoilers) {
   claim puzzle.tests.size == (old puzzle).tests.size and puzzle.includes(old puzzle)
 
   for person in puzzle.tests.flat_map(test => test.members) {
-    invariant puzzle.tests.size == (old puzzle).tests.size and puzzle.includes(old puzzle)
-
     if spoilers.first_related_sighting(person, name) is some(at) { puzzle.note_spoiler(person, at) }
   }
 }

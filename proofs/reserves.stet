@@ -39,17 +39,6 @@ proof fn loses_only_members(earlier: Hunt, later: Hunt, members: [Person], name:
   people = earlier.volunteers.keys()
   if earlier.spoilers.share_an_answer(name, final) {
     count_without(people, members, person => earlier.spoilers.is_fresh(person, final))
-    count_same(
-      people,
-      person => later.spoilers.is_fresh(person, final),
-      person => earlier.spoilers.is_fresh(person, final) and not members.has(person),
-    )
-  } else {
-    count_same(
-      people,
-      person => later.spoilers.is_fresh(person, final),
-      person => earlier.spoilers.is_fresh(person, final),
-    )
   }
 }
 
@@ -69,12 +58,6 @@ proof fn count_without(people: [Person], gone: [Person], counts: fn(Person) -> B
       count_differs_at(
         people,
         at,
-        person => counts(person) and not gone.has(person),
-        person => counts(person) and not rest.has(person),
-      )
-    } else {
-      count_same(
-        people,
         person => counts(person) and not gone.has(person),
         person => counts(person) and not rest.has(person),
       )
