@@ -12,3 +12,18 @@
 5. Testing one puzzle never takes people whom an unfinished final puzzle still needs.
 6. Nobody is put in a group when they aren't free, or while they're in another.
 7. A group that's stuck is put up for a hint, and one that's getting somewhere isn't.
+
+## Other rules
+- People and puzzles are named by the service's own ids, which are compared byte for byte.
+- A spoiler is accepted for anyone, even someone who hasn't volunteered yet.
+- A group's members count as having seen the puzzle as soon as it's formed, even if the test is then called off. They stay busy until a result is reported.
+- A spoiler undoes a member's solve unless it was seen after the test ended. A tie undoes it. So a pass can be taken back.
+- Any hint that's reported undoes that group's solve, even after the result. Two hints with the same time are one hint.
+- A link can't be removed, and is taken to have always been there. It undoes a solve if a member had seen a puzzle that's now related by the time the test ended. It doesn't start a new version.
+- A mistake or a setback counts against the version that was tested, even if the group was spoiled. A mistake outweighs any number of solves, and enough solves outweigh setbacks.
+- A test's first result stands. A second is refused, and so is one that's dated before the start.
+- Changing a policy judges the existing tests again, so it can pass a draft or take a pass back.
+- A withdrawn puzzle isn't tested and holds nobody back, until it gets a new draft.
+- Volunteers who are away, or whose free time has run out, count toward a reserve. Those who have been removed don't.
+- Finals are staffed first, and then other puzzles, each in the order they were added. A final doesn't wait for its feeders to pass, and holds nobody back once it has passed.
+- A group takes first those whom the fewest related finals could still use, then those who have seen the fewest puzzles, then those who volunteered earliest.
