@@ -6,7 +6,6 @@ import ../src/puzzle { Advice, Outcome, Policy, Verdict }
 
 const noon = Moment.from_seconds(1_800_000_000)
 const puzzle_count = 5
-const people_count = 14
 
 // People and puzzles are numbers here, and their names are those numbers written out.
 data Sighting { person: Int, puzzle: Int, at: Moment, is_in_test: Bool }
@@ -15,8 +14,9 @@ data Attempt {
   group: Assignment,
   puzzle: Int,
   members: List<Int>,
+  started: Moment,
   activity: List<Moment>,
-  hints: Int = 0,
+  hints: List<Moment> = [],
   outcome: Outcome? = none,
   ended: Moment? = none,
 }
@@ -24,6 +24,7 @@ data Attempt {
 data Draft { policy: Policy, version: Int = 0, is_withdrawn: Bool = false }
 
 data Model {
+  people_count: Int,
   now: Moment = noon,
   drafts: List<Draft> = [],
   links: List<(Int, Int)> = [],
@@ -67,14 +68,14 @@ fn Model.current(self, puzzle: Int) -> List<Attempt> {
 }
 
 fn Model.solves(self, puzzle: Int) -> Int {
-  @current(puzzle).count(it => it.outcome == :solved and it.hints == 0 and @was_fair(it))
+  @current(puzzle).count(it => it.outcome == :solved and it.hints.size == 0 and @was_fair(it))
 }
 
 fn Model.verdict(self, puzzle: Int) -> Verdict {
   draft = @drafts[puzzle]
   attempts = @current(puzzle)
   setbacks =
-    attempts.count(it => it.outcome == :gave_up or (it.outcome == :solved and it.hints > 0))
+    attempts.count(it => it.outcome == :gave_up or (it.outcome == :solved and it.hints.size > 0))
 
   if draft.is_withdrawn { return :withdrawn }
   if draft.version == 0 { return :needs_draft }
@@ -91,7 +92,7 @@ fn Model.advice(self, attempt: Attempt) -> Advice {
   }
 
   if attempt.activity.any(at => at + 1m * draft.policy.stuck_minutes > @now) { return :carry_on }
-  if attempt.hints >= draft.policy.max_hints { :give_up } else { :give_hint }
+  if attempt.hints.size >= draft.policy.max_hints { :give_up } else { :give_hint }
 }
 
 // How many people have to be held back for this puzzle.
@@ -135,11 +136,20 @@ fn Model.spares(self, members: [Int], puzzle: Int) -> Bool {
   })
 }
 
-// Tries every group of one or two.
+// Tries every way to fill `group` from `people`.
+fn Model.can_fill(self, group: [Int], people: [Int], puzzle: Int) -> Bool {
+  if not @spares(group, puzzle) { return false }
+  if group.size == @drafts[puzzle].policy.group_size { return true }
+
+  for i, person in people {
+    if @can_fill(group + [person], people[i + 1..], puzzle) { return true }
+  }
+
+  false
+}
+
 fn Model.has_group(self, puzzle: Int) -> Bool {
-  people = @free_until.keys().filter(person => @can_join(person, puzzle))
-  if @drafts[puzzle].policy.group_size == 1 { return people.any(a => @spares([a], puzzle)) }
-  people.any(a => people.any(b => a < b and @spares([a, b], puzzle)))
+  @can_fill([], @free_until.keys().filter(person => @can_join(person, puzzle)), puzzle)
 }
 
 fn number(name: Str) -> Int { name.to_int() else panic("every name is a number") }
@@ -166,50 +176,65 @@ fn form_group(edit hunt: Hunt, edit model: Model) {
     model.sightings.push(Sighting { person, puzzle, at: model.now, is_in_test: true })
   }
 
-  model.attempts.push(Attempt { group, puzzle, members, activity: [model.now] })
+  model.attempts.push(Attempt { group, puzzle, members, started: model.now, activity: [model.now] })
 }
 
-// Reports on one of the latest tests, which may be over.
+// Half of all reports are late. Times are whole minutes, so that some of them tie.
+fn Model.report_time(self, edit rng: random.Rng) -> Moment {
+  if rng.below(2) == 0 { @now } else { @now - 1m * rng.below(40) }
+}
+
+// Reports on a test, which may be over. It's usually one of the latest.
 fn report(edit hunt: Hunt, edit model: Model, edit rng: random.Rng) {
   if model.attempts.is_empty() { return }
 
-  now = model.now
-  at = max(model.attempts.size - 1 - rng.below(3), 0)
-  edit attempt = model.attempts[at]
+  at = model.report_time(edit rng)
+  age = rng.below(if rng.below(5) == 0 { model.attempts.size } else { 3 })
+  edit attempt = model.attempts[max(model.attempts.size - 1 - age, 0)]
   id = attempt.group.test
   match rng.below(10) {
     0 => {
-      _ = hunt.report_hint(id, now)
-      attempt.hints += 1
-      attempt.activity.push(now)
+      // Now and then a report is sent twice.
+      given = if rng.below(4) == 0 { attempt.hints.last() else at } else { at }
+      verdict = hunt.report_hint(id, given)
+      attempt.hints.push_unique(given)
+      attempt.activity.push(given)
+      expect verdict == model.verdict(number(id.puzzle))
     }
     1 => {
-      hunt.report_progress(id, now - 10m)
-      attempt.activity.push(now - 10m)
+      hunt.report_progress(id, at)
+      attempt.activity.push(at)
     }
-    _ if attempt.ended is not none => expect hunt.report_result(id, :solved, now) fails _
+    _ if attempt.ended is not none =>
+      expect hunt.report_result(id, :solved, at) fails :already_finished(_)
+    _ if at < attempt.started =>
+      expect hunt.report_result(id, :solved, at) fails :ends_before_start(_)
     else => {
       outcome = if rng.below(2) == 0 { Outcome.solved } else { Outcome.all[rng.below(4)] }
-      verdict = hunt.report_result(id, outcome, now)
-      (attempt.outcome, attempt.ended) = (outcome, now)
+      verdict = hunt.report_result(id, outcome, at)
+      (attempt.outcome, attempt.ended) = (outcome, at)
       expect verdict == model.verdict(number(id.puzzle))
     }
   }
 }
 
 fn random_policy(edit rng: random.Rng) -> Policy {
+  if rng.below(8) == 0 { return Policy {} }
+
   Policy {
-    group_size: u16(1 + rng.below(2)),
+    group_size: u16(1 + rng.below(3)),
     required_solves: u16(1 + rng.below(2)),
     setbacks_before_revision: u16(1 + rng.below(2)),
     spare_groups: u16(rng.below(2)),
-    max_hints: u16(rng.below(2)),
+    session_minutes: u16(30 * (1 + rng.below(4))),
+    stuck_minutes: u16(1 + rng.below(40)),
+    max_hints: u16(rng.below(3)),
   }
 }
 
 fn take_step(edit hunt: Hunt, edit model: Model, edit rng: random.Rng) {
   model.now += 1m * (1 + rng.below(9))
-  person = rng.below(people_count)
+  person = rng.below(model.people_count)
   puzzle = rng.below(puzzle_count)
   match rng.below(50) {
     0..=14 => form_group(edit hunt, edit model)
@@ -266,7 +291,9 @@ fn expect_agreement(hunt: Hunt, model: Model) {
 
 test "a hunt agrees with a plain model" (seed: u64) {
   set_time_limit(120s)
-  var rng = random.new(seed), hunt = Hunt.new(), model = Model {}
+  var rng = random.new(seed), hunt = Hunt.new()
+  people_count = 10 + rng.below(12)
+  var model = Model { people_count }
   for person in 0..people_count {
     hunt.set_availability("{person}", :free_until(noon + 24h))
     model.free_until[person] = noon + 24h
