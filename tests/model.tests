@@ -1,7 +1,7 @@
 // Plays random hunts against a plain model. The model only keeps lists of what happened, and works
 // out each answer afresh from the rules in SPEC.md and README.md.
 import random
-import ../fresheyes { Assignment, Hunt }
+import ../fresheyes { Assignment, Hunt, Reserve }
 import ../src/puzzle { Advice, Outcome, Policy, Verdict }
 
 const noon = Moment.from_seconds(1_800_000_000)
@@ -124,15 +124,31 @@ fn Model.can_join(self, person: Int, puzzle: Int) -> Bool {
     and @is_fresh(person, puzzle)
 }
 
+fn Model.fresh_for(self, puzzle: Int) -> List<Int> {
+  @free_until.keys().filter(person => @is_fresh(person, puzzle))
+}
+
+// Returns the other finals that `final` has to leave room for.
+fn Model.rivals(self, final: Int) -> List<Int> {
+  @finals_near(final).filter(other => {
+    @answers_in(other).has(final) or not @answers_in(final).has(other)
+  })
+}
+
 fn Model.spares(self, members: [Int], puzzle: Int) -> Bool {
   @finals_near(puzzle).all(final => {
-    rivals = @finals_near(final).filter(other => {
-      other != puzzle and (@answers_in(other).has(final) or not @answers_in(final).has(other))
-    })
-
-    fresh = @free_until.keys().filter(person => @is_fresh(person, final))
+    rivals = @rivals(final).filter(other => other != puzzle)
+    fresh = @fresh_for(final)
     left = fresh.count(person => not members.has(person))
     left == fresh.size or left >= @need(final) + rivals.sum(other => @need(other))
+  })
+}
+
+fn Model.reserves(self) -> List<Reserve> {
+  all_puzzles().filter(final => @need(final) > 0).map(final => Reserve {
+    puzzle: "{final}",
+    fresh: @fresh_for(final).size,
+    needed: @need(final) + @rivals(final).sum(other => @need(other)),
   })
 }
 
@@ -152,25 +168,50 @@ fn Model.has_group(self, puzzle: Int) -> Bool {
   @can_fill([], @free_until.keys().filter(person => @can_join(person, puzzle)), puzzle)
 }
 
+// Among three or more finals that aren't stacked, a group that fits may be missed (README.md).
+fn Model.must_be_staffed(self, puzzle: Int) -> Bool {
+  finals = @finals_near(puzzle)
+  are_stacked = finals.all(a => finals.all(b => @answers_in(a).has(b) or @answers_in(b).has(a)))
+  @verdict(puzzle) is :needs_test and (finals.size <= 2 or are_stacked) and @has_group(puzzle)
+}
+
+fn Model.staffing_order(self) -> List<Int> {
+  finals = all_puzzles().filter(puzzle => @answers_in(puzzle).size > 1)
+  finals + all_puzzles().filter(puzzle => not finals.has(puzzle))
+}
+
+// Returns the people who are first in line, leaving out any whom the finals can't spare.
+fn Model.first_in_line(self, puzzle: Int) -> List<Int> {
+  finals = @finals_near(puzzle)
+  line = @free_until.keys().filter(person => @can_join(person, puzzle)).sorted_by(person => {
+    seen = Set.of(@sightings.filter(it => it.person == person).map(it => it.puzzle))
+    (finals.count(final => @is_fresh(person, final)), seen.size)
+  })
+
+  var group = List<Int>()
+  for person in line {
+    if @spares(group + [person], puzzle) { group.push(person) }
+  }
+
+  group.first_items(@drafts[puzzle].policy.group_size)
+}
+
 fn number(name: Str) -> Int { name.to_int() else panic("every name is a number") }
 
 fn form_group(edit hunt: Hunt, edit model: Model) {
-  group = hunt.form_group(model.now) else {
-    // Among three or more finals, the search isn't promised to find every group (README.md).
-    for puzzle in all_puzzles() {
-      if model.verdict(puzzle) is :needs_test and model.finals_near(puzzle).size <= 2 {
-        expect not model.has_group(puzzle)
-      }
-    }
-
-    return
+  formed = hunt.form_group(model.now)
+  for puzzle in model.staffing_order() {
+    if formed?.test.puzzle == "{puzzle}" { break }
+    expect not model.must_be_staffed(puzzle)
   }
 
+  group = formed else return
   puzzle = number(group.test.puzzle)
   members = group.members.map(name => number(name))
   expect model.verdict(puzzle) == :needs_test and group.version == model.drafts[puzzle].version
   expect Set.of(members).size == model.drafts[puzzle].policy.group_size
   expect members.all(person => model.can_join(person, puzzle)) and model.spares(members, puzzle)
+  expect members == model.first_in_line(puzzle)
 
   for person in members {
     model.sightings.push(Sighting { person, puzzle, at: model.now, is_in_test: true })
@@ -218,6 +259,12 @@ fn report(edit hunt: Hunt, edit model: Model, edit rng: random.Rng) {
   }
 }
 
+fn link(edit hunt: Hunt, edit model: Model, edit rng: random.Rng) {
+  (puzzle, feeder) = (rng.below(puzzle_count), rng.below(puzzle_count))
+  hunt.link("{puzzle}", "{feeder}")
+  model.links.push((puzzle, feeder))
+}
+
 fn random_policy(edit rng: random.Rng) -> Policy {
   if rng.below(8) == 0 { return Policy {} }
 
@@ -249,11 +296,7 @@ fn take_step(edit hunt: Hunt, edit model: Model, edit rng: random.Rng) {
       hunt.report_spoiler("{person}", "{puzzle}", at)
       model.sightings.push(Sighting { person, puzzle, at, is_in_test: false })
     }
-    40..=41 => {
-      feeder = rng.below(puzzle_count)
-      hunt.link("{puzzle}", "{feeder}")
-      model.links.push((puzzle, feeder))
-    }
+    40..=41 => link(edit hunt, edit model, edit rng)
     42..=44 => {
       until = model.now + 30m * rng.below(10)
       hunt.set_availability("{person}", :free_until(until))
@@ -265,7 +308,7 @@ fn take_step(edit hunt: Hunt, edit model: Model, edit rng: random.Rng) {
     }
     46 => {
       hunt.remove_volunteer("{person}")
-      _ = model.free_until.swap_remove(person)
+      model.free_until.retain((other, _) => other != person)
     }
     47 => {
       hunt.withdraw("{puzzle}")
@@ -275,12 +318,17 @@ fn take_step(edit hunt: Hunt, edit model: Model, edit rng: random.Rng) {
       model.drafts[puzzle].policy = random_policy(edit rng)
       hunt.set_policy("{puzzle}", model.drafts[puzzle].policy)
     }
-    else => hunt = Hunt.restore(hunt.save())
+    else => {
+      restored = Hunt.restore(hunt.save())
+      expect restored == hunt
+      hunt = restored
+    }
   }
 }
 
 fn expect_agreement(hunt: Hunt, model: Model) {
   for puzzle in all_puzzles() { expect hunt.verdict("{puzzle}") == model.verdict(puzzle) }
+  expect hunt.reserves() == model.reserves()
 
   running = hunt.running_tests(model.now)
   expect running.size == model.attempts.count(it => it.ended is none)
@@ -306,6 +354,8 @@ test "a hunt agrees with a plain model" (seed: u64) {
     model.drafts.push(Draft { policy })
     model.sightings.push(Sighting { person: author, puzzle, at: noon, is_in_test: false })
   }
+
+  for _ in 0..rng.below(4) { link(edit hunt, edit model, edit rng) }
 
   for _ in 0..120 {
     take_step(edit hunt, edit model, edit rng)
