@@ -1,11 +1,11 @@
 // Assigns volunteer solvers to draft puzzles, and keeps track of who knows too much. The caller
 // keeps the chat, the calendar and the clock, and reports what happens to a `Hunt`.
 
-part src/groups, src/reserves, proofs/reserves
+part src/changes, src/groups, src/reserves, proofs/reserves
 
 import bytes { Bytes }
 import crc
-import ./src/puzzle { Advice, Ending, Outcome, Policy, Puzzle, Verdict }
+import ./src/puzzle { Advice, Ending, Outcome, Policy, Puzzle, Test, Verdict }
 import ./src/spoilers { Person, PuzzleName, Spoilers }
 
 // A panic would cost the caller its hunt.
@@ -70,6 +70,10 @@ pub type Hunt {
   claim every method {
     every name, was in old @puzzles { @puzzles.get(name) is some(now) and now.includes(was) }
   }
+  // A refused call changes nothing.
+  claim every method {
+    if fails { identical(self, old self) }
+  }
 
 Hunt is Bytes { is_saved = true }
 
@@ -98,6 +102,9 @@ export fn Hunt.add_puzzle(edit self, name: Str, authors: [Person], policy: Polic
   claim if succeeds {
     every author in authors { @spoilers.has_seen(author, name) }
   }
+
+  claim if succeeds { @puzzles[name].is_made_of(policy, 0, false, []) }
+  claim @keeps_other_puzzles(name, old self) and identical(@volunteers, old @volunteers)
 
   if @puzzles.has(name) { fail :duplicate_puzzle(name) }
   @puzzles[name] = Puzzle.new(policy)
@@ -128,6 +135,13 @@ fn recheck_testers(edit puzzle: Puzzle, name: Str, spoilers: Spoilers) {
 
 // Changes how a puzzle is tested. The tests that it has had are judged by the new policy.
 export fn Hunt.set_policy(edit self, puzzle: Str, policy: Policy) fails Problem {
+  claim succeeds == (old @puzzles).has(puzzle)
+  claim @changed_only(puzzle, old self)
+  claim if succeeds {
+    was = (old @puzzles)[puzzle]
+    @puzzles[puzzle].is_made_of(policy, was.version, was.is_withdrawn, was.tests)
+  }
+
   edit found = @puzzles.get(puzzle) else fail :unknown_puzzle(puzzle)
   found.set_policy(policy)
 }
@@ -135,6 +149,12 @@ export fn Hunt.set_policy(edit self, puzzle: Str, policy: Policy) fails Problem 
 // Records a first draft or a revision, and returns its version, from 1. It starts with no solves.
 export fn Hunt.submit_draft(edit self, puzzle: Str) -> Size fails Problem {
   claim if succeeds { @puzzles[puzzle].clean_solves() == 0 }
+  claim succeeds == (old @puzzles).has(puzzle)
+  claim @changed_only(puzzle, old self)
+  claim if succeeds {
+    was = (old @puzzles)[puzzle]
+    result == was.version + 1 and @puzzles[puzzle].is_made_of(was.policy, result, false, was.tests)
+  }
 
   edit found = @puzzles.get(puzzle) else fail :unknown_puzzle(puzzle)
   found.submit_draft()
@@ -143,17 +163,30 @@ export fn Hunt.submit_draft(edit self, puzzle: Str) -> Size fails Problem {
 
 // Cuts a puzzle from the hunt, until it gets a new draft. Its spoilers and links still count.
 export fn Hunt.withdraw(edit self, puzzle: Str) fails Problem {
+  claim succeeds == (old @puzzles).has(puzzle)
+  claim @changed_only(puzzle, old self)
+  claim if succeeds {
+    was = (old @puzzles)[puzzle]
+    @puzzles[puzzle].is_made_of(was.policy, was.version, true, was.tests)
+  }
+
   edit found = @puzzles.get(puzzle) else fail :unknown_puzzle(puzzle)
   found.withdraw()
 }
 
 // Says when someone can test, and makes them a volunteer if they weren't one.
 export fn Hunt.set_availability(edit self, person: Str, availability: Availability) {
+  claim @volunteers.get(person) == availability
+  claim @changed_only_volunteer(person, old self)
+
   @volunteers[person] = availability
 }
 
 // Stops counting on someone. What they've seen is remembered, in case they come back.
 export fn Hunt.remove_volunteer(edit self, person: Str) {
+  claim not @volunteers.has(person)
+  claim @changed_only_volunteer(person, old self)
+
   @volunteers.retain((volunteer, _) => volunteer != person)
 }
 
@@ -265,6 +298,12 @@ export fn Hunt.running_tests(self, now: Moment) -> List<RunningTest> {
 
 // Records that a group got somewhere, which puts off its next hint.
 export fn Hunt.report_progress(edit self, id: TestId, at: Moment) fails Problem {
+  claim succeeds == (old self).has_test(id)
+  claim if succeeds {
+    was = (old self).test_at(id)
+    @changed_test(id, Test { ..was, stuck_since: max(was.stuck_since, at) }, old self)
+  }
+
   edit puzzle = @puzzles.get(id.puzzle) else fail :unknown_test(id)
   if id.number >= puzzle.tests.size { fail :unknown_test(id) }
   puzzle.note_progress(id.number, at)
@@ -273,6 +312,13 @@ export fn Hunt.report_progress(edit self, id: TestId, at: Moment) fails Problem 
 // Records that a group was given a hint, so that its solve won't count. That holds even if the
 // result has already been reported, so a draft that had passed may need another test.
 export fn Hunt.report_hint(edit self, id: TestId, at: Moment) -> Verdict fails Problem {
+  claim succeeds == (old self).has_test(id)
+  claim if succeeds {
+    (was, hints) = ((old self).test_at(id), @test_at(id).hints)
+    @changed_test(id, Test { ..was, hints, stuck_since: max(was.stuck_since, at) }, old self)
+      and every given: Moment { hints.has(given) == (given == at or was.hints.has(given)) }
+  }
+
   claim if succeeds { @puzzles[id.puzzle].tests[id.number].hints.has(at) }
   claim if succeeds and result is :passed { @puzzles[id.puzzle].has_required_solves() }
 
@@ -287,10 +333,13 @@ export fn Hunt.report_result(edit self, id: TestId, outcome: Outcome, at: Moment
     fails Problem {
   claim if succeeds and result is :passed { @puzzles[id.puzzle].has_required_solves() }
   claim if succeeds {
-    @puzzles[id.puzzle].tests[id.number].ending == Ending { outcome, at }
+    @changed_test(id, Test { ..(old self).test_at(id), ending: Ending { outcome, at } }, old self)
   }
 
-  claim if fails { identical(self, old self) }
+  claim succeeds
+    == ((old self).has_test(id)
+      and (old self).test_at(id).ending is none
+      and at >= (old self).test_at(id).started)
 
   edit puzzle = @puzzles.get(id.puzzle) else fail :unknown_test(id)
   test = puzzle.tests.get(id.number) else fail :unknown_test(id)

@@ -69,7 +69,7 @@ pub type Puzzle {
   // Drafts are numbered from 1, so this is 0 until there is one.
   pub readonly version: Size = 0,
   pub readonly tests: List<Test> = [],
-  is_withdrawn: Bool = false,
+  pub readonly is_withdrawn: Bool = false,
 }
   // No two groups have a member in common, even if they tested different versions.
   // allow(slow-guard): each test of a puzzle uses up a group of people, so there are few.
@@ -90,6 +90,20 @@ pub spec fn Puzzle.includes(self, earlier: Puzzle) -> Bool {
       and (every at in was.hints { @tests[i].hints.has(at) })
       and if was.spoiled_at is some(at) { @tests[i].spoiled_at is some(since) and since <= at }
   }
+}
+
+// Whether the puzzle is made of just these parts.
+pub spec fn Puzzle.is_made_of(
+  self,
+  policy: Policy,
+  version: Int,
+  is_withdrawn: Bool,
+  tests: [Test],
+) -> Bool {
+  @policy == policy
+    and @version == version
+    and @is_withdrawn == is_withdrawn
+    and identical(@tests, tests)
 }
 
 pub Puzzle is Bytes
