@@ -282,9 +282,39 @@ spec fn Hunt.is_testing(self, person: Str) -> Bool {
 // Lists the tests that have no result yet, and says what to do about each. Call it every minute or
 // so. It gives the same advice until you report a hint, progress or a result.
 export fn Hunt.running_tests(self, now: Moment) -> List<RunningTest> {
+  claim every listed in result { @is_running_as(listed, now) }
+  claim every name, puzzle in @puzzles {
+    every number, test in puzzle.tests {
+      if test.ending is none {
+        any listed in result {
+          listed.group.test.puzzle == name and listed.group.test.number == number
+        }
+      }
+    }
+  }
+
+  // No group is put up for two hints at once.
+  claim every i, listed in result {
+    every j in 0..i { result[j].group.test != listed.group.test }
+  }
+
   var running = List<RunningTest>()
   for name, puzzle in @puzzles {
+    invariant every listed in running { not _rest.has(listed.group.test.puzzle) }
+    invariant every i, listed in running {
+      every j in 0..i { running[j].group.test != listed.group.test }
+    }
+
+    spec done = running
     for number, test in puzzle.tests {
+      invariant every listed in running {
+        done.has(listed) or (listed.group.test.puzzle == name and listed.group.test.number < number)
+      }
+
+      invariant every i, listed in running {
+        every j in 0..i { running[j].group.test != listed.group.test }
+      }
+
       if not test.is_running() { continue }
 
       id = TestId { puzzle: name, number }
@@ -294,6 +324,18 @@ export fn Hunt.running_tests(self, now: Moment) -> List<RunningTest> {
   }
 
   running
+}
+
+// Whether `listed` describes a test that has no result yet, and has the right advice for it.
+spec fn Hunt.is_running_as(self, listed: RunningTest, now: Moment) -> Bool {
+  id = listed.group.test
+  if not @has_test(id) { return false }
+
+  test = @test_at(id)
+  test.ending is none
+    and listed.group.members == test.members
+    and listed.group.version == test.version
+    and @puzzles[id.puzzle].calls_for(listed.advice, test, now)
 }
 
 // Records that a group got somewhere, which puts off its next hint.

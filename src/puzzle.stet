@@ -211,14 +211,27 @@ fn Puzzle.is_live(self, test: Test) -> Bool {
   test.is_running() and test.version == @version and not test.is_spoiled() and not @is_withdrawn
 }
 
-pub fn Puzzle.advice(self, test: Test, now: Moment) -> Advice {
-  spec is_stuck = now - test.stuck_since >= 1m * @policy.stuck_minutes
+// The rule for hints, written apart from the code that decides it.
+pub spec fn Puzzle.calls_for(self, advice: Advice, test: Test, now: Moment) -> Bool {
+  is_stuck = now - test.stuck_since >= 1m * @policy.stuck_minutes
+  has_hints_left = test.hints.size < @policy.max_hints
+  match advice {
+    :call_off => not @could_count(test)
+    :carry_on => @could_count(test) and not is_stuck
+    :give_hint => @could_count(test) and is_stuck and has_hints_left
+    :give_up => @could_count(test) and is_stuck and not has_hints_left
+  }
+}
 
-  claim (result is :give_hint)
-    == (@is_live(test) and is_stuck and test.hints.size < @policy.max_hints)
+spec fn Puzzle.could_count(self, test: Test) -> Bool {
+  test.ending is none and test.spoiled_at is none and test.version == @version and not @is_withdrawn
+}
+
+pub fn Puzzle.advice(self, test: Test, now: Moment) -> Advice {
+  claim @calls_for(result, test, now)
 
   // A stuck group is never left to sit.
-  claim if is_stuck { result is not :carry_on }
+  claim if now - test.stuck_since >= 1m * @policy.stuck_minutes { result is not :carry_on }
 
   if not @is_live(test) { return :call_off }
   if now - test.stuck_since < 1m * @policy.stuck_minutes { return :carry_on }
