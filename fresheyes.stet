@@ -1,7 +1,7 @@
 // Assigns volunteer solvers to draft puzzles, and keeps track of who knows too much. The caller
 // keeps the chat, the calendar and the clock, and reports what happens to a `Hunt`.
 
-part src/changes, src/groups, src/reserves, proofs/reserves
+part src/changes, src/groups, src/reserves, proofs/reserves, proofs/restarts
 
 import bytes { Bytes }
 import crc
@@ -82,6 +82,8 @@ export fn Hunt.new() -> Hunt { Hunt {} }
 // Returns the whole hunt, for you to store. Store it before you send a group its puzzle, or a crash
 // could forget that they saw it.
 export fn Hunt.save(self) -> List<u8> {
+  claim @is_saved_in(result)
+
   // Without a checksum, one damaged letter in a name would make a spoiled person look fresh.
   var saved = bytes.encode(self)
   saved.put_le32(crc.crc32(0, saved))
@@ -90,9 +92,19 @@ export fn Hunt.save(self) -> List<u8> {
 
 // Reads back what `save` returned.
 export fn Hunt.restore(saved: [u8]) -> Hunt fails Problem {
+  claim every hunt: Hunt {
+    if hunt.is_saved_in(saved) { succeeds and bytes.is_copy<Hunt>(result, hunt) }
+  }
+
   body = saved.slice(0, saved.size - 4) else fail :unreadable_save
   if saved.le32(body.size) != crc.crc32(0, body) { fail :unreadable_save }
   bytes.try_decode<Hunt>(body) else fail :unreadable_save
+}
+
+spec fn Hunt.is_saved_in(self, saved: [u8]) -> Bool {
+  saved.slice(0, saved.size - 4) is some(body)
+    and bytes.spells(body, self)
+    and saved.le32(body.size) == crc.crc32_of(0, body)
 }
 
 // Adds a puzzle, which needn't have a draft yet. Its authors will never be asked to test it.

@@ -322,14 +322,18 @@ test "a final is staffed before other puzzles" {
   expect hunt.next() == "final: ann bo"
 }
 
-test "a restored hunt carries on where it left off" {
+fn hunt_in_progress() -> Hunt {
   var hunt = hunt_with("ann bo cy di ed flo gus")
   hunt.add_draft("maze")
   hunt.add_final("final", "maze")
   hunt.report_spoiler("cy", "final", noon)
   expect hunt.next() == "maze: ann bo"
   _ = hunt.report_hint(first_maze, noon + 20m)
+  hunt
+}
 
+test "a restored hunt carries on where it left off" {
+  hunt = hunt_in_progress()
   var restored = Hunt.restore(hunt.save())
   expect restored == hunt
   expect restored.finish("maze", 0) == :needs_test
@@ -351,4 +355,33 @@ test "a save that's cut short or has any bit changed is refused" {
       expect Hunt.restore(damaged) fails :unreadable_save
     }
   }
+}
+
+// An earlier build wrote this. Don't write it again, since editors have saves like it.
+const first_format: [u8] = embed "tests/first_format.saved"
+
+test "a hunt that an earlier build saved is restored" {
+  expect Hunt.restore(first_format) == hunt_in_progress()
+}
+
+test "a save that has lost a tester's sighting is refused, even with the right checksum" {
+  hunt = hunt_in_progress()
+  (spoilers, is_accepted) = each((hunt.spoilers, true), (Spoilers.new(), false))
+  expect is_restored(hunt.puzzles, spoilers) == is_accepted
+}
+
+// Is saved just as a Hunt is, but keeps none of its rules.
+data Forgery {
+  puzzles: Map<PuzzleName, Puzzle>,
+  volunteers: Map<Person, Availability> = Map(),
+  spoilers: Spoilers,
+}
+
+Forgery is Bytes
+
+fn is_restored(puzzles: Map<PuzzleName, Puzzle>, spoilers: Spoilers) -> Bool {
+  var saved = bytes.encode(Forgery { puzzles, spoilers })
+  saved.put_le32(crc.crc32(0, saved))
+  _ = Hunt.restore(saved) catch :unreadable_save { return false }
+  true
 }

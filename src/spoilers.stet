@@ -14,10 +14,11 @@ pub type Spoilers {
   seen: Map<Person, Map<PuzzleName, Moment>> = Map(),
 }
   // A puzzle gives away all that the puzzles under it do, however long the chain.
+  // Without `keys()`, the prover can't see that a restored copy keeps this rule too.
   claim every puzzle, answers in @used {
-    every answer in answers {
+    every answer in answers.keys() {
       if @used.get(answer) is some(deeper) {
-        every other in deeper { other == puzzle or answers.has(other) }
+        every other in deeper.keys() { other == puzzle or answers.has(other) }
       }
     }
   }
