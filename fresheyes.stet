@@ -64,7 +64,7 @@ pub type Hunt {
       every person in test.members { @spoilers.has_seen(person, name) }
     }
   }
-  // No sighting and no link is ever forgotten.
+  // No sighting and no link is ever forgotten, and no sighting is moved later.
   claim every method { @spoilers.includes((old self).spoilers) }
   // Nor is any test, hint or result.
   claim every method {
@@ -116,6 +116,10 @@ export fn Hunt.add_puzzle(edit self, name: Str, authors: [Person], policy: Polic
   }
 
   claim if succeeds { @puzzles[name].is_made_of(policy, 0, false, []) }
+  claim if succeeds {
+    @spoilers.adds_sightings((old self).spoilers, authors, name, now)
+  }
+
   claim @keeps_other_puzzles(name, old self) and identical(@volunteers, old @volunteers)
 
   if @puzzles.has(name) { fail :duplicate_puzzle(name) }
@@ -209,6 +213,10 @@ export fn Hunt.report_spoiler(edit self, person: Str, puzzle: Str, seen_at: Mome
   claim succeeds == (old @puzzles).has(puzzle)
   claim if succeeds { @spoilers.has_seen(person, puzzle) }
   claim if succeeds {
+    @spoilers.adds_sightings((old self).spoilers, [person], puzzle, seen_at)
+  }
+
+  claim if succeeds {
     every name, tested in @puzzles {
       if @spoilers.share_an_answer(puzzle, name) { tested.is_spoiled_by(person, seen_at) }
     }
@@ -249,6 +257,10 @@ export fn Hunt.form_group(edit self, now: Moment) -> Assignment? {
     @puzzles[group.test.puzzle].tests[group.test.number].members == group.members
       and @puzzles[group.test.puzzle].tests[group.test.number].version == group.version
       and (old @puzzles)[group.test.puzzle].version == group.version
+  }
+
+  claim if result is some(group) {
+    @spoilers.adds_sightings((old self).spoilers, group.members, group.test.puzzle, now)
   }
 
   claim if result is none { identical(self, old self) }

@@ -9,9 +9,9 @@ pub type PuzzleName = Text
 
 pub type Spoilers {
   // The answers that each puzzle uses, directly or through other puzzles.
-  used: Map<PuzzleName, Set<PuzzleName>> = Map(),
+  pub readonly used: Map<PuzzleName, Set<PuzzleName>> = Map(),
   // When each person first saw each puzzle, or its answer.
-  seen: Map<Person, Map<PuzzleName, Moment>> = Map(),
+  pub readonly seen: Map<Person, Map<PuzzleName, Moment>> = Map(),
 }
   // A puzzle gives away all that the puzzles under it do, however long the chain.
   // Without `keys()`, the prover can't see that a restored copy keeps this rule too.
@@ -41,6 +41,34 @@ pub fn Spoilers.has_seen(self, person: Str, puzzle: Str) -> Bool {
   @seen.get(person) is some(puzzles) and puzzles.has(puzzle)
 }
 
+pub spec fn Spoilers.first_seen(self, person: Str, puzzle: Str) -> Moment? {
+  if @seen.get(person) is some(puzzles) { puzzles.get(puzzle) } else { none }
+}
+
+pub spec fn Spoilers.saw_by(self, person: Str, puzzle: Str, time: Moment) -> Bool {
+  @first_seen(person, puzzle) is some(at) and at <= time
+}
+
+// Whether this is `earlier`, after just these people saw `puzzle` at this time.
+pub spec fn Spoilers.adds_sightings(
+  self,
+  earlier: Spoilers,
+  people: [Person],
+  puzzle: Str,
+  at: Moment,
+) -> Bool {
+  identical(@used, earlier.used) and every who: Person {
+    every what: PuzzleName {
+      was = earlier.first_seen(who, what)
+      if people.has(who) and what == puzzle {
+        @first_seen(who, what) == min(was else at, at)
+      } else {
+        @first_seen(who, what) == was
+      }
+    }
+  }
+}
+
 pub fn Spoilers.seen_count(self, person: Str) -> Size { @seen.get(person)?.size else 0 }
 
 // Two puzzles are related if there's an answer that both give away.
@@ -52,11 +80,11 @@ pub spec fn Spoilers.knows_too_much(self, person: Str, puzzle: Str) -> Bool {
   any other: PuzzleName { @has_seen(person, other) and @share_an_answer(other, puzzle) }
 }
 
-// Whether every sighting and every link in `earlier` is still here.
+// Whether every sighting and every link in `earlier` is still here, and no sighting is dated later.
 pub spec fn Spoilers.includes(self, earlier: Spoilers) -> Bool {
   every puzzle: PuzzleName {
     (every person: Person {
-      if earlier.has_seen(person, puzzle) { @has_seen(person, puzzle) }
+      if earlier.first_seen(person, puzzle) is some(at) { @saw_by(person, puzzle, at) }
     })
       and every answer: PuzzleName {
         if earlier.shows(puzzle, answer) { @shows(puzzle, answer) }
@@ -77,8 +105,24 @@ pub fn Spoilers.is_fresh(self, person: Str, puzzle: Str) -> Bool {
   not puzzles.any((other, _) => @are_related(other, puzzle))
 }
 
+pub spec fn Spoilers.saw_related_at(self, person: Str, puzzle: Str, at: Moment) -> Bool {
+  any other: PuzzleName {
+    other != puzzle and @share_an_answer(other, puzzle) and @first_seen(person, other) == at
+  }
+}
+
 // Returns when `person` first saw any other puzzle that's related to this one.
 pub fn Spoilers.first_related_sighting(self, person: Str, puzzle: Str) -> Moment? {
+  claim every other: PuzzleName {
+    if other != puzzle
+        and @share_an_answer(other, puzzle)
+        and @first_seen(person, other) is some(at) {
+      result is some(first) and first <= at
+    }
+  }
+
+  claim if result is some(at) { @saw_related_at(person, puzzle, at) }
+
   sightings = try @seen.get(person)
   related = sightings.filter_map((other, at) => {
     if other != puzzle and @are_related(other, puzzle) { at } else { none }
@@ -95,7 +139,7 @@ pub fn Spoilers.expose(edit self, person: Str, puzzle: Str, at: Moment) {
     }
   }
 
-  claim identical(@used, old @used)
+  claim @adds_sightings(old self, [person], puzzle, at)
 
   edit first = @seen.get_or_insert(person, Map()).get_or_insert(puzzle, at)
   if at < first { first = at }
@@ -109,7 +153,7 @@ pub fn Spoilers.expose_all(edit self, people: [Person], puzzle: Str, at: Moment)
     }
   }
 
-  claim identical(@used, old @used)
+  claim @adds_sightings(old self, people, puzzle, at)
 
   // It spoils those people for the related puzzles, and does nothing else.
   claim every who: Person {
