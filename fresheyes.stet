@@ -1,7 +1,7 @@
 // Assigns volunteer solvers to draft puzzles, and keeps track of who knows too much. The caller
 // keeps the chat, the calendar and the clock, and reports what happens to a `Hunt`.
 
-part src/changes, src/groups, src/reserves, proofs/reserves, proofs/restarts
+part src/changes, src/groups, src/marks, src/reserves, proofs/reserves, proofs/restarts
 
 import bytes { Bytes }
 import crc
@@ -133,20 +133,14 @@ export fn Hunt.add_puzzle(edit self, name: Str, authors: [Person], policy: Polic
 export fn Hunt.link(edit self, puzzle: Str, feeder: Str) fails Problem {
   claim succeeds == ((old @puzzles).has(puzzle) and (old @puzzles).has(feeder))
   claim if succeeds { @spoilers.shows(puzzle, feeder) }
+  claim if succeeds { @spoilers.adds_link((old self).spoilers, puzzle, feeder) }
+  claim if succeeds { are_rechecked(@puzzles, old @puzzles, @spoilers) }
+  claim identical(@volunteers, old @volunteers)
 
   if not @puzzles.has(puzzle) { fail :unknown_puzzle(puzzle) }
   if not @puzzles.has(feeder) { fail :unknown_puzzle(feeder) }
   @spoilers.link(puzzle, feeder)
-  for name, edit tested in @puzzles { recheck_testers(edit tested, name, @spoilers) }
-}
-
-// Marks the tests of a puzzle whose members have seen another that's related to it.
-fn recheck_testers(edit puzzle: Puzzle, name: Str, spoilers: Spoilers) {
-  claim puzzle.tests.size == (old puzzle).tests.size and puzzle.includes(old puzzle)
-
-  for person in puzzle.tests.flat_map(test => test.members) {
-    if spoilers.first_related_sighting(person, name) is some(at) { puzzle.note_spoiler(person, at) }
-  }
+  recheck_tests(edit @puzzles, @spoilers)
 }
 
 // Changes how a puzzle is tested. The tests that it has had are judged by the new policy.
@@ -222,11 +216,15 @@ export fn Hunt.report_spoiler(edit self, person: Str, puzzle: Str, seen_at: Mome
     }
   }
 
+  claim if succeeds {
+    are_marked(@puzzles, old @puzzles, @spoilers, person, puzzle, seen_at)
+  }
+
+  claim identical(@volunteers, old @volunteers)
+
   if not @puzzles.has(puzzle) { fail :unknown_puzzle(puzzle) }
   @spoilers.expose(person, puzzle, seen_at)
-  for name, edit tested in @puzzles {
-    if @spoilers.are_related(puzzle, name) { tested.note_spoiler(person, seen_at) }
-  }
+  mark_related_tests(edit @puzzles, @spoilers, person, puzzle, seen_at)
 }
 
 // Whether someone could still test a puzzle with fresh eyes.

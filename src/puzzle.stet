@@ -157,6 +157,7 @@ pub fn Puzzle.note_hint(edit self, number: Size, at: Moment) {
 pub fn Puzzle.note_spoiler(edit self, person: Str, at: Moment) {
   claim @is_spoiled_by(person, at)
   claim @tests.size == (old @tests).size and @includes(old self)
+  claim @is_marked_from(old self, person, at)
 
   for edit test in @tests {
     if test.members.has(person) { test.spoiled_at = min(test.spoiled_at else at, at) }
@@ -166,7 +167,33 @@ pub fn Puzzle.note_spoiler(edit self, person: Str, at: Moment) {
 // Whether each test that `person` took is marked as spoiled from `at`, or earlier.
 pub spec fn Puzzle.is_spoiled_by(self, person: Str, at: Moment) -> Bool {
   every test in @tests {
-    if test.members.has(person) { test.spoiled_at is some(since) and since <= at }
+    if test.members.has(person) { test.is_marked_by(at) }
+  }
+}
+
+pub spec fn Test.is_marked_by(self, at: Moment) -> Bool {
+  @spoiled_at is some(since) and since <= at
+}
+
+// Whether this is `earlier`, apart from when its tests were spoiled.
+pub spec fn Puzzle.changed_only_marks(self, earlier: Puzzle) -> Bool {
+  @policy == earlier.policy
+    and @version == earlier.version
+    and @is_withdrawn == earlier.is_withdrawn
+    and @tests.size == earlier.tests.size
+    and every i, was in earlier.tests {
+      identical(@tests[i], Test { ..was, spoiled_at: @tests[i].spoiled_at })
+    }
+}
+
+// Whether this is `earlier`, with just the tests that `person` took marked as spoiled from `at`.
+pub spec fn Puzzle.is_marked_from(self, earlier: Puzzle, person: Str, at: Moment) -> Bool {
+  @changed_only_marks(earlier) and every i, was in earlier.tests {
+    if was.members.has(person) {
+      @tests[i].spoiled_at == min(was.spoiled_at else at, at)
+    } else {
+      @tests[i].spoiled_at == was.spoiled_at
+    }
   }
 }
 

@@ -169,21 +169,24 @@ pub fn Spoilers.expose_all(edit self, people: [Person], puzzle: Str, at: Moment)
 
 // Records that `puzzle` uses the answer of `feeder`. Puzzles may use each other's answers.
 pub fn Spoilers.link(edit self, puzzle: Str, feeder: Str) {
-  claim every above: PuzzleName {
-    every below: PuzzleName {
-      @shows(above, below)
-        == ((old self).shows(above, below)
-          or ((old self).shows(above, puzzle) and (old self).shows(feeder, below)))
-    }
-  }
-
-  claim identical(@seen, old @seen)
+  claim @adds_link(old self, puzzle, feeder)
 
   var gained = copy (@used.get(feeder) else Set<PuzzleName>())
   gained.add(feeder)
 
   _ = @used.get_or_insert(puzzle, Set())
   add_under(edit @used, puzzle, gained)
+}
+
+// Whether this is `earlier`, with just what follows from `puzzle` using the answer of `feeder`.
+pub spec fn Spoilers.adds_link(self, earlier: Spoilers, puzzle: Str, feeder: Str) -> Bool {
+  identical(@seen, earlier.seen) and every above: PuzzleName {
+    every below: PuzzleName {
+      @shows(above, below)
+        == (earlier.shows(above, below)
+          or (earlier.shows(above, puzzle) and earlier.shows(feeder, below)))
+    }
+  }
 }
 
 // Adds `gained` to the answers that `puzzle` uses, and to those of every puzzle above it.
