@@ -1,7 +1,13 @@
 // Assigns volunteer solvers to draft puzzles, and keeps track of who knows too much. The caller
 // keeps the chat, the calendar and the clock, and reports what happens to a `Hunt`.
 
-part src/changes, src/groups, src/marks, src/reserves, proofs/reserves, proofs/restarts
+part src/changes
+part src/groups
+part src/marks
+part src/reserves
+part proofs/marks
+part proofs/reserves
+part proofs/restarts
 
 import bytes { Bytes }
 import crc
@@ -70,6 +76,10 @@ pub type Hunt {
   claim every method {
     every name, was in old @puzzles { @puzzles.get(name) is some(now) and now.includes(was) }
   }
+  // The tests' marks keep up with who saw what. So do a new hunt's, and a restarted one's.
+  claim every method {
+    if (old self).is_in_step() { @is_in_step() }
+  }
   // A refused call changes nothing.
   claim every method {
     if fails { identical(self, old self) }
@@ -77,7 +87,11 @@ pub type Hunt {
 
 Hunt is Bytes { is_saved = true }
 
-export fn Hunt.new() -> Hunt { Hunt {} }
+export fn Hunt.new() -> Hunt {
+  claim result.is_in_step()
+
+  Hunt {}
+}
 
 // Returns the whole hunt, for you to store. Store it before you send a group its puzzle, or a crash
 // could forget that they saw it.
@@ -141,6 +155,7 @@ export fn Hunt.link(edit self, puzzle: Str, feeder: Str) fails Problem {
   if not @puzzles.has(feeder) { fail :unknown_puzzle(feeder) }
   @spoilers.link(puzzle, feeder)
   recheck_tests(edit @puzzles, @spoilers)
+  proof link_keeps_step(old self, self, puzzle, feeder)
 }
 
 // Changes how a puzzle is tested. The tests that it has had are judged by the new policy.
@@ -225,6 +240,7 @@ export fn Hunt.report_spoiler(edit self, person: Str, puzzle: Str, seen_at: Mome
   if not @puzzles.has(puzzle) { fail :unknown_puzzle(puzzle) }
   @spoilers.expose(person, puzzle, seen_at)
   mark_related_tests(edit @puzzles, @spoilers, person, puzzle, seen_at)
+  proof spoiler_keeps_step(old self, self, person, puzzle, seen_at)
 }
 
 // Whether someone could still test a puzzle with fresh eyes.
@@ -237,10 +253,28 @@ export fn Hunt.is_fresh(self, person: Str, puzzle: Str) -> Bool fails Problem {
 
 // Says where a puzzle stands: whether it has passed, or needs a revision or another test.
 export fn Hunt.verdict(self, puzzle: Str) -> Verdict fails Problem {
+  claim succeeds == @puzzles.has(puzzle)
+  claim if succeeds { result == @puzzles[puzzle].verdict() }
   claim if succeeds and result is :passed { @puzzles[puzzle].has_required_solves() }
+  claim if succeeds and result is :passed and @is_in_step() { @has_fair_solves(puzzle) }
 
   found = @puzzles.get(puzzle) else fail :unknown_puzzle(puzzle)
   found.verdict()
+}
+
+// The spec's rule for passing, in terms of who saw what and when.
+spec fn Hunt.has_fair_solves(self, name: Str) -> Bool {
+  puzzle = @puzzles.get(name) else return false
+  solves = puzzle.tests.count(test => {
+    test.version == puzzle.version
+      and test.ending is some(ending)
+      and ending.outcome is :solved
+      and test.hints.size == 0
+      and not test.is_marked_by(ending.at)
+      and not knew_too_much(test, name, @spoilers, ending.at)
+  })
+
+  solves >= puzzle.policy.required_solves
 }
 
 // Starts the next test that can start now, if there is one. Call it until it returns none. The
@@ -258,7 +292,8 @@ export fn Hunt.form_group(edit self, now: Moment) -> Assignment? {
   }
 
   claim if result is some(group) {
-    @spoilers.adds_sightings((old self).spoilers, group.members, group.test.puzzle, now)
+    @started_test(group.members, group.test.puzzle, now, old self)
+      and group.test.number == (old @puzzles)[group.test.puzzle].tests.size
   }
 
   claim if result is none { identical(self, old self) }
@@ -280,6 +315,7 @@ export fn Hunt.form_group(edit self, now: Moment) -> Assignment? {
   puzzle.start_test(members, now)
   version = puzzle.version
   proof reserves_are_kept(old self, self, members, name)
+  proof group_keeps_step(old self, self, members, name, now)
   Assignment { test: TestId { puzzle: name, number }, version, members }
 }
 
@@ -384,6 +420,7 @@ export fn Hunt.report_hint(edit self, id: TestId, at: Moment) -> Verdict fails P
   }
 
   claim if succeeds { @puzzles[id.puzzle].tests[id.number].hints.has(at) }
+  claim if succeeds { result == @puzzles[id.puzzle].verdict() }
   claim if succeeds and result is :passed { @puzzles[id.puzzle].has_required_solves() }
 
   edit puzzle = @puzzles.get(id.puzzle) else fail :unknown_test(id)
@@ -395,6 +432,7 @@ export fn Hunt.report_hint(edit self, id: TestId, at: Moment) -> Verdict fails P
 // Records how a test ended, frees its members, and says where its puzzle now stands.
 export fn Hunt.report_result(edit self, id: TestId, outcome: Outcome, at: Moment) -> Verdict
     fails Problem {
+  claim if succeeds { result == @puzzles[id.puzzle].verdict() }
   claim if succeeds and result is :passed { @puzzles[id.puzzle].has_required_solves() }
   claim if succeeds {
     @changed_test(id, Test { ..(old self).test_at(id), ending: Ending { outcome, at } }, old self)

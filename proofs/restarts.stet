@@ -5,6 +5,43 @@ fn Hunt.restarted(self) -> Hunt fails Problem {
   // It has the same puzzles, tests, volunteers, sightings and links, in the same order.
   claim succeeds and bytes.is_copy<Hunt>(result, self)
   claim if succeeds { result.spoilers.includes(@spoilers) }
+  claim if succeeds and @is_in_step() { result.is_in_step() }
 
-  Hunt.restore(@save())
+  restored = Hunt.restore(@save())
+  proof copy_keeps_step(self, restored)
+  restored
+}
+
+proof fn copy_keeps_step(earlier: Hunt, later: Hunt) {
+  require bytes.is_copy<Hunt>(later, earlier)
+  claim if earlier.is_in_step() { later.is_in_step() }
+
+  if earlier.is_in_step() {
+    copy_has_same_spoilers(earlier.spoilers, later.spoilers)
+    prove later.links_only_known_puzzles()
+    prove every name, puzzle in later.puzzles {
+      every i, test in puzzle.tests { has_every_mark(test, name, later.spoilers) }
+    } by {
+      test_is_copied(earlier.puzzles[name].tests[i], test, name, earlier.spoilers, later.spoilers)
+    }
+  }
+}
+
+spec fn are_alike(earlier: Spoilers, later: Spoilers) -> Bool {
+  every a: Text {
+    every b: Text {
+      later.shows(a, b) == earlier.shows(a, b)
+        and later.first_seen(a, b) == earlier.first_seen(a, b)
+    }
+  }
+}
+
+proof fn copy_has_same_spoilers(earlier: Spoilers, later: Spoilers) {
+  require bytes.is_copy<Spoilers>(later, earlier)
+  claim are_alike(earlier, later)
+}
+
+proof fn test_is_copied(was: Test, test: Test, name: Str, earlier: Spoilers, later: Spoilers) {
+  require has_every_mark(was, name, earlier), keeps_mark(was, test), are_alike(earlier, later)
+  claim has_every_mark(test, name, later)
 }

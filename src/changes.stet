@@ -38,6 +38,23 @@ spec fn Hunt.changed_test(self, id: TestId, test: Test, earlier: Hunt) -> Bool {
     and @changed_only(id.puzzle, earlier)
 }
 
+// Whether this is `earlier`, after `members` began a test of the puzzle called `name`.
+spec fn Hunt.started_test(
+  self,
+  members: List<Person>,
+  name: Str,
+  at: Moment,
+  earlier: Hunt,
+) -> Bool {
+  was = earlier.puzzles.get(name) else return false
+  test = Test { version: was.version, members, started: at, stuck_since: at }
+  @puzzles.get(name) is some(now)
+    and now.is_made_of(was.policy, was.version, was.is_withdrawn, was.tests + [test])
+    and @keeps_other_puzzles(name, earlier)
+    and identical(@volunteers, earlier.volunteers)
+    and @spoilers.adds_sightings(earlier.spoilers, members, name, at)
+}
+
 // Whether this is `earlier`, apart from when `person` can test.
 spec fn Hunt.changed_only_volunteer(self, person: Str, earlier: Hunt) -> Bool {
   identical(@puzzles, earlier.puzzles)

@@ -4,6 +4,45 @@ part of fresheyes
 
 type Puzzles = Map<PuzzleName, Puzzle>
 
+// Whether each test is marked as spoiled from when any of its members first knew too much. Only
+// known puzzles may be linked, or adding a puzzle could spoil an earlier test.
+spec fn Hunt.is_in_step(self) -> Bool {
+  @links_only_known_puzzles() and every name, puzzle in @puzzles {
+    every test in puzzle.tests { has_every_mark(test, name, @spoilers) }
+  }
+}
+
+spec fn Hunt.links_only_known_puzzles(self) -> Bool {
+  every above: PuzzleName {
+    every below: PuzzleName {
+      if above != below and @spoilers.shows(above, below) {
+        @puzzles.has(above) and @puzzles.has(below)
+      }
+    }
+  }
+}
+
+spec fn has_every_mark(test: Test, name: Str, spoilers: Spoilers) -> Bool {
+  every time: Moment {
+    if knew_too_much(test, name, spoilers, time) { test.is_marked_by(time) }
+  }
+}
+
+// Whether, by `time`, a member of this test of the puzzle called `name` had seen a related puzzle,
+// or had seen this one before the test. Only a person's first sighting of a puzzle is kept, so a
+// spoiler for this one that came after the start is known only by the mark that it's proved to
+// leave.
+spec fn knew_too_much(test: Test, name: Str, spoilers: Spoilers, time: Moment) -> Bool {
+  any person in test.members {
+    any other: PuzzleName {
+      spoilers.share_an_answer(other, name)
+        and spoilers.first_seen(person, other) is some(at)
+        and at <= time
+        and (other != name or at < test.started)
+    }
+  }
+}
+
 // Marks the tests that `person` took of any puzzle that's related to `seen`.
 fn mark_related_tests(
   edit puzzles: Puzzles,

@@ -9,9 +9,9 @@ pub type PuzzleName = Text
 
 pub type Spoilers {
   // The answers that each puzzle uses, directly or through other puzzles.
-  pub readonly used: Map<PuzzleName, Set<PuzzleName>> = Map(),
+  used: Map<PuzzleName, Set<PuzzleName>> = Map(),
   // When each person first saw each puzzle, or its answer.
-  pub readonly seen: Map<Person, Map<PuzzleName, Moment>> = Map(),
+  seen: Map<Person, Map<PuzzleName, Moment>> = Map(),
 }
   // A puzzle gives away all that the puzzles under it do, however long the chain.
   // Without `keys()`, the prover can't see that a restored copy keeps this rule too.

@@ -1,0 +1,161 @@
+// Why each call that adds a sighting or a link keeps the tests' marks in step with them.
+part of fresheyes
+
+proof fn link_keeps_step(earlier: Hunt, later: Hunt, above: Str, feeder: Str) {
+  require earlier.puzzles.has(above), earlier.puzzles.has(feeder)
+  require later.spoilers.adds_link(earlier.spoilers, above, feeder)
+  require are_rechecked(later.puzzles, earlier.puzzles, later.spoilers)
+  claim if earlier.is_in_step() { later.is_in_step() }
+
+  if earlier.is_in_step() {
+    prove later.links_only_known_puzzles()
+    prove every name, puzzle in later.puzzles {
+      every i, test in puzzle.tests { has_every_mark(test, name, later.spoilers) }
+    } by {
+      test_is_rechecked(
+        earlier.puzzles[name].tests[i],
+        test,
+        name,
+        earlier.spoilers,
+        later.spoilers,
+      )
+    }
+  }
+}
+
+// The recheck covers the other puzzles, and a link changes nothing about the tested one itself.
+proof fn test_is_rechecked(was: Test, test: Test, name: Str, earlier: Spoilers, later: Spoilers) {
+  require has_every_mark(was, name, earlier), keeps_mark(was, test)
+  require every person in was.members {
+    later.first_seen(person, name) == earlier.first_seen(person, name)
+  }
+
+  require every person in test.members {
+    every at: Moment {
+      if later.saw_related_at(person, name, at) { test.is_marked_by(at) }
+    }
+  }
+
+  claim has_every_mark(test, name, later)
+
+  prove earlier.shows(name, name)
+  prove every person in test.members {
+    if earlier.first_seen(person, name) is some(at) and at < test.started {
+      knew_too_much(was, name, earlier, at)
+    }
+  }
+
+  prove every person in test.members {
+    every other: PuzzleName {
+      if other != name
+          and later.share_an_answer(other, name)
+          and later.first_seen(person, other) is some(at) {
+        later.saw_related_at(person, name, at)
+      }
+    }
+  }
+}
+
+spec fn keeps_mark(was: Test, test: Test) -> Bool {
+  test.members == was.members
+    and test.started == was.started
+    and if was.spoiled_at is some(at) { test.is_marked_by(at) }
+}
+
+proof fn spoiler_keeps_step(earlier: Hunt, later: Hunt, person: Str, seen: Str, at: Moment) {
+  require later.spoilers.adds_sightings(earlier.spoilers, [person], seen, at)
+  require are_marked(later.puzzles, earlier.puzzles, later.spoilers, person, seen, at)
+  claim if earlier.is_in_step() { later.is_in_step() }
+
+  if earlier.is_in_step() {
+    prove later.links_only_known_puzzles()
+    prove every name, puzzle in later.puzzles {
+      every i, test in puzzle.tests { has_every_mark(test, name, later.spoilers) }
+    } by {
+      test_allows_for(
+        earlier.puzzles[name].tests[i],
+        test,
+        name,
+        earlier.spoilers,
+        later.spoilers,
+        [person],
+        seen,
+        at,
+      )
+    }
+  }
+}
+
+proof fn group_keeps_step(
+  earlier: Hunt,
+  later: Hunt,
+  members: List<Person>,
+  seen: Str,
+  at: Moment,
+) {
+  require later.started_test(members, seen, at, earlier)
+  require every person in members { not earlier.spoilers.knows_too_much(person, seen) }
+  claim if earlier.is_in_step() { later.is_in_step() }
+
+  if earlier.is_in_step() {
+    prove later.links_only_known_puzzles()
+    prove every name, puzzle in later.puzzles {
+      every i, test in puzzle.tests { has_every_mark(test, name, later.spoilers) }
+    } by {
+      if i < earlier.puzzles[name].tests.size {
+        // Fresh people took no earlier test of a related puzzle.
+        prove every person in test.members { earlier.spoilers.has_seen(person, name) }
+        prove earlier.spoilers.share_an_answer(seen, name)
+          == earlier.spoilers.share_an_answer(name, seen)
+        test_allows_for(
+          earlier.puzzles[name].tests[i],
+          test,
+          name,
+          earlier.spoilers,
+          later.spoilers,
+          members,
+          seen,
+          at,
+        )
+      } else {
+        fresh_group_needs_no_mark(test, name, earlier.spoilers, later.spoilers)
+      }
+    }
+  }
+}
+
+proof fn fresh_group_needs_no_mark(test: Test, name: Str, earlier: Spoilers, later: Spoilers) {
+  require later.adds_sightings(earlier, test.members, name, test.started)
+  require every person in test.members { not earlier.knows_too_much(person, name) }
+  claim has_every_mark(test, name, later)
+}
+
+// New sightings leave a test in step, if it's marked for those that concern it.
+proof fn test_allows_for(
+  was: Test,
+  test: Test,
+  name: Str,
+  earlier: Spoilers,
+  later: Spoilers,
+  people: [Person],
+  seen: Str,
+  at: Moment,
+) {
+  require has_every_mark(was, name, earlier), keeps_mark(was, test)
+  require later.adds_sightings(earlier, people, seen, at)
+  require every person in test.members {
+    if people.has(person) and earlier.share_an_answer(seen, name) { test.is_marked_by(at) }
+  }
+
+  claim has_every_mark(test, name, later)
+
+  prove every person in test.members {
+    every other: PuzzleName {
+      if earlier.share_an_answer(other, name)
+          and earlier.first_seen(person, other) is some(time)
+          and (other != name or time < test.started) {
+        knew_too_much(was, name, earlier, time)
+      }
+    }
+  }
+}
