@@ -269,27 +269,60 @@ pub fn Puzzle.clean_solves(self) -> Int {
   @tests.count(test => test.version == @version and test.is_clean_solve())
 }
 
-// The spec's rule for passing, written apart from the code that decides it.
-pub spec fn Puzzle.has_required_solves(self) -> Bool {
-  solves = @tests.count(test => {
+// The spec's rule for passing. It and the rules below are written apart from the code that decides.
+pub spec fn Puzzle.has_required_solves(self) -> Bool { @solve_count() >= @policy.required_solves }
+
+spec fn Puzzle.solve_count(self) -> Int {
+  @tests.count(test => {
     test.version == @version
       and test.ending is some(ending)
       and ending.outcome is :solved
       and test.hints.size == 0
       and if test.spoiled_at is some(since) { since > ending.at }
   })
+}
 
-  solves >= @policy.required_solves
+spec fn Puzzle.has_mistake(self) -> Bool {
+  any test in @tests {
+    test.version == @version and test.ending is some(ending) and ending.outcome is :broken
+  }
+}
+
+spec fn Puzzle.is_sent_back(self) -> Bool {
+  setbacks = @tests.count(test => {
+    test.version == @version
+      and test.ending is some(ending)
+      and (ending.outcome is :gave_up or (ending.outcome is :solved and test.hints.size > 0))
+  })
+
+  @has_mistake() or (setbacks >= @policy.setbacks_before_revision and not @has_required_solves())
+}
+
+spec fn Puzzle.has_test_under_way(self) -> Bool {
+  any test in @tests { @could_count(test) }
+}
+
+// How many people it takes for the solves that are neither made nor under way, and the spare
+// groups.
+pub spec fn Puzzle.need(self) -> Int {
+  groups = @policy.required_solves + @policy.spare_groups
+  if @is_withdrawn { return 0 }
+  if @version == 0 or @is_sent_back() { return groups * @policy.group_size }
+  if @has_required_solves() { return 0 }
+  (groups - @solve_count() - Int(@has_test_under_way())) * @policy.group_size
 }
 
 // A draft is tested by one group at a time, so that a flaw costs only one group's fresh eyes.
 pub fn Puzzle.verdict(self) -> Verdict {
-  spec is_broken = any test in @tests {
-    test.version == @version and test.ending is some(ending) and ending.outcome is :broken
-  }
+  spec has_draft = @version > 0 and not @is_withdrawn
 
-  claim (result is :passed)
-    == (@version > 0 and @has_required_solves() and not is_broken and not @is_withdrawn)
+  claim (result is :passed) == (has_draft and @has_required_solves() and not @has_mistake())
+  claim (result is :needs_revision) == (has_draft and @is_sent_back())
+  claim (result is :withdrawn) == @is_withdrawn
+  claim (result is :needs_draft) == (@version == 0 and not @is_withdrawn)
+  claim if result is :being_tested | :needs_test {
+    (result is :being_tested) == @has_test_under_way()
+  }
 
   if @is_withdrawn { return :withdrawn }
   if @version == 0 { return :needs_draft }
@@ -307,6 +340,13 @@ pub fn Puzzle.verdict(self) -> Verdict {
 
 // How many more fresh people it takes to pass this puzzle, with its spare groups.
 pub fn Puzzle.people_needed(self) -> Size {
+  claim result == @need()
+
+  // A puzzle that's waiting for a group is never said to need less than one.
+  claim if @verdict() is :needs_draft | :needs_test | :needs_revision {
+    result >= @policy.group_size
+  }
+
   required = Int(@policy.required_solves)
   solves_to_start = match @verdict() {
     :passed | :withdrawn => return 0

@@ -34,6 +34,8 @@ pub fn Spoilers.shows(self, puzzle: Str, answer: Str) -> Bool {
 
 // Whether `puzzle` uses another puzzle's answer.
 pub fn Spoilers.is_final(self, puzzle: Str) -> Bool {
+  claim result == any answer: PuzzleName { answer != puzzle and @shows(puzzle, answer) }
+
   @used.get(puzzle) is some(answers) and answers.any(answer => answer != puzzle)
 }
 
