@@ -307,6 +307,14 @@ export fn Hunt.form_group(edit self, now: Moment) -> Assignment? {
     }
   }
 
+  // It also keeps room for the related finals.
+  claim if result is some(group) {
+    finals = (old self).finals_besides(group.test.puzzle)
+    every final in finals {
+      @fresh_count(final) >= min((old self).fresh_count(final), (old self).held_for(final, finals))
+    }
+  }
+
   (name, members) = try @next_group(now)
   @spoilers.expose_all(members, name, now)
 

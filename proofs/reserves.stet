@@ -11,13 +11,34 @@ proof fn reserves_are_kept(earlier: Hunt, later: Hunt, members: [Person], name: 
     }
   }
 
+  claim every final in earlier.finals_besides(name) {
+    later.fresh_count(final)
+      >= min(earlier.fresh_count(final), earlier.held_for(final, earlier.finals_besides(name)))
+  } by {
+    loses_only_members(earlier, later, members, name, final)
+  }
+
   claim every final, other in earlier.puzzles {
     if final != name and earlier.spoilers.is_final(final) {
       later.fresh_count(final) >= min(earlier.fresh_count(final), other.people_needed())
     }
   } by {
     loses_only_members(earlier, later, members, name, final)
+    holds_own_need(earlier, final, earlier.finals_besides(name))
+    prove if other.need() > 0 and final != name and earlier.spoilers.is_final(final) {
+      earlier.finals_besides(name).has(final)
+    }
   }
+}
+
+proof fn holds_own_need(hunt: Hunt, final: Str, finals: [PuzzleName]) {
+  require every other in finals { hunt.need_of(other) > 0 }
+  claim hunt.held_for(final, finals) >= 0
+  claim if finals.has(final) { hunt.held_for(final, finals) >= hunt.need_of(final) }
+
+  prove hunt.spoilers.shows(final, final) and hunt.leaves_room_for(final, final)
+
+  if finals.size > 0 { holds_own_need(hunt, final, finals[..finals.size - 1]) }
 }
 
 proof fn loses_only_members(earlier: Hunt, later: Hunt, members: [Person], name: Str, final: Str) {

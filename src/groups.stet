@@ -22,7 +22,7 @@ fn Hunt.group_for(self, name: Str, busy: Set<Person>, needs: [Need], now: Moment
     if @is_testing(person) { busy.has(person) }
   }
 
-  proved require @lists_every_final(needs)
+  proved require @are_needs_of(needs, @unfinished_finals())
   claim if result is some(members) { @may_test(members, name, now) }
   claim if result is some(members) { @can_spare(members, name) }
 

@@ -14,12 +14,42 @@ pub data Reserve {
 // Lists the finals that people are held back for. If one is short, tests that would make it shorter
 // wait until you find more volunteers, or ask less of it with `set_policy`.
 export fn Hunt.reserves(self) -> List<Reserve> {
+  claim result.map(reserve => reserve.puzzle) == @unfinished_finals()
+  claim every reserve in result {
+    reserve.fresh == @fresh_count(reserve.puzzle)
+      and reserve.needed == @held_for(reserve.puzzle, @unfinished_finals())
+  }
+
   needs = @needs()
   needs.map(need => Reserve {
     puzzle: need.final,
     fresh: @fresh_count(need.final),
     needed: @demand(need.final, needs),
   })
+}
+
+spec fn Hunt.need_of(self, name: Str) -> Int {
+  if @puzzles.get(name) is some(puzzle) and @spoilers.is_final(name) { puzzle.need() } else { 0 }
+}
+
+spec fn Hunt.unfinished_finals(self) -> [PuzzleName] {
+  @puzzles.keys().filter(name => @need_of(name) > 0)
+}
+
+// A final leaves room for each related final that isn't under it, which includes itself.
+spec fn Hunt.leaves_room_for(self, final: Str, other: Str) -> Bool {
+  @spoilers.share_an_answer(other, final)
+    and (@spoilers.shows(other, final) or not @spoilers.shows(final, other))
+}
+
+// How many people are held back for `final`, and for those of `finals` that it leaves room for.
+spec fn Hunt.held_for(self, final: Str, finals: [PuzzleName]) -> Int {
+  finals.sum(other => if @leaves_room_for(final, other) { @need_of(other) } else { 0 })
+}
+
+// The finals that a test of the puzzle called `name` mustn't take people from.
+spec fn Hunt.finals_besides(self, name: Str) -> [PuzzleName] {
+  @unfinished_finals().filter(final => final != name)
 }
 
 // How many more people a final will take.
@@ -30,10 +60,15 @@ data Quota { final: PuzzleName, spare: Size }
 
 // Returns the need of each unfinished final.
 fn Hunt.needs(self) -> List<Need> {
-  claim @lists_every_final(result)
+  claim @are_needs_of(result, @unfinished_finals())
 
   var needs = List<Need>()
   for name, puzzle in @puzzles {
+    invariant @are_needs_of(
+      needs,
+      @puzzles.keys()[..@puzzles.size - _rest.size()].filter(done => @need_of(done) > 0),
+    )
+
     if not @spoilers.is_final(name) { continue }
 
     people = puzzle.people_needed()
@@ -43,25 +78,24 @@ fn Hunt.needs(self) -> List<Need> {
   needs
 }
 
-spec fn Hunt.lists_every_final(self, needs: [Need]) -> Bool {
-  every name, puzzle in @puzzles {
-    if @spoilers.is_final(name) and puzzle.people_needed() > 0 {
-      any need in needs { need.final == name and need.people == puzzle.people_needed() }
-    }
-  }
+spec fn Hunt.are_needs_of(self, needs: [Need], finals: [PuzzleName]) -> Bool {
+  needs.map(need => need.final) == finals
+    and every need in needs { need.people == @need_of(need.final) }
 }
 
 // Returns the quotas on a group for the puzzle called `name`. Its own need isn't held against it.
 fn Hunt.quotas(self, name: Str, needs: [Need]) -> List<Quota> {
-  claim every need in needs {
-    if need.final != name and @spoilers.are_related(name, need.final) {
+  proved require @are_needs_of(needs, @unfinished_finals())
+  claim every final in @finals_besides(name) {
+    if @spoilers.share_an_answer(name, final) {
       any quota in result {
-        quota.final == need.final and quota.spare <= max(@fresh_count(need.final) - need.people, 0)
+        quota.final == final and quota.spare == @spare_of(final, name)
       }
     }
   }
 
   others = needs.filter(need => need.final != name)
+  prove @are_needs_of(others, @finals_besides(name))
   related = others.filter(need => @spoilers.are_related(name, need.final))
   related.map(need => Quota {
     final: need.final,
@@ -74,18 +108,21 @@ fn Hunt.is_within(self, group: [Person], quotas: [Quota]) -> Bool {
 }
 
 fn Hunt.fresh_count(self, name: Str) -> Size {
+  claim result == @volunteers.keys().count(person => not @spoilers.knows_too_much(person, name))
+
   @volunteers.keys().count(person => @spoilers.is_fresh(person, name))
 }
 
 // Adds up those of `needs` that would use up the people held for `final`, including its own. A
 // final that's under it is left out, since that one's reserve already leaves room for this one's.
 fn Hunt.demand(self, final: Str, needs: [Need]) -> Size {
-  claim every need in needs {
-    if need.final == final { result >= need.people }
-  }
+  proved require every need in needs { need.people == @need_of(need.final) }
+  claim result == @held_for(final, needs.map(need => need.final))
 
   var total: Size = 0
-  for need in needs {
+  for done, need in needs {
+    invariant total == @held_for(final, needs[..done].map(it => it.final))
+
     other = need.final
     is_under = @spoilers.shows(final, other) and not @spoilers.shows(other, final)
     if is_under or not @spoilers.are_related(other, final) { continue }
@@ -96,15 +133,16 @@ fn Hunt.demand(self, final: Str, needs: [Need]) -> Size {
   total
 }
 
+// How many of the people who are fresh for `final` a test of the puzzle called `name` may take.
+spec fn Hunt.spare_of(self, final: Str, name: Str) -> Int {
+  max(@fresh_count(final) - @held_for(final, @finals_besides(name)), 0)
+}
+
 // Whether putting `members` on the puzzle called `name` takes nobody whom another final needs.
 spec fn Hunt.can_spare(self, members: [Person], name: Str) -> Bool {
-  every final, puzzle in @puzzles {
-    if final != name
-        and @spoilers.is_final(final)
-        and @spoilers.share_an_answer(name, final)
-        and puzzle.people_needed() > 0 {
-      members.count(person => @spoilers.is_fresh(person, final))
-        <= max(@fresh_count(final) - puzzle.people_needed(), 0)
+  every final in @finals_besides(name) {
+    if @spoilers.share_an_answer(name, final) {
+      members.count(person => @spoilers.is_fresh(person, final)) <= @spare_of(final, name)
     }
   }
 }
