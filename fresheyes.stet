@@ -296,7 +296,13 @@ export fn Hunt.form_group(edit self, now: Moment) -> Assignment? {
       and group.test.number == (old @puzzles)[group.test.puzzle].tests.size
   }
 
+  claim if result is some(group) { (old @puzzles)[group.test.puzzle].verdict() is :needs_test }
   claim if result is none { identical(self, old self) }
+
+  // A test waits only for people, or for the sake of a final.
+  claim if result is none {
+    every name, _ in @puzzles { not @is_ready(name, now) }
+  }
 
   // Every other final keeps the people that it needs, or all that it has if it's already short.
   claim if result is some(group) {
@@ -331,12 +337,25 @@ export fn Hunt.form_group(edit self, now: Moment) -> Assignment? {
 spec fn Hunt.may_test(self, members: [Person], name: Str, now: Moment) -> Bool {
   puzzle = @puzzles.get(name) else return false
   members.size == puzzle.policy.group_size and every i, person in members {
-    not members[..i].has(person)
-      and not @spoilers.knows_too_much(person, name)
-      and not @is_testing(person)
-      and @volunteers.get(person) is some(:free_until(until))
-      and until - now >= 1m * puzzle.policy.session_minutes
+    not members[..i].has(person) and @may_join(person, name, now)
   }
+}
+
+spec fn Hunt.may_join(self, person: Str, name: Str, now: Moment) -> Bool {
+  puzzle = @puzzles.get(name) else return false
+  not @spoilers.knows_too_much(person, name)
+    and not @is_testing(person)
+    and @volunteers.get(person) is some(:free_until(until))
+    and until - now >= 1m * puzzle.policy.session_minutes
+}
+
+// Whether a puzzle needs a test, has the people for one, and is related to no other unfinished
+// final.
+spec fn Hunt.is_ready(self, name: Str, now: Moment) -> Bool {
+  puzzle = @puzzles.get(name) else return false
+  puzzle.verdict() is :needs_test
+    and @volunteers.keys().count(person => @may_join(person, name, now)) >= puzzle.policy.group_size
+    and every final in @finals_besides(name) { not @spoilers.share_an_answer(name, final) }
 }
 
 spec fn Hunt.is_testing(self, person: Str) -> Bool {

@@ -65,10 +65,7 @@ proof fn loses_only_members(earlier: Hunt, later: Hunt, members: [Person], name:
 
 // Leaving some people out of a count lowers it by no more than the count of those people.
 proof fn count_without(people: [Person], gone: [Person], counts: fn(Person) -> Bool) {
-  require every i in 0..people.size {
-    every j in 0..i { people[i] != people[j] }
-  }
-
+  require are_distinct(people)
   claim people.count(person => counts(person) and not gone.has(person))
     >= people.count(counts) - gone.count(counts)
 

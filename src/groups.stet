@@ -3,7 +3,13 @@ part of fresheyes
 
 fn Hunt.next_group(self, now: Moment) -> (PuzzleName, List<Person>)? {
   claim if result is some((name, members)) {
-    @may_test(members, name, now) and @can_spare(members, name)
+    @may_test(members, name, now)
+      and @can_spare(members, name)
+      and @puzzles[name].verdict() is :needs_test
+  }
+
+  claim if result is none {
+    every name, _ in @puzzles { not @is_ready(name, now) }
   }
 
   busy = @busy_people()
@@ -18,13 +24,12 @@ fn Hunt.next_group(self, now: Moment) -> (PuzzleName, List<Person>)? {
 }
 
 fn Hunt.group_for(self, name: Str, busy: Set<Person>, needs: [Need], now: Moment) -> List<Person>? {
-  proved require every person: Person {
-    if @is_testing(person) { busy.has(person) }
-  }
-
+  proved require every person: Person { busy.has(person) == @is_testing(person) }
   proved require @are_needs_of(needs, @unfinished_finals())
   claim if result is some(members) { @may_test(members, name, now) }
   claim if result is some(members) { @can_spare(members, name) }
+  claim if result is not none { @puzzles[name].verdict() is :needs_test }
+  claim if @is_ready(name, now) { result is not none }
 
   puzzle = try @puzzles.get(name)
   if puzzle.verdict() is not :needs_test { return none }
@@ -32,6 +37,9 @@ fn Hunt.group_for(self, name: Str, busy: Set<Person>, needs: [Need], now: Moment
   session = 1m * puzzle.policy.session_minutes
   var candidates = List<Person>()
   for person, availability in @volunteers {
+    invariant candidates == @volunteers.keys()[..@volunteers.size - _rest.size()]
+      .filter(done => @may_join(done, name, now))
+
     is_free = availability is :free_until(until) and until - now >= session
     if is_free and not busy.has(person) and @spoilers.is_fresh(person, name) {
       candidates.push(person)
@@ -43,10 +51,16 @@ fn Hunt.group_for(self, name: Str, busy: Set<Person>, needs: [Need], now: Moment
   // Those whom the finals have already lost go first, which saves unspoiled people for later. Then
   // come those who have seen least, which shares the work around.
   quotas = @quotas(name, needs)
+  prove if quotas.first() is some(quota) {
+    @finals_besides(name).has(quota.final) and not @is_ready(name, now)
+  }
+
+  prove are_distinct(candidates)
   candidates.sort_by(person => {
     (quotas.count(quota => @spoilers.is_fresh(person, quota.final)), @spoilers.seen_count(person))
   })
 
+  prove are_distinct(candidates)
   @first_spare(candidates, puzzle.policy.group_size, quotas)
 }
 
@@ -58,8 +72,16 @@ fn Hunt.first_spare(self, candidates: [Person], size: Size, quotas: [Quota]) -> 
       and every i, person in group { candidates.has(person) and not group[..i].has(person) }
   }
 
+  claim if quotas.is_empty() and candidates.size >= size and are_distinct(candidates) {
+    result is not none
+  }
+
   var group = List<Person>()
-  for person in candidates {
+  for done, person in candidates {
+    invariant if quotas.is_empty() and are_distinct(candidates) {
+      group == candidates[..done] and done <= size
+    }
+
     if group.size == size { break }
     if group.has(person) { continue }
 
@@ -70,10 +92,14 @@ fn Hunt.first_spare(self, candidates: [Person], size: Size, quotas: [Quota]) -> 
   if group.size == size { group } else { none }
 }
 
-fn Hunt.busy_people(self) -> Set<Person> {
-  claim every person: Person {
-    if @is_testing(person) { result.has(person) }
+spec fn are_distinct(people: [Person]) -> Bool {
+  every i in 0..people.size {
+    every j in 0..i { people[i] != people[j] }
   }
+}
+
+fn Hunt.busy_people(self) -> Set<Person> {
+  claim every person: Person { result.has(person) == @is_testing(person) }
 
   var busy = Set<Person>()
   for _, puzzle in @puzzles { puzzle.add_current_testers(edit busy) }

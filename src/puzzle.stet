@@ -199,11 +199,10 @@ pub spec fn Puzzle.is_marked_from(self, earlier: Puzzle, person: Str, at: Moment
 
 // Adds the members of this puzzle's running tests to `people`.
 pub fn Puzzle.add_current_testers(self, edit people: Set<Person>) {
-  claim every person in old people { people.has(person) }
-  claim every test in @tests {
-    if test.is_running() {
-      every person in test.members { people.has(person) }
-    }
+  claim every person: Person {
+    people.has(person)
+      == ((old people).has(person)
+        or any test in @tests { test.ending is none and test.members.has(person) })
   }
 
   for test in @tests {

@@ -94,6 +94,10 @@ fn Hunt.quotas(self, name: Str, needs: [Need]) -> List<Quota> {
     }
   }
 
+  claim every quota in result {
+    @finals_besides(name).has(quota.final) and @spoilers.share_an_answer(name, quota.final)
+  }
+
   others = needs.filter(need => need.final != name)
   prove @are_needs_of(others, @finals_besides(name))
   related = others.filter(need => @spoilers.are_related(name, need.final))
