@@ -118,9 +118,12 @@ test "a report that makes no sense is refused" {
   expect hunt.verdict("mace") fails :unknown_puzzle("mace")
 
   id = TestId { puzzle: "maze", number: 0 }
-  expect hunt.report_result(id, :solved, noon) fails :unknown_test(_)
-  expect hunt.report_hint(id, noon) fails :unknown_test(_)
-  expect hunt.report_progress(id, noon) fails :unknown_test(_)
+  for unknown in [id, TestId { puzzle: "mace", number: 0 }] {
+    expect hunt.report_result(unknown, :solved, noon) fails :unknown_test(_)
+    expect hunt.report_hint(unknown, noon) fails :unknown_test(_)
+    expect hunt.report_progress(unknown, noon) fails :unknown_test(_)
+  }
+
   expect hunt.next() == "maze: ann bo"
   expect hunt.report_result(id, :solved, noon - 1s) fails :ends_before_start(_)
   expect hunt.report_result(id, :solved, noon) == :needs_test

@@ -9,7 +9,11 @@ fn drafted(policy: Policy = Policy {}) -> Puzzle {
 // Starts a test by someone new at noon, and returns its number.
 fn Puzzle.start(edit self) -> Size {
   number = @tests.size
-  @start_test(["solver {number}"], noon)
+  testers = @tests.flat_map(test => test.members)
+  var person = "solver {number}"
+  while testers.has(person) { person += "'" }
+
+  @start_test([person], noon)
   number
 }
 
