@@ -396,10 +396,6 @@ export fn Hunt.running_tests(self, now: Moment) -> List<RunningTest> {
         done.has(listed) or (listed.group.test.puzzle == name and listed.group.test.number < number)
       }
 
-      invariant every i, listed in running {
-        every j in 0..i { running[j].group.test != listed.group.test }
-      }
-
       if not test.is_running() { continue }
 
       id = TestId { puzzle: name, number }

@@ -8,7 +8,6 @@ proof fn link_keeps_step(earlier: Hunt, later: Hunt, above: Str, feeder: Str) {
   claim if earlier.is_in_step() { later.is_in_step() }
 
   if earlier.is_in_step() {
-    prove later.links_only_known_puzzles()
     prove every name, puzzle in later.puzzles {
       every i, test in puzzle.tests { has_every_mark(test, name, later.spoilers) }
     } by {
@@ -68,7 +67,6 @@ proof fn spoiler_keeps_step(earlier: Hunt, later: Hunt, person: Str, seen: Str, 
   claim if earlier.is_in_step() { later.is_in_step() }
 
   if earlier.is_in_step() {
-    prove later.links_only_known_puzzles()
     prove every name, puzzle in later.puzzles {
       every i, test in puzzle.tests { has_every_mark(test, name, later.spoilers) }
     } by {
@@ -98,15 +96,12 @@ proof fn group_keeps_step(
   claim if earlier.is_in_step() { later.is_in_step() }
 
   if earlier.is_in_step() {
-    prove later.links_only_known_puzzles()
     prove every name, puzzle in later.puzzles {
       every i, test in puzzle.tests { has_every_mark(test, name, later.spoilers) }
     } by {
       if i < earlier.puzzles[name].tests.size {
         // Fresh people took no earlier test of a related puzzle.
         prove every person in test.members { earlier.spoilers.has_seen(person, name) }
-        prove earlier.spoilers.share_an_answer(seen, name)
-          == earlier.spoilers.share_an_answer(name, seen)
         test_allows_for(
           earlier.puzzles[name].tests[i],
           test,

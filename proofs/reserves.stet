@@ -36,8 +36,6 @@ proof fn holds_own_need(hunt: Hunt, final: Str, finals: [PuzzleName]) {
   claim hunt.held_for(final, finals) >= 0
   claim if finals.has(final) { hunt.held_for(final, finals) >= hunt.need_of(final) }
 
-  prove hunt.spoilers.shows(final, final) and hunt.leaves_room_for(final, final)
-
   if finals.size > 0 { holds_own_need(hunt, final, finals[..finals.size - 1]) }
 }
 

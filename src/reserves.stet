@@ -124,9 +124,7 @@ fn Hunt.demand(self, final: Str, needs: [Need]) -> Size {
   claim result == @held_for(final, needs.map(need => need.final))
 
   var total: Size = 0
-  for done, need in needs {
-    invariant total == @held_for(final, needs[..done].map(it => it.final))
-
+  for need in needs {
     other = need.final
     is_under = @spoilers.shows(final, other) and not @spoilers.shows(other, final)
     if is_under or not @spoilers.are_related(other, final) { continue }
