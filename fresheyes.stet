@@ -88,7 +88,11 @@ pub type Hunt {
 Hunt is Bytes { is_saved = true }
 
 export fn Hunt.new() -> Hunt {
-  claim result.is_in_step()
+  claim result.puzzles.is_empty() and result.volunteers.is_empty() and result.is_in_step()
+  claim every puzzle: PuzzleName {
+    (every person: Person { not result.spoilers.has_seen(person, puzzle) })
+      and every answer: PuzzleName { result.spoilers.shows(puzzle, answer) == (answer == puzzle) }
+  }
 
   Hunt {}
 }
@@ -245,6 +249,7 @@ export fn Hunt.report_spoiler(edit self, person: Str, puzzle: Str, seen_at: Mome
 
 // Whether someone could still test a puzzle with fresh eyes.
 export fn Hunt.is_fresh(self, person: Str, puzzle: Str) -> Bool fails Problem {
+  claim succeeds == @puzzles.has(puzzle)
   claim if succeeds { result == not @spoilers.knows_too_much(person, puzzle) }
 
   if not @puzzles.has(puzzle) { fail :unknown_puzzle(puzzle) }
