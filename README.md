@@ -52,13 +52,20 @@ hosts/rust is a small caller, which turns the library's decisions into chat. To 
 Those numbers are the defaults of each puzzle's `Policy`. If one answer affects three or more finals that aren't stacked one on another, and they have almost nobody to spare, a test may wait although some group would have fitted.
 
 ## What's proved
-- Nobody is put in a group who has been recorded as seeing that puzzle or a related one. Authors, spoilers and group members are all recorded.
-- No call on a hunt forgets a sighting, a link, a test, a hint or a result.
-- A draft has passed only if its current version has the required number of solves that had no hint, and that no reported spoiler undid. No two groups on a puzzle have a member in common.
-- A group has the size that was asked for, and its members are free for a session and in no other running test.
-- Forming a group leaves every other final at least the fresh volunteers that it needs, or all that it had if it was already short. Telling which puzzles are finals, working out how many each needs, and leaving room for related finals are only tested.
-- A test that can still count is put up for a hint exactly when it's stuck and has hints left. Telling whether it can still count, and listing it in `running_tests`, are only tested.
+These hold for every hunt that began with `Hunt::new`, through any calls and restarts.
 
-The rest is only tested, mostly against a plain model: that a group is formed when one can be, who goes first, the call for a revision, what a late link undoes, and that a restored hunt is the one that was saved. A save's checksum and rules are checked each time it's restored.
+- **Fresh eyes.** Nobody is put in a group who has been recorded as seeing that puzzle or a related one. Authors, spoilers and group members are all recorded, each with their earliest time, and nobody else is.
+- **Passing.** A draft has passed only if its current version has the required number of solves with no hint, by groups in which nobody knew too much by the time the test ended. That holds however late a hint, a spoiler or a link is reported, and a spoiler or a link undoes no other solve. No two groups on a puzzle have a member in common. The other verdicts, such as the call for a revision, follow the rules above too.
+- **Groups.** A group is formed only for a draft that needs a test. It has the size that was asked for, and its members are free for a session and in no other running test. `form_group` never returns `None` while such a draft has enough of those people and is related to no other unfinished final.
+- **Holding back.** Forming a group leaves every other final the fresh volunteers that it needs, with room for the related finals, or all that it had if it was already short. That covers which puzzles are finals and how many each needs, and `reserves` reports just those finals, with the right counts.
+- **Hints.** `running_tests` lists each test that has no result, once. It says to give a hint exactly when the test can still count, is stuck and has hints left, and its other advice follows the rules too. Being stuck is timed from the latest of the test's start, progress and hints, in whatever order they're reported.
+- **Reports.** A call that's refused changes nothing, and one that's accepted changes only what it's about. No call forgets a sighting, a link, a test, a hint or a result.
+- **Restarts.** `restore` accepts what `save` returned, and gives back the same puzzles, tests, volunteers, sightings and links.
+
+The proofs stop at the library's edge. They know only what your service reports, and can't make it store a save before it shows a group its puzzle. They're about calls that return, so they don't cover running out of memory.
+
+**Only tested,** mostly against a plain model: that a group is found when a related final is unfinished, which puzzle and which people go first, which `Problem` a refusal gives, that a hunt with just enough people can finish, that an earlier build's save is read, that a damaged save is refused, and the Rust caller.
+
+**Checked at run time:** the numbers in a `Policy` that Rust passes in, and on each `restore`, the checksum and the rules that testers have seen their puzzles, that groups share nobody and that chains of links are complete. A restore doesn't judge the tests against the sightings again, so don't edit a save.
 
 The tests in hosts/rust include a hunt of 1,000 volunteers and 481 puzzles. Its 1,166 tests are scheduled in under half a second, and a call that finds everyone held back takes 50 ms.
