@@ -294,6 +294,32 @@ test "a reserve covers the solves to come and the spare groups" {
   expect hunt.reserves() == [Reserve { puzzle: "final", fresh: 2, needed: 6 }]
 }
 
+test "a final keeps people for the solve that a hinted group can no longer make" {
+  var hunt = hunt_with("ann bo cy di")
+  hunt.add_draft("maze")
+  hunt.add_final("final", "maze")
+  _ = hunt.submit_draft("final")
+  expect hunt.next() == "final: ann bo"
+
+  _ = hunt.report_hint(TestId { puzzle: "final", number: 0 }, noon)
+  expect hunt.next() == "nobody"
+  expect hunt.finish("final", 0) == :needs_test and hunt.next() == "final: cy di"
+}
+
+test "a final keeps people for the revision that a hinted group will lead to" {
+  var hunt = hunt_with("ann bo cy di ed flo gus hal")
+  hunt.add_draft("maze")
+  hunt.add_final("final", "maze", Policy { ..pairs, spare_groups: 0, setbacks_before_revision: 1 })
+  _ = hunt.submit_draft("final")
+  expect hunt.next() == "final: ann bo" and hunt.finish("final", 0) == :needs_test
+  expect hunt.next() == "final: cy di"
+
+  _ = hunt.report_hint(TestId { puzzle: "final", number: 1 }, noon)
+  expect hunt.next() == "nobody"
+  expect hunt.finish("final", 1) == :needs_revision
+  expect hunt.reserves() == [Reserve { puzzle: "final", fresh: 4, needed: 4 }]
+}
+
 test "a final that's short holds up its feeders, until the editors act" {
   var hunt = hunt_with("ann bo cy di")
   hunt.add_draft("maze")
