@@ -466,6 +466,9 @@ export fn Hunt.report_result(edit self, id: TestId, outcome: Outcome, at: Moment
     @changed_test(id, Test { ..(old self).test_at(id), ending: Ending { outcome, at } }, old self)
   }
 
+  // A reserve counts only on what can still happen, so a solve never leaves a final needing more.
+  claim if succeeds and outcome is :solved { @need_of(id.puzzle) <= (old self).need_of(id.puzzle) }
+
   claim succeeds
     == ((old self).has_test(id)
       and (old self).test_at(id).ending is none
