@@ -24,6 +24,7 @@
 - A test's first result stands. A second is refused, and so is one that's dated before the start.
 - Changing a policy judges the existing tests again, so it can pass a draft or take a pass back.
 - A withdrawn puzzle isn't tested and holds nobody back, until it gets a new draft.
+- If a hinted group's setback will send a final back, people are held for the whole revision from the time of the hint.
 - Volunteers who are away, or whose free time has run out, count toward a reserve. Those who have been removed don't.
 - Finals are staffed first, and then other puzzles, each in the order they were added. A final doesn't wait for its feeders to pass, and holds nobody back once it has passed.
 - A group takes first those whom the fewest related finals could still use, then those who have seen the fewest puzzles, then those who volunteered earliest.

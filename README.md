@@ -47,7 +47,7 @@ hosts/rust is a small caller, which turns the library's decisions into chat. To 
 - **Fresh eyes.** Seeing a puzzle gives away its answer, and every answer that it uses, through any chain of links. Two puzzles are *related* if they give away an answer in common, and whoever has seen one isn't fresh for the other.
 - **Passing.** A puzzle has one group at a time, of 3 people who are free for 60 minutes. A draft passes after 2 solves with no hint and no spoiler. It needs a revision after 2 setbacks (giving up, or solving with a hint), or once a group finds a mistake.
 - **Hints.** A group is due a hint after 20 minutes without progress or a hint. If it's still stuck after 2 hints, it should give up.
-- **Holding back.** A *final* is any puzzle that uses another's answer. Until it passes, it needs enough fresh volunteers for its remaining solves and 2 spare groups. It also leaves room for each related final that isn't under it. A test that would take any of those people waits, and `reserves` shows which finals are short.
+- **Holding back.** A *final* is any puzzle that uses another's answer. Until it passes, it needs enough fresh volunteers for its remaining solves and 2 spare groups. A group that's testing it stands for one of those solves, until it gets a hint. It also leaves room for each related final that isn't under it. A test that would take any of those people waits, and `reserves` shows which finals are short.
 
 Those numbers are the defaults of each puzzle's `Policy`. If one answer affects three or more finals that aren't stacked one on another, and they have almost nobody to spare, a test may wait although some group would have fitted.
 
@@ -57,7 +57,7 @@ These hold for every hunt that began with `Hunt::new`, through any calls and res
 - **Fresh eyes.** Nobody is put in a group who has been recorded as seeing that puzzle or a related one. Authors, spoilers and group members are all recorded, each with their earliest time, and nobody else is.
 - **Passing.** A draft has passed only if its current version has the required number of solves with no hint, by groups in which nobody knew too much by the time the test ended. That holds however late a hint, a spoiler or a link is reported, and a spoiler or a link undoes no other solve. No two groups on a puzzle have a member in common. The other verdicts, such as the call for a revision, follow the rules above too.
 - **Groups.** A group is formed only for a draft that needs a test. It has the size that was asked for, and its members are free for a session and in no other running test. `form_group` never returns `None` while such a draft has enough of those people and is related to no other unfinished final.
-- **Holding back.** Forming a group leaves every other final the fresh volunteers that it needs, with room for the related finals, or all that it had if it was already short. That covers which puzzles are finals and how many each needs, and `reserves` reports just those finals, with the right counts.
+- **Holding back.** Forming a group leaves every other final the fresh volunteers that it needs, with room for the related finals, or all that it had if it was already short. That covers which puzzles are finals and how many each needs, and `reserves` reports just those finals, with the right counts. A solve never leaves a final needing more people than it did.
 - **Hints.** `running_tests` lists each test that has no result, once. It says to give a hint exactly when the test can still count, is stuck and has hints left, and its other advice follows the rules too. Being stuck is timed from the latest of the test's start, progress and hints, in whatever order they're reported.
 - **Reports.** A call that's refused changes nothing, and one that's accepted changes only what it's about. No call forgets a sighting, a link, a test, a hint or a result.
 - **Restarts.** `restore` accepts what `save` returned, and gives back the same puzzles, tests, volunteers, sightings and links.

@@ -232,6 +232,9 @@ fn Test.is_setback(self) -> Bool {
   @ended_as(:gave_up) or (@ended_as(:solved) and not @hints.is_empty())
 }
 
+// A hinted group is in for a setback, whether it goes on to solve the puzzle or gives up.
+fn Test.is_setback_to_come(self) -> Bool { @is_running() and not @hints.is_empty() }
+
 // Whether a test's result could still matter.
 fn Puzzle.is_live(self, test: Test) -> Bool {
   test.is_running() and test.version == @version and not test.is_spoiled() and not @is_withdrawn
@@ -301,14 +304,30 @@ spec fn Puzzle.has_test_under_way(self) -> Bool {
   any test in @tests { @could_count(test) }
 }
 
+spec fn Puzzle.has_solve_under_way(self) -> Bool {
+  any test in @tests { @could_count(test) and test.hints.size == 0 }
+}
+
+// The setbacks that the draft will have had, once its hinted groups have finished.
+spec fn Puzzle.setbacks_in_sight(self) -> Int {
+  @tests.count(test => {
+    test.version == @version and match test.ending {
+      some(ending) =>
+        ending.outcome is :gave_up or (ending.outcome is :solved and test.hints.size > 0)
+      none => test.hints.size > 0
+    }
+  })
+}
+
 // How many people it takes for the solves that are neither made nor under way, and the spare
 // groups.
 pub spec fn Puzzle.need(self) -> Int {
   groups = @policy.required_solves + @policy.spare_groups
   if @is_withdrawn { return 0 }
-  if @version == 0 or @is_sent_back() { return groups * @policy.group_size }
+  if @version == 0 or @has_mistake() { return groups * @policy.group_size }
   if @has_required_solves() { return 0 }
-  (groups - @solve_count() - Int(@has_test_under_way())) * @policy.group_size
+  if @setbacks_in_sight() >= @policy.setbacks_before_revision { return groups * @policy.group_size }
+  (groups - @solve_count() - Int(@has_solve_under_way())) * @policy.group_size
 }
 
 // A draft is tested by one group at a time, so that a flaw costs only one group's fresh eyes.
@@ -350,9 +369,19 @@ pub fn Puzzle.people_needed(self) -> Size {
   solves_to_start = match @verdict() {
     :passed | :withdrawn => return 0
     :needs_draft | :needs_revision => required
-    :needs_test => required - @clean_solves()
-    :being_tested => required - @clean_solves() - 1
+    :needs_test | :being_tested => required - @solves_to_count_on()
   }
 
   (solves_to_start + @policy.spare_groups) * @policy.group_size
+}
+
+// The draft's clean solves, and one more if a group could still make one. There are none to count
+// on if a hinted group is about to have the draft sent back.
+fn Puzzle.solves_to_count_on(self) -> Int {
+  setbacks = @tests.count(test => {
+    test.version == @version and (test.is_setback() or test.is_setback_to_come())
+  })
+
+  if setbacks >= @policy.setbacks_before_revision { return 0 }
+  @clean_solves() + Int(@tests.any(test => @is_live(test) and test.hints.is_empty()))
 }

@@ -101,10 +101,16 @@ fn Model.need(self, puzzle: Int) -> Int {
   if @answers_in(puzzle).size == 1 or verdict is :passed | :withdrawn { return 0 }
 
   policy = @drafts[puzzle].policy
-  done = if verdict is :needs_revision {
+  attempts = @current(puzzle)
+  setbacks = attempts.count(it => {
+    it.outcome == :gave_up or ((it.outcome else :solved) == :solved and it.hints.size > 0)
+  })
+
+  done = if verdict is :needs_revision or setbacks >= policy.setbacks_before_revision {
     0
   } else {
-    @solves(puzzle) + Int(verdict is :being_tested)
+    @solves(puzzle)
+      + attempts.count(it => it.ended is none and it.hints.size == 0 and @was_fair(it))
   }
 
   (Int(policy.required_solves) + policy.spare_groups - done) * policy.group_size
