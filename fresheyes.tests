@@ -184,6 +184,17 @@ test "a group with a member who is spoiled partway is replaced, and its solve do
   expect hunt.next() == "maze: cy di"
 }
 
+test "a test is called off once another group has found a mistake in its draft" {
+  var hunt = hunt_with("ann bo cy di")
+  hunt.add_draft("maze")
+  expect hunt.next() == "maze: ann bo"
+  hunt.report_spoiler("bo", "maze", noon)
+  expect hunt.next() == "maze: cy di"
+
+  expect hunt.finish("maze", 0, :broken) == :needs_revision
+  expect hunt.advice_at(noon + 1h) == [:call_off]
+}
+
 test "a spoiler undoes a solve unless it came afterward, whichever is reported first" {
   var hunt = hunt_with("ann bo")
   hunt.add_draft("maze", Policy { ..pairs, required_solves: 1 })
