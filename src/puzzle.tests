@@ -85,3 +85,46 @@ test "a hinted solve is a setback, and not a step toward passing" {
     expect puzzle.finish(number, :solved) == verdict
   }
 }
+
+// Something that happens to a puzzle. A report is about one of its three latest tests.
+type Event = revise | withdraw | hint(Age) | spoil(Age) | end(Age, Outcome)
+type Age = Int where 0 <= it < 3
+
+fn Puzzle.apply(edit self, event: Event) {
+  latest = @tests.size - 1
+  match event {
+    :revise => @submit_draft()
+    :withdraw => @withdraw()
+    :hint(age) if age <= latest => @note_hint(latest - age, noon)
+    :spoil(age) if age <= latest => @note_spoiler(@tests[latest - age].members[0], noon)
+    :end(age, outcome) if age <= latest and @tests[latest - age].is_running() =>
+      _ = @finish(latest - age, outcome)
+    else => {}
+  }
+}
+
+// Whether the verdict could still depend on how a test ends. The editors may yet ask less of the
+// draft, so this asks as little as it can.
+fn Puzzle.turns_on(self, number: Size) -> Bool {
+  verdicts = Outcome.all.map(outcome => {
+    var ended = copy self
+    ended.set_policy(Policy { required_solves: 1, setbacks_before_revision: u16.max_value() })
+    ended.finish(number, outcome)
+  })
+
+  verdicts.any(verdict => verdict != verdicts[0])
+}
+
+test "nobody is kept on a test whose result can't matter" (events: List<Event>) {
+  var puzzle = drafted()
+  for event in events {
+    // As a service does, start a test whenever one is needed.
+    if puzzle.verdict() is :needs_test { _ = puzzle.start() }
+    puzzle.apply(event)
+    for number, test in puzzle.tests {
+      if test.is_running() and puzzle.advice(test, noon) is not :call_off {
+        expect puzzle.turns_on(number)
+      }
+    }
+  }
+}
