@@ -21,6 +21,7 @@
 - Any hint that's reported undoes that group's solve, even after the result. Two hints with the same time are one hint.
 - A link can't be removed, and is taken to have always been there. It undoes a solve if a member had seen a puzzle that's now related by the time the test ended. It doesn't start a new version.
 - A mistake or a setback counts against the version that was tested, even if the group was spoiled. A mistake outweighs any number of solves, and enough solves outweigh setbacks.
+- A test that's running when its draft passes, or is sent back for setbacks, carries on. It could still find a mistake, or count under a new policy.
 - A test's first result stands. A second is refused, and so is one that's dated before the start.
 - Changing a policy judges the existing tests again, so it can pass a draft or take a pass back.
 - A withdrawn puzzle isn't tested and holds nobody back, until it gets a new draft.

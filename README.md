@@ -46,7 +46,7 @@ hosts/rust is a small caller, which turns the library's decisions into chat. To 
 ## How it decides
 - **Fresh eyes.** Seeing a puzzle gives away its answer, and every answer that it uses, through any chain of links. Two puzzles are *related* if they give away an answer in common, and whoever has seen one isn't fresh for the other.
 - **Passing.** A puzzle has one group at a time, of 3 people who are free for 60 minutes. A draft passes after 2 solves with no hint and no spoiler. It needs a revision after 2 setbacks (giving up, or solving with a hint), or once a group finds a mistake.
-- **Hints.** A group is due a hint after 20 minutes without progress or a hint. If it's still stuck after 2 hints, it should give up.
+- **Hints.** A group is due a hint after 20 minutes without progress or a hint. If it's still stuck after 2 hints, it should give up. A test can no longer count, and should be called off, once a member is spoiled, or its draft is replaced, withdrawn or found to have a mistake.
 - **Holding back.** A *final* is any puzzle that uses another's answer. Until it passes, it needs enough fresh volunteers for its remaining solves and 2 spare groups. A group that's testing it stands for one of those solves, until it gets a hint. It also leaves room for each related final that isn't under it. A test that would take any of those people waits, and `reserves` shows which finals are short.
 
 Those numbers are the defaults of each puzzle's `Policy`. If one answer affects three or more finals that aren't stacked one on another, and they have almost nobody to spare, a test may wait although some group would have fitted.

@@ -235,9 +235,18 @@ fn Test.is_setback(self) -> Bool {
 // A hinted group is in for a setback, whether it goes on to solve the puzzle or gives up.
 fn Test.is_setback_to_come(self) -> Bool { @is_running() and not @hints.is_empty() }
 
+// Whether a group has found a mistake in the current draft, which can then never pass.
+fn Puzzle.is_broken(self) -> Bool {
+  @tests.any(test => test.version == @version and test.ended_as(:broken))
+}
+
 // Whether a test's result could still matter.
 fn Puzzle.is_live(self, test: Test) -> Bool {
-  test.is_running() and test.version == @version and not test.is_spoiled() and not @is_withdrawn
+  test.is_running()
+    and test.version == @version
+    and not test.is_spoiled()
+    and not @is_withdrawn
+    and not @is_broken()
 }
 
 // The rule for hints, written apart from the code that decides it.
@@ -253,7 +262,11 @@ pub spec fn Puzzle.calls_for(self, advice: Advice, test: Test, now: Moment) -> B
 }
 
 spec fn Puzzle.could_count(self, test: Test) -> Bool {
-  test.ending is none and test.spoiled_at is none and test.version == @version and not @is_withdrawn
+  test.ending is none
+    and test.spoiled_at is none
+    and test.version == @version
+    and not @is_withdrawn
+    and not @has_mistake()
 }
 
 pub fn Puzzle.advice(self, test: Test, now: Moment) -> Advice {
@@ -344,10 +357,7 @@ pub fn Puzzle.verdict(self) -> Verdict {
 
   if @is_withdrawn { return :withdrawn }
   if @version == 0 { return :needs_draft }
-  if @tests.any(test => test.version == @version and test.ended_as(:broken)) {
-    return :needs_revision
-  }
-
+  if @is_broken() { return :needs_revision }
   if @clean_solves() >= @policy.required_solves { return :passed }
 
   setbacks = @tests.count(test => test.version == @version and test.is_setback())

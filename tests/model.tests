@@ -91,6 +91,7 @@ fn Model.advice(self, attempt: Attempt) -> Advice {
     return :call_off
   }
 
+  if @current(attempt.puzzle).any(it => it.outcome == :broken) { return :call_off }
   if attempt.activity.any(at => at + 1m * draft.policy.stuck_minutes > @now) { return :carry_on }
   if attempt.hints.size >= draft.policy.max_hints { :give_up } else { :give_hint }
 }
