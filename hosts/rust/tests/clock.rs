@@ -1,0 +1,42 @@
+//! Checks that `tick` keeps working when the service's clock is set back.
+use editors::{tick, Result};
+use std::time::{Duration, SystemTime};
+use stet_fresheyes::{Availability, Hunt, Policy};
+
+const PUZZLES: [&str; 3] = ["maze", "riddle", "cipher"];
+
+/// The time that's this many minutes into the test.
+fn minute(minutes: u64) -> SystemTime {
+    SystemTime::UNIX_EPOCH + Duration::from_secs(1_800_000_000 + 60 * minutes)
+}
+
+fn hunt_without_drafts() -> Result<Hunt> {
+    let mut hunt = Hunt::new()?;
+    for person in 0..60 {
+        hunt.set_availability(&format!("{person}"), &Availability::FreeUntil(minute(600)))?;
+    }
+    for puzzle in PUZZLES {
+        hunt.add_puzzle(puzzle, &[], &Policy::with_defaults(), minute(0))?;
+    }
+    Ok(hunt)
+}
+
+#[test]
+fn a_test_that_started_in_the_future_holds_up_no_other() -> Result<()> {
+    let mut hunt = hunt_without_drafts()?;
+    for (puzzle, at) in [("maze", 0), ("riddle", 60)] {
+        hunt.submit_draft(puzzle)?;
+        hunt.form_group(minute(at))?.ok_or("no group")?;
+    }
+    hunt.withdraw("riddle")?;
+
+    assert_eq!(
+        tick(&mut hunt, minute(50))?,
+        ["maze: the group is stuck, and gets a hint"]
+    );
+    assert_eq!(
+        tick(&mut hunt, minute(60))?,
+        ["riddle: the test is called off, and it has been withdrawn"]
+    );
+    Ok(())
+}
