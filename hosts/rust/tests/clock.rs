@@ -40,3 +40,29 @@ fn a_test_that_started_in_the_future_holds_up_no_other() -> Result<()> {
     );
     Ok(())
 }
+
+#[test]
+fn a_tick_changes_the_hunt_only_when_it_tells_the_chat() -> Result<()> {
+    for mut seed in 0..100u64 {
+        let mut below = |limit: u64| {
+            seed = seed.wrapping_mul(6364136223846793005).wrapping_add(1);
+            (seed >> 33) % limit
+        };
+
+        let mut hunt = hunt_without_drafts()?;
+        for _ in 0..30 {
+            let (puzzle, now) = (PUZZLES[below(3) as usize], minute(below(200)));
+            match below(4) {
+                0 => _ = hunt.submit_draft(puzzle)?,
+                1 => hunt.withdraw(puzzle)?,
+                2 => hunt.report_spoiler(&format!("{}", below(60)), puzzle, now)?,
+                _ => {}
+            }
+
+            let before = hunt.save()?;
+            let messages = tick(&mut hunt, now)?;
+            assert_eq!(hunt.save()? == before, messages.is_empty());
+        }
+    }
+    Ok(())
+}
