@@ -1,7 +1,7 @@
 //! The editors' side of the library: turns its decisions into chat messages.
 use std::error::Error;
 use std::time::SystemTime;
-use stet_fresheyes::{Advice, Hunt, Outcome, TestId, Verdict};
+use stet_fresheyes::{stet, Advice, Hunt, Outcome, Problem, TestId, Verdict};
 
 pub type Result<T> = std::result::Result<T, Box<dyn Error>>;
 
@@ -11,17 +11,23 @@ pub fn tick(hunt: &mut Hunt, now: SystemTime) -> Result<Vec<String>> {
     let mut messages = Vec::new();
     for running in hunt.running_tests(now)? {
         let test = &running.group.test;
-        match running.advice {
-            Advice::CarryOn => {}
+        let outcome = match running.advice {
+            Advice::CarryOn => continue,
             Advice::GiveHint => {
                 hunt.report_hint(test, now)?;
                 messages.push(format!(
                     "{}: the group is stuck, and gets a hint",
                     test.puzzle
                 ));
+                continue;
             }
-            Advice::GiveUp => messages.push(finish(hunt, test, Outcome::GaveUp, now)?),
-            Advice::CallOff => messages.push(finish(hunt, test, Outcome::CalledOff, now)?),
+            Advice::GiveUp => Outcome::GaveUp,
+            Advice::CallOff => Outcome::CalledOff,
+        };
+        match finish(hunt, test, outcome, now) {
+            // The clock has been set back. The advice stands, so a later tick will end this test.
+            Err(stet::Error::Failed(Problem::EndsBeforeStart(_))) => {}
+            message => messages.push(message?),
         }
     }
 
@@ -36,7 +42,12 @@ pub fn tick(hunt: &mut Hunt, now: SystemTime) -> Result<Vec<String>> {
 }
 
 /// Reports how a test ended, and returns the message that announces it.
-pub fn finish(hunt: &mut Hunt, test: &TestId, outcome: Outcome, now: SystemTime) -> Result<String> {
+pub fn finish(
+    hunt: &mut Hunt,
+    test: &TestId,
+    outcome: Outcome,
+    now: SystemTime,
+) -> std::result::Result<String, stet::Error<Problem>> {
     let what_happened = match outcome {
         Outcome::Solved => "solved",
         Outcome::GaveUp => "the group gave up",

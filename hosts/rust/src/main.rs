@@ -65,7 +65,7 @@ fn report(hunt: &mut Hunt, event: &Event, now: SystemTime) -> Result<String> {
         }
         Event::Ended(puzzle, number, outcome) => {
             let puzzle = puzzle.into();
-            finish(hunt, &TestId { puzzle, number }, outcome, now)
+            Ok(finish(hunt, &TestId { puzzle, number }, outcome, now)?)
         }
     }
 }
