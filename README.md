@@ -49,7 +49,9 @@ hosts/rust is a small caller, which turns the library's decisions into chat. To 
 - **Hints.** A group is due a hint after 20 minutes without progress or a hint. If it's still stuck after 2 hints, it should give up. A test can no longer count, and should be called off, once a member is spoiled, or its draft is replaced, withdrawn or found to have a mistake.
 - **Holding back.** A *final* is any puzzle that uses another's answer. Until it passes, it needs enough fresh volunteers for its remaining solves and 2 spare groups. A group that's testing it stands for one of those solves, until it gets a hint. It also leaves room for each related final that isn't under it. A test that would take any of those people waits, and `reserves` shows which finals are short.
 
-Those numbers are the defaults of each puzzle's `Policy`. If one answer affects three or more finals that aren't stacked one on another, and they have almost nobody to spare, a test may wait although some group would have fitted.
+Those numbers are the defaults of each puzzle's `Policy`. Holding back errs on the safe side in two ways:
+- Where puzzles feed more than one final, `reserves` can ask for far more people than the hunt needs, and all testing can stop until you recruit or lower `spare_groups`.
+- If a puzzle is related to three or more finals that aren't stacked one on another, and they have almost nobody to spare, its test may wait although some group would have fitted.
 
 ## What's proved
 These hold for every hunt that began with `Hunt::new`, through any calls and restarts.
@@ -64,7 +66,7 @@ These hold for every hunt that began with `Hunt::new`, through any calls and res
 
 The proofs stop at the library's edge. They know only what your service reports, and can't make it store a save before it shows a group its puzzle. They're about calls that return, so they don't cover running out of memory.
 
-**Only tested,** mostly against a plain model: that a group is found when a related final is unfinished, which puzzle and which people go first, which `Problem` a refusal gives, that a hunt with just enough people can finish, that an earlier build's save is read, that a damaged save is refused, and the Rust caller.
+**Only tested,** mostly against a plain model: that a group is found when a related final is unfinished, which puzzle and which people go first, which `Problem` a refusal gives, that a hunt with just enough people can finish (if no puzzle feeds two finals, there are no spare groups and every test is solved), that an earlier build's save is read, that a damaged save is refused, and the Rust caller.
 
 **Checked at run time:** the numbers in a `Policy` that Rust passes in, and on each `restore`, the checksum and the rules that testers have seen their puzzles, that groups share nobody and that chains of links are complete. A restore doesn't judge the tests against the sightings again, so don't edit a save.
 

@@ -1,5 +1,6 @@
 // Checks what the reserves are for, without looking at how they're counted: a hunt that has just
-// enough people never runs out, in whatever order its drafts arrive.
+// enough people never runs out, in whatever order its drafts arrive. That's only so if no puzzle
+// feeds two finals (NOTES.md).
 import random
 import ../fresheyes { Hunt }
 import ../src/puzzle { Policy }
