@@ -1,0 +1,119 @@
+// Checks who may use a final's spare groups.
+import ../fresheyes { Hunt, TestId }
+import ../src/puzzle { Policy }
+
+const noon = Moment.from_seconds(1_800_000_000)
+
+// Takes finals as in "a: f g, b: f", where a uses the answers of f and g. The finals are added
+// first, and nothing has a draft yet.
+fn hunt_of(finals: Str, people: Int) -> Hunt {
+  var hunt = Hunt.new(), names = List<Text>(), links = List<(Text, Text)>()
+  for part in finals.split(',') {
+    (final, feeders) = part.trim().cut(':')
+    names.push(final)
+    for feeder in (feeders else panic("a final has feeders")).words() {
+      links.push((final, feeder))
+    }
+  }
+
+  for (_, feeder) in links { names.push_unique(feeder) }
+  for name in names { hunt.add_puzzle(name, [], Policy {}, noon) }
+  for (final, feeder) in links { hunt.link(final, feeder) }
+  for person in 0..people { hunt.set_availability("{person}", :free_until(noon + 1h)) }
+  hunt
+}
+
+fn submit_drafts(edit hunt: Hunt, names: Str) {
+  for name in names.words() { _ = hunt.submit_draft(name) }
+}
+
+// Forms a group, and returns its puzzle.
+fn next(edit hunt: Hunt) -> Text { hunt.form_group(noon)?.test.puzzle else "nobody" }
+
+// Has each group solve its puzzle before the next is formed, and returns those puzzles.
+fn play_out(edit hunt: Hunt) -> List<Text> {
+  var tested = List<Text>()
+  while hunt.form_group(noon) is some(group) {
+    _ = hunt.report_result(group.test, :solved, noon)
+    tested.push(group.test.puzzle)
+  }
+
+  tested
+}
+
+test "finals that share a feeder both pass, if there are people for their required solves" {
+  var hunt = hunt_of("a: f, b: f", each(12, 14))
+  submit_drafts(edit hunt, "a b f")
+  expect hunt.reserves().map(reserve => reserve.needed) == [24, 24]
+  expect play_out(edit hunt) == ["a", "a", "b", "b"]
+  expect hunt.verdict("a") == :passed and hunt.verdict("b") == :passed
+}
+
+test "a final never takes people from another's minimum" {
+  (people, tested) = each((8, ""), (9, "a b"))
+  var hunt = hunt_of("a: f, b: f", people)
+  submit_drafts(edit hunt, "a b f")
+  expect play_out(edit hunt).join(" ") == tested
+}
+
+test "two finals are tested at once, if each still has its minimum" {
+  var hunt = hunt_of("a: f, b: f", 12)
+  submit_drafts(edit hunt, "a b f")
+  expect next(edit hunt) == "a" and next(edit hunt) == "b"
+}
+
+test "a running test doesn't lower a minimum until it's solved" {
+  var hunt = hunt_of("a: f, b: f", 11)
+  submit_drafts(edit hunt, "a b f")
+  expect next(edit hunt) == "a" and next(edit hunt) == "nobody"
+
+  _ = hunt.report_result(TestId { puzzle: "a", number: 0 }, :solved, noon)
+  expect next(edit hunt) == "b"
+}
+
+test "a puzzle that isn't a final never uses a spare group" {
+  (people, tested) = each((14, "nobody"), (26, "nobody"), (27, "f"))
+  var hunt = hunt_of("a: f, b: f", people)
+  submit_drafts(edit hunt, "f")
+  expect next(edit hunt) == tested
+}
+
+test "a final may use the spare groups of one that's under it" {
+  var hunt = hunt_of("top: m, m: f", 14)
+  submit_drafts(edit hunt, "top m f")
+  expect play_out(edit hunt) == ["top", "top", "m", "m"]
+  expect hunt.verdict("top") == :passed and hunt.verdict("m") == :passed
+}
+
+test "a final uses a spare group only if it finds no other" {
+  (people, members) = each(("q1 q2 q3 q4 q5 q6", "q1 q2 q3"), ("q1 q2 q3", "p1 p2 p3"))
+  var hunt = hunt_of("x: f g, a: f e, b: g h", 0)
+  submit_drafts(edit hunt, "x")
+  for person in 0..9 { hunt.set_availability("{person}", :away) }
+  for (volunteers, seen) in [("p1 p2 p3", "h"), (people, "e")] {
+    for person in volunteers.words() {
+      hunt.set_availability(person, :free_until(noon + 1h))
+      hunt.report_spoiler(person, seen, noon)
+    }
+  }
+
+  group = hunt.form_group(noon) else panic("x should get a group")
+  expect group.test.puzzle == "x" and group.members.join(" ") == members
+}
+
+test "a grid with a final for each row and column takes 33 people" {
+  set_time_limit(120s)
+  var rows = List<Text>(), columns = List<Text>(), names = List<Text>()
+  for i in 0..5 {
+    row = List.filled_by(5, j => "f{i}{j}")
+    rows.push("row{i}: {row.join(" ")}")
+    columns.push("column{i}: {List.filled_by(5, j => "f{j}{i}").join(" ")}")
+    names += row + ["row{i}", "column{i}"]
+  }
+
+  (people, tests, passed) = each((32, 0, 0), (33, 70, 35), (45, 70, 35), (60, 70, 35))
+  var hunt = hunt_of((rows + columns).join(", "), people)
+  submit_drafts(edit hunt, names.join(" "))
+  expect play_out(edit hunt).size == tests
+  expect names.count(name => hunt.verdict(name) == :passed) == passed
+}
