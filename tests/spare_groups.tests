@@ -1,6 +1,7 @@
 // Checks who may use a final's spare groups.
+import random
 import ../fresheyes { Hunt, TestId }
-import ../src/puzzle { Policy }
+import ../src/puzzle { Outcome, Policy }
 
 const noon = Moment.from_seconds(1_800_000_000)
 
@@ -116,4 +117,71 @@ test "a grid with a final for each row and column takes 33 people" {
   submit_drafts(edit hunt, names.join(" "))
   expect play_out(edit hunt).size == tests
   expect names.count(name => hunt.verdict(name) == :passed) == passed
+}
+
+// The finals of a random hunt come first. Each uses the answers of some puzzles that come after it.
+const final_count = 4
+const puzzle_count = 7
+
+fn random_hunt(policies: [Policy], edit rng: random.Rng) -> Hunt {
+  var hunt = Hunt.new()
+  for puzzle, policy in policies {
+    hunt.add_puzzle("{puzzle}", [], policy, noon)
+    if rng.below(4) > 0 { _ = hunt.submit_draft("{puzzle}") }
+  }
+
+  for final in 0..final_count {
+    for _ in 0..=rng.below(2) {
+      hunt.link("{final}", "{final + 1 + rng.below(puzzle_count - final - 1)}")
+    }
+  }
+
+  for person in 0..rng.below(30) {
+    hunt.set_availability(
+      "{person}",
+      if rng.below(5) == 0 { :away } else { :free_until(noon + 1h) },
+    )
+    if rng.below(3) == 0 {
+      hunt.report_spoiler("{person}", "{rng.below(puzzle_count)}", noon)
+    }
+  }
+
+  hunt
+}
+
+// Returns the number of the final that's staffed next, if it's a final.
+fn next_final(take hunt: Hunt) -> Int? {
+  puzzle = try next(edit hunt).to_int()
+  if puzzle < final_count { puzzle } else { none }
+}
+
+test "while no test is running, spare groups never make a final wait" (seed: u64) {
+  set_time_limit(120s)
+  var rng = random.new(seed)
+  policies = List.filled_by(puzzle_count, _ => Policy {
+    group_size: u16(1 + rng.below(3)),
+    required_solves: u16(1 + rng.below(3)),
+    spare_groups: u16(rng.below(3)),
+  })
+
+  var hunt = random_hunt(policies, edit rng)
+  for _ in 0..20 {
+    var without_spares = copy hunt
+    for puzzle, policy in policies {
+      without_spares.set_policy("{puzzle}", Policy { ..policy, spare_groups: 0 })
+    }
+
+    // A final that was added earlier may still go first.
+    if next_final(without_spares) is some(final) {
+      expect next_final(hunt) is some(staffed) and staffed <= final
+    }
+
+    if hunt.form_group(noon) is some(group) {
+      if rng.below(5) == 0 { _ = hunt.report_hint(group.test, noon) }
+      outcome = if rng.below(2) == 0 { Outcome.solved } else { Outcome.all[rng.below(4)] }
+      _ = hunt.report_result(group.test, outcome, noon)
+    } else {
+      _ = hunt.submit_draft("{rng.below(puzzle_count)}")
+    }
+  }
 }

@@ -1,6 +1,6 @@
 // Checks what the reserves are for, without looking at how they're counted: a hunt that has just
-// enough people never runs out, in whatever order its drafts arrive. That's only so if no puzzle
-// feeds two finals (NOTES.md).
+// enough people for its required solves never runs out or stalls, in whatever order its drafts
+// arrive. That's only so if no puzzle feeds two finals (README.md).
 import random
 import ../fresheyes { Hunt }
 import ../src/puzzle { Policy }
@@ -20,6 +20,7 @@ fn play_round(edit hunt: Hunt, edit rng: random.Rng) {
 test "a hunt with just enough people passes every puzzle" (seed: u64) {
   set_time_limit(120s)
   var rng = random.new(seed), hunt = Hunt.new()
+  most_spare_groups = each(0, 2)
 
   // Each puzzle feeds one that was added before it. Nobody can test two puzzles on one path to the
   // last final, so the hunt takes as many people as its most costly path.
@@ -28,7 +29,7 @@ test "a hunt with just enough people passes every puzzle" (seed: u64) {
     policy = Policy {
       group_size: u16(1 + rng.below(3)),
       required_solves: u16(1 + rng.below(2)),
-      spare_groups: 0,
+      spare_groups: u16(rng.below(most_spare_groups + 1)),
     }
 
     hunt.add_puzzle("{puzzle}", [], policy, noon)
