@@ -48,9 +48,10 @@ hosts/rust is a small caller, which turns the library's decisions into chat. To 
 - **Passing.** A puzzle has one group at a time, of 3 people who are free for 60 minutes. A draft passes after 2 solves with no hint and no spoiler. It needs a revision after 2 setbacks (giving up, or solving with a hint), or once a group finds a mistake.
 - **Hints.** A group is due a hint after 20 minutes without progress or a hint. If it's still stuck after 2 hints, it should give up. A test can no longer count, and should be called off, once a member is spoiled, or its draft is replaced, withdrawn or found to have a mistake.
 - **Holding back.** A *final* is any puzzle that uses another's answer. Until it passes, it needs enough fresh volunteers for its remaining solves and 2 spare groups. A group that's testing it stands for one of those solves, until it gets a hint. It also leaves room for each related final that isn't under it. A test that would take any of those people waits, and `reserves` shows which finals are short.
+- **Spare groups.** Only another final may use a final's spare groups, and only if it finds no group without them. It still leaves every other final its *minimum*, with room for the minimums of the related finals. A minimum is a group for each clean solve that the final still lacks, even one that's being tried now, but never more than it needs. A puzzle that isn't a final never uses a spare group, and `reserves` always counts them.
 
 Those numbers are the defaults of each puzzle's `Policy`. Holding back errs on the safe side in two ways:
-- Where puzzles feed more than one final, `reserves` can ask for far more people than the hunt needs, and all testing can stop until you recruit or lower `spare_groups`.
+- Where puzzles feed several finals, the library can still ask for more people than a perfect plan would, since it doesn't plan which finals share testers. All testing can then stop until you recruit or ask less of a final. A 5 by 5 grid with a final for each row and column starts no test with 32 volunteers, though 18 could pass every puzzle.
 - If a puzzle is related to three or more finals that aren't stacked one on another, and they have almost nobody to spare, its test may wait although some group would have fitted.
 
 ## What's proved
@@ -59,14 +60,14 @@ These hold for every hunt that began with `Hunt::new`, through any calls and res
 - **Fresh eyes.** Nobody is put in a group who has been recorded as seeing that puzzle or a related one. Authors, spoilers and group members are all recorded, each with their earliest time, and nobody else is.
 - **Passing.** A draft has passed only if its current version has the required number of solves with no hint, by groups in which nobody knew too much by the time the test ended. That holds however late a hint, a spoiler or a link is reported, and a spoiler or a link undoes no other solve. No two groups on a puzzle have a member in common. The other verdicts, such as the call for a revision, follow the rules above too.
 - **Groups.** A group is formed only for a draft that needs a test. It has the size that was asked for, and its members are free for a session and in no other running test. `form_group` never returns `None` while such a draft has enough of those people and is related to no other unfinished final.
-- **Holding back.** Forming a group leaves every other final the fresh volunteers that it needs, with room for the related finals, or all that it had if it was already short. That covers which puzzles are finals and how many each needs, and `reserves` reports just those finals, with the right counts. A solve never leaves a final needing more people than it did.
+- **Holding back.** A group for a puzzle that isn't a final leaves every final the fresh volunteers that it needs, spare groups included, with room for the related finals. A group for a final leaves every other final its minimum, with room for the minimums of the rest that are related. A final that was already below that keeps all that it had. That covers which puzzles are finals and each one's need and minimum, and `reserves` reports just those finals, with the right counts. A solve never leaves a final needing more people than it did.
 - **Hints.** `running_tests` lists each test that has no result, once. It says to give a hint exactly when the test can still count, is stuck and has hints left, and its other advice follows the rules too. Being stuck is timed from the latest of the test's start, progress and hints, in whatever order they're reported.
 - **Reports.** A call that's refused changes nothing, and one that's accepted changes only what it's about. No call forgets a sighting, a link, a test, a hint or a result.
 - **Restarts.** `restore` accepts what `save` returned, and gives back the same puzzles, tests, volunteers, sightings and links.
 
 The proofs stop at the library's edge. They know only what your service reports, and can't make it store a save before it shows a group its puzzle. They're about calls that return, so they don't cover running out of memory.
 
-**Only tested,** mostly against a plain model: that a group is found when a related final is unfinished, which puzzle and which people go first, which `Problem` a refusal gives, that a hunt with just enough people can finish (if no puzzle feeds two finals, there are no spare groups and every test is solved), that an earlier build's save is read, that a damaged save is refused, and the Rust caller.
+**Only tested,** mostly against a plain model: that a group is found when a related final is unfinished, that spare groups are used only when no other group is found, that they never make a final wait while no test is running, which puzzle and which people go first, which `Problem` a refusal gives, that a hunt with just enough people can finish (if no puzzle feeds two finals and every test is solved), that an earlier build's save is read, that a damaged save is refused, and the Rust caller.
 
 **Checked at run time:** the numbers in a `Policy` that Rust passes in, and on each `restore`, the checksum and the rules that testers have seen their puzzles, that groups share nobody and that chains of links are complete. A restore doesn't judge the tests against the sightings again, so don't edit a save.
 

@@ -309,11 +309,14 @@ export fn Hunt.form_group(edit self, now: Moment) -> Assignment? {
     every name, _ in @puzzles { not @is_ready(name, now) }
   }
 
-  // Every other final keeps the people that it needs, or all that it has if it's already short.
+  // Every other final keeps the people that it needs, or its minimum if the test is of a final, or
+  // all that it has if it's already below that.
   claim if result is some(group) {
+    is_final = (old self).spoilers.is_final(group.test.puzzle)
     every final, other in old @puzzles {
       if final != group.test.puzzle and (old self).spoilers.is_final(final) {
-        @fresh_count(final) >= min((old self).fresh_count(final), other.people_needed())
+        kept = if is_final { other.minimum() } else { other.need() }
+        @fresh_count(final) >= min((old self).fresh_count(final), kept)
       }
     }
   }
@@ -322,7 +325,8 @@ export fn Hunt.form_group(edit self, now: Moment) -> Assignment? {
   claim if result is some(group) {
     finals = (old self).finals_besides(group.test.puzzle)
     every final in finals {
-      @fresh_count(final) >= min((old self).fresh_count(final), (old self).held_for(final, finals))
+      kept = (old self).held_for(final, finals, (old self).hold_against(group.test.puzzle))
+      @fresh_count(final) >= min((old self).fresh_count(final), kept)
     }
   }
 
@@ -333,7 +337,7 @@ export fn Hunt.form_group(edit self, now: Moment) -> Assignment? {
   number = puzzle.tests.size
   puzzle.start_test(members, now)
   version = puzzle.version
-  proof reserves_are_kept(old self, self, members, name)
+  proof reserves_are_kept(old self, self, members, name, (old self).hold_against(name))
   proof group_keeps_step(old self, self, members, name, now)
   Assignment { test: TestId { puzzle: name, number }, version, members }
 }

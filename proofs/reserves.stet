@@ -1,8 +1,8 @@
 // Why a group that the finals can spare leaves each of them enough people.
 part of fresheyes
 
-proof fn reserves_are_kept(earlier: Hunt, later: Hunt, members: [Person], name: Str) {
-  require earlier.can_spare(members, name), identical(later.volunteers, earlier.volunteers)
+proof fn reserves_are_kept(earlier: Hunt, later: Hunt, members: [Person], name: Str, hold: Hold) {
+  require earlier.can_spare(members, name, hold), identical(later.volunteers, earlier.volunteers)
   require every who: Person {
     every what: PuzzleName {
       later.spoilers.knows_too_much(who, what)
@@ -12,31 +12,51 @@ proof fn reserves_are_kept(earlier: Hunt, later: Hunt, members: [Person], name: 
   }
 
   claim every final in earlier.finals_besides(name) {
-    later.fresh_count(final)
-      >= min(earlier.fresh_count(final), earlier.held_for(final, earlier.finals_besides(name)))
+    later.fresh_count(final) >= min(
+      earlier.fresh_count(final),
+      earlier.held_for(final, earlier.finals_besides(name), hold),
+    )
   } by {
     loses_only_members(earlier, later, members, name, final)
   }
 
   claim every final, other in earlier.puzzles {
     if final != name and earlier.spoilers.is_final(final) {
-      later.fresh_count(final) >= min(earlier.fresh_count(final), other.people_needed())
+      later.fresh_count(final) >= min(earlier.fresh_count(final), earlier.share_of(final, hold))
     }
   } by {
     loses_only_members(earlier, later, members, name, final)
-    holds_own_need(earlier, final, earlier.finals_besides(name))
+    holds_own_need(earlier, final, earlier.finals_besides(name), hold)
     prove if other.need() > 0 and final != name and earlier.spoilers.is_final(final) {
       earlier.finals_besides(name).has(final)
     }
   }
 }
 
-proof fn holds_own_need(hunt: Hunt, final: Str, finals: [PuzzleName]) {
+proof fn holds_own_need(hunt: Hunt, final: Str, finals: [PuzzleName], hold: Hold) {
   require every other in finals { hunt.need_of(other) > 0 }
-  claim hunt.held_for(final, finals) >= 0
-  claim if finals.has(final) { hunt.held_for(final, finals) >= hunt.need_of(final) }
+  claim hunt.held_for(final, finals, hold) >= 0
+  claim if finals.has(final) {
+    hunt.held_for(final, finals, hold) >= hunt.share_of(final, hold)
+  }
 
-  if finals.size > 0 { holds_own_need(hunt, final, finals[..finals.size - 1]) }
+  if finals.size > 0 { holds_own_need(hunt, final, finals[..finals.size - 1], hold) }
+}
+
+// A group that leaves the finals all that they need leaves them their minimums too.
+proof fn minimums_are_within_needs(hunt: Hunt, name: Str) {
+  claim every final in hunt.finals_besides(name) {
+    hunt.spare_of(final, name, :in_full) <= hunt.spare_of(final, name, :minimum)
+  } by {
+    minimum_holds_less(hunt, final, hunt.finals_besides(name))
+  }
+}
+
+proof fn minimum_holds_less(hunt: Hunt, final: Str, finals: [PuzzleName]) {
+  require every other in finals { hunt.need_of(other) > 0 }
+  claim hunt.held_for(final, finals, :minimum) <= hunt.held_for(final, finals, :in_full)
+
+  if finals.size > 0 { minimum_holds_less(hunt, final, finals[..finals.size - 1]) }
 }
 
 proof fn loses_only_members(earlier: Hunt, later: Hunt, members: [Person], name: Str, final: Str) {

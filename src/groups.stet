@@ -4,7 +4,7 @@ part of fresheyes
 fn Hunt.next_group(self, now: Moment) -> (PuzzleName, List<Person>)? {
   claim if result is some((name, members)) {
     @may_test(members, name, now)
-      and @can_spare(members, name)
+      and @can_spare(members, name, @hold_against(name))
       and @puzzles[name].verdict() is :needs_test
   }
 
@@ -27,7 +27,7 @@ fn Hunt.group_for(self, name: Str, busy: Set<Person>, needs: [Need], now: Moment
   proved require every person: Person { busy.has(person) == @is_testing(person) }
   proved require @are_needs_of(needs, @unfinished_finals())
   claim if result is some(members) { @may_test(members, name, now) }
-  claim if result is some(members) { @can_spare(members, name) }
+  claim if result is some(members) { @can_spare(members, name, @hold_against(name)) }
   claim if result is not none { @puzzles[name].verdict() is :needs_test }
   claim if @is_ready(name, now) { result is not none }
 
@@ -50,7 +50,7 @@ fn Hunt.group_for(self, name: Str, busy: Set<Person>, needs: [Need], now: Moment
 
   // Those whom the finals have already lost go first, which saves unspoiled people for later. Then
   // come those who have seen least, which shares the work around.
-  quotas = @quotas(name, needs)
+  quotas = @quotas(name, needs, :in_full)
   prove if quotas.first() is some(quota) {
     @finals_besides(name).has(quota.final) and not @is_ready(name, now)
   }
@@ -61,7 +61,12 @@ fn Hunt.group_for(self, name: Str, busy: Set<Person>, needs: [Need], now: Moment
   })
 
   prove are_distinct(candidates)
-  @first_spare(candidates, puzzle.policy.group_size, quotas)
+  group = @first_spare(candidates, puzzle.policy.group_size, quotas)
+  proof minimums_are_within_needs(self, name)
+  if group is not none or not @spoilers.is_final(name) { return group }
+
+  // A test that a final needs now matters more than a spare group that another may never need.
+  @first_spare(candidates, puzzle.policy.group_size, @quotas(name, needs, :minimum))
 }
 
 // Takes the first `size` people whom the finals can spare, or returns none if there aren't enough.

@@ -13,7 +13,8 @@ pub data Policy {
   // A draft is sent back for revision after this many setbacks.
   setbacks_before_revision: Positive = 2,
   // For a puzzle that uses other answers, how many groups to hold back for setbacks and revisions,
-  // on top of those that its required solves will take.
+  // on top of those that its required solves will take. Another such puzzle may use them, if it
+  // finds no other group.
   spare_groups: u16 = 2,
   // How long every member has to be free for a group to start.
   session_minutes: Positive = 60,
@@ -343,6 +344,14 @@ pub spec fn Puzzle.need(self) -> Int {
   (groups - @solve_count() - Int(@has_solve_under_way())) * @policy.group_size
 }
 
+// How many people it takes for the clean solves that are still lacking, but no more than `need`.
+pub spec fn Puzzle.minimum(self) -> Int {
+  starts_again =
+    @version == 0 or @has_mistake() or @setbacks_in_sight() >= @policy.setbacks_before_revision
+  lacking = max(@policy.required_solves - if starts_again { 0 } else { @solve_count() }, 0)
+  min(lacking * @policy.group_size, @need())
+}
+
 // A draft is tested by one group at a time, so that a flaw costs only one group's fresh eyes.
 pub fn Puzzle.verdict(self) -> Verdict {
   spec has_draft = @version > 0 and not @is_withdrawn
@@ -385,13 +394,32 @@ pub fn Puzzle.people_needed(self) -> Size {
   (solves_to_start + @policy.spare_groups) * @policy.group_size
 }
 
+// How many more fresh people it takes to pass this puzzle, without its spare groups. A running test
+// may fail, so it only counts as far as `people_needed` already relies on it.
+pub fn Puzzle.minimum_people(self) -> Size {
+  claim result == @minimum()
+
+  solves = match @verdict() {
+    :passed | :withdrawn => return 0
+    :needs_draft | :needs_revision => 0
+    :needs_test | :being_tested => if @is_going_back() { 0 } else { @clean_solves() }
+  }
+
+  min((@policy.required_solves - solves) * @policy.group_size, @people_needed())
+}
+
 // The draft's clean solves, and one more if a group could still make one. There are none to count
 // on if a hinted group is about to have the draft sent back.
 fn Puzzle.solves_to_count_on(self) -> Int {
+  if @is_going_back() { return 0 }
+  @clean_solves() + Int(@tests.any(test => @is_live(test) and test.hints.is_empty()))
+}
+
+// Whether the draft will have had too many setbacks, once its hinted groups have finished.
+fn Puzzle.is_going_back(self) -> Bool {
   setbacks = @tests.count(test => {
     test.version == @version and (test.is_setback() or test.is_setback_to_come())
   })
 
-  if setbacks >= @policy.setbacks_before_revision { return 0 }
-  @clean_solves() + Int(@tests.any(test => @is_live(test) and test.hints.is_empty()))
+  setbacks >= @policy.setbacks_before_revision
 }

@@ -11,25 +11,42 @@ pub data Reserve {
   needed: Size,
 }
 
-// Lists the finals that people are held back for. If one is short, tests that would make it shorter
-// wait until you find more volunteers, or ask less of it with `set_policy`.
+// Lists the finals that people are held back for, counting their spare groups. If one is short,
+// tests that would make it shorter wait until you find more volunteers, or ask less of it with
+// `set_policy`. But a test of another final may use the spare groups.
 export fn Hunt.reserves(self) -> List<Reserve> {
   claim result.map(reserve => reserve.puzzle) == @unfinished_finals()
   claim every reserve in result {
     reserve.fresh == @fresh_count(reserve.puzzle)
-      and reserve.needed == @held_for(reserve.puzzle, @unfinished_finals())
+      and reserve.needed == @held_for(reserve.puzzle, @unfinished_finals(), :in_full)
   }
 
   needs = @needs()
   needs.map(need => Reserve {
     puzzle: need.final,
     fresh: @fresh_count(need.final),
-    needed: @demand(need.final, needs),
+    needed: @demand(need.final, needs, :in_full),
   })
 }
 
 spec fn Hunt.need_of(self, name: Str) -> Int {
   if @puzzles.get(name) is some(puzzle) and @spoilers.is_final(name) { puzzle.need() } else { 0 }
+}
+
+// How much is held back for each final: all that it needs, with its spare groups, or its minimum.
+type Hold = in_full | minimum
+
+spec fn Hunt.share_of(self, name: Str, hold: Hold) -> Int {
+  match hold {
+    :in_full => @need_of(name)
+    :minimum => if @need_of(name) > 0 { @puzzles[name].minimum() } else { 0 }
+  }
+}
+
+// What a test of the puzzle called `name` has to leave the finals. Only a final may use spare
+// groups.
+spec fn Hunt.hold_against(self, name: Str) -> Hold {
+  if @spoilers.is_final(name) { :minimum } else { :in_full }
 }
 
 spec fn Hunt.unfinished_finals(self) -> [PuzzleName] {
@@ -43,8 +60,8 @@ spec fn Hunt.leaves_room_for(self, final: Str, other: Str) -> Bool {
 }
 
 // How many people are held back for `final`, and for those of `finals` that it leaves room for.
-spec fn Hunt.held_for(self, final: Str, finals: [PuzzleName]) -> Int {
-  finals.sum(other => if @leaves_room_for(final, other) { @need_of(other) } else { 0 })
+spec fn Hunt.held_for(self, final: Str, finals: [PuzzleName], hold: Hold) -> Int {
+  finals.sum(other => if @leaves_room_for(final, other) { @share_of(other, hold) } else { 0 })
 }
 
 // The finals that a test of the puzzle called `name` mustn't take people from.
@@ -52,8 +69,15 @@ spec fn Hunt.finals_besides(self, name: Str) -> [PuzzleName] {
   @unfinished_finals().filter(final => final != name)
 }
 
-// How many more people a final will take.
-data Need { final: PuzzleName, people: Size }
+// How many more people a final will take, with its spare groups and without.
+data Need { final: PuzzleName, in_full: Size, minimum: Size }
+
+fn Need.people(self, hold: Hold) -> Size {
+  match hold {
+    :in_full => @in_full
+    :minimum => @minimum
+  }
+}
 
 // A group may take no more than `spare` of the people who are fresh for `final`.
 data Quota { final: PuzzleName, spare: Size }
@@ -71,25 +95,31 @@ fn Hunt.needs(self) -> List<Need> {
 
     if not @spoilers.is_final(name) { continue }
 
-    people = puzzle.people_needed()
-    if people > 0 { needs.push(Need { final: name, people }) }
+    in_full = puzzle.people_needed()
+    if in_full > 0 {
+      needs.push(Need { final: name, in_full, minimum: puzzle.minimum_people() })
+    }
   }
 
   needs
 }
 
 spec fn Hunt.are_needs_of(self, needs: [Need], finals: [PuzzleName]) -> Bool {
-  needs.map(need => need.final) == finals
-    and every need in needs { need.people == @need_of(need.final) }
+  needs.map(need => need.final) == finals and every need in needs { @is_right(need) }
+}
+
+spec fn Hunt.is_right(self, need: Need) -> Bool {
+  need.in_full == @share_of(need.final, :in_full)
+    and need.minimum == @share_of(need.final, :minimum)
 }
 
 // Returns the quotas on a group for the puzzle called `name`. Its own need isn't held against it.
-fn Hunt.quotas(self, name: Str, needs: [Need]) -> List<Quota> {
+fn Hunt.quotas(self, name: Str, needs: [Need], hold: Hold) -> List<Quota> {
   proved require @are_needs_of(needs, @unfinished_finals())
   claim every final in @finals_besides(name) {
     if @spoilers.share_an_answer(name, final) {
       any quota in result {
-        quota.final == final and quota.spare == @spare_of(final, name)
+        quota.final == final and quota.spare == @spare_of(final, name, hold)
       }
     }
   }
@@ -103,7 +133,7 @@ fn Hunt.quotas(self, name: Str, needs: [Need]) -> List<Quota> {
   related = others.filter(need => @spoilers.are_related(name, need.final))
   related.map(need => Quota {
     final: need.final,
-    spare: max(@fresh_count(need.final) - @demand(need.final, others), 0),
+    spare: max(@fresh_count(need.final) - @demand(need.final, others, hold), 0),
   })
 }
 
@@ -119,9 +149,9 @@ fn Hunt.fresh_count(self, name: Str) -> Size {
 
 // Adds up those of `needs` that would use up the people held for `final`, including its own. A
 // final that's under it is left out, since that one's reserve already leaves room for this one's.
-fn Hunt.demand(self, final: Str, needs: [Need]) -> Size {
-  proved require every need in needs { need.people == @need_of(need.final) }
-  claim result == @held_for(final, needs.map(need => need.final))
+fn Hunt.demand(self, final: Str, needs: [Need], hold: Hold) -> Size {
+  proved require every need in needs { @is_right(need) }
+  claim result == @held_for(final, needs.map(need => need.final), hold)
 
   var total: Size = 0
   for need in needs {
@@ -129,22 +159,22 @@ fn Hunt.demand(self, final: Str, needs: [Need]) -> Size {
     is_under = @spoilers.shows(final, other) and not @spoilers.shows(other, final)
     if is_under or not @spoilers.are_related(other, final) { continue }
 
-    total = Size.of(total + need.people) else panic("a hunt doesn't have millions of finals")
+    total = Size.of(total + need.people(hold)) else panic("a hunt doesn't have millions of finals")
   }
 
   total
 }
 
 // How many of the people who are fresh for `final` a test of the puzzle called `name` may take.
-spec fn Hunt.spare_of(self, final: Str, name: Str) -> Int {
-  max(@fresh_count(final) - @held_for(final, @finals_besides(name)), 0)
+spec fn Hunt.spare_of(self, final: Str, name: Str, hold: Hold) -> Int {
+  max(@fresh_count(final) - @held_for(final, @finals_besides(name), hold), 0)
 }
 
-// Whether putting `members` on the puzzle called `name` takes nobody whom another final needs.
-spec fn Hunt.can_spare(self, members: [Person], name: Str) -> Bool {
+// Whether putting `members` on the puzzle called `name` takes nobody who's held for another final.
+spec fn Hunt.can_spare(self, members: [Person], name: Str, hold: Hold) -> Bool {
   every final in @finals_besides(name) {
     if @spoilers.share_an_answer(name, final) {
-      members.count(person => @spoilers.is_fresh(person, final)) <= @spare_of(final, name)
+      members.count(person => @spoilers.is_fresh(person, final)) <= @spare_of(final, name, hold)
     }
   }
 }

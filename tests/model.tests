@@ -96,18 +96,22 @@ fn Model.advice(self, attempt: Attempt) -> Advice {
   if attempt.hints.size >= draft.policy.max_hints { :give_up } else { :give_hint }
 }
 
-// How many people have to be held back for this puzzle.
-fn Model.need(self, puzzle: Int) -> Int {
-  verdict = @verdict(puzzle)
-  if @answers_in(puzzle).size == 1 or verdict is :passed | :withdrawn { return 0 }
-
-  policy = @drafts[puzzle].policy
-  attempts = @current(puzzle)
-  setbacks = attempts.count(it => {
+// Whether a draft has been sent back, or is about to be by a hinted group.
+fn Model.starts_again(self, puzzle: Int) -> Bool {
+  setbacks = @current(puzzle).count(it => {
     it.outcome == :gave_up or ((it.outcome else :solved) == :solved and it.hints.size > 0)
   })
 
-  done = if verdict is :needs_revision or setbacks >= policy.setbacks_before_revision {
+  @verdict(puzzle) is :needs_revision or setbacks >= @drafts[puzzle].policy.setbacks_before_revision
+}
+
+// How many people have to be held back for this puzzle.
+fn Model.need(self, puzzle: Int) -> Int {
+  if @answers_in(puzzle).size == 1 or @verdict(puzzle) is :passed | :withdrawn { return 0 }
+
+  policy = @drafts[puzzle].policy
+  attempts = @current(puzzle)
+  done = if @starts_again(puzzle) {
     0
   } else {
     @solves(puzzle)
@@ -115,6 +119,27 @@ fn Model.need(self, puzzle: Int) -> Int {
   }
 
   (Int(policy.required_solves) + policy.spare_groups - done) * policy.group_size
+}
+
+// The fewest people that this puzzle may be left with, for the sake of another final.
+fn Model.minimum(self, puzzle: Int) -> Int {
+  if @need(puzzle) == 0 { return 0 }
+
+  policy = @drafts[puzzle].policy
+  solves = if @starts_again(puzzle) { 0 } else { @solves(puzzle) }
+  min((policy.required_solves - solves) * policy.group_size, @need(puzzle))
+}
+
+// What each final is left with when a group is formed.
+type Keep = need | minimum
+
+fn Model.kept(self, final: Int, keep: Keep) -> Int {
+  if keep is :need { @need(final) } else { @minimum(final) }
+}
+
+// Returns the searches that are made for a puzzle's group, in order.
+fn Model.searches(self, puzzle: Int) -> List<Keep> {
+  if @answers_in(puzzle).size > 1 { [:need, :minimum] } else { [:need] }
 }
 
 fn all_puzzles() -> List<Int> { List.filled_by(puzzle_count, puzzle => puzzle) }
@@ -142,12 +167,12 @@ fn Model.rivals(self, final: Int) -> List<Int> {
   })
 }
 
-fn Model.spares(self, members: [Int], puzzle: Int) -> Bool {
+fn Model.spares(self, members: [Int], puzzle: Int, keep: Keep) -> Bool {
   @finals_near(puzzle).all(final => {
     rivals = @rivals(final).filter(other => other != puzzle)
     fresh = @fresh_for(final)
     left = fresh.count(person => not members.has(person))
-    left == fresh.size or left >= @need(final) + rivals.sum(other => @need(other))
+    left == fresh.size or left >= @kept(final, keep) + rivals.sum(other => @kept(other, keep))
   })
 }
 
@@ -160,19 +185,20 @@ fn Model.reserves(self) -> List<Reserve> {
 }
 
 // Tries every way to fill `group` from `people`.
-fn Model.can_fill(self, group: [Int], people: [Int], puzzle: Int) -> Bool {
-  if not @spares(group, puzzle) { return false }
+fn Model.can_fill(self, group: [Int], people: [Int], puzzle: Int, keep: Keep) -> Bool {
+  if not @spares(group, puzzle, keep) { return false }
   if group.size == @drafts[puzzle].policy.group_size { return true }
 
   for i, person in people {
-    if @can_fill(group + [person], people[i + 1..], puzzle) { return true }
+    if @can_fill(group + [person], people[i + 1..], puzzle, keep) { return true }
   }
 
   false
 }
 
 fn Model.has_group(self, puzzle: Int) -> Bool {
-  @can_fill([], @free_until.keys().filter(person => @can_join(person, puzzle)), puzzle)
+  people = @free_until.keys().filter(person => @can_join(person, puzzle))
+  @searches(puzzle).any(keep => @can_fill([], people, puzzle, keep))
 }
 
 // Among three or more finals that aren't stacked, a group that fits may be missed (README.md).
@@ -187,20 +213,24 @@ fn Model.staffing_order(self) -> List<Int> {
   finals + all_puzzles().filter(puzzle => not finals.has(puzzle))
 }
 
-// Returns the people who are first in line, leaving out any whom the finals can't spare.
-fn Model.first_in_line(self, puzzle: Int) -> List<Int> {
+// Returns the people who are first in line, leaving out any whom the finals can't spare. The first
+// search that fills a group decides.
+fn Model.first_in_line(self, puzzle: Int) -> List<Int>? {
   finals = @finals_near(puzzle)
   line = @free_until.keys().filter(person => @can_join(person, puzzle)).sorted_by(person => {
     seen = Set.of(@sightings.filter(it => it.person == person).map(it => it.puzzle))
     (finals.count(final => @is_fresh(person, final)), seen.size)
   })
 
-  var group = List<Int>()
-  for person in line {
-    if @spares(group + [person], puzzle) { group.push(person) }
+  for keep in @searches(puzzle) {
+    var group = List<Int>()
+    for person in line {
+      if @spares(group + [person], puzzle, keep) { group.push(person) }
+      if group.size == @drafts[puzzle].policy.group_size { return group }
+    }
   }
 
-  group.first_items(@drafts[puzzle].policy.group_size)
+  none
 }
 
 fn number(name: Str) -> Int { name.to_int() else panic("every name is a number") }
@@ -217,7 +247,8 @@ fn form_group(edit hunt: Hunt, edit model: Model) {
   members = group.members.map(name => number(name))
   expect model.verdict(puzzle) == :needs_test and group.version == model.drafts[puzzle].version
   expect Set.of(members).size == model.drafts[puzzle].policy.group_size
-  expect members.all(person => model.can_join(person, puzzle)) and model.spares(members, puzzle)
+  expect members.all(person => model.can_join(person, puzzle))
+  expect model.searches(puzzle).any(keep => model.spares(members, puzzle, keep))
   expect members == model.first_in_line(puzzle)
 
   for person in members {

@@ -99,7 +99,7 @@ fn the_last_final_can_be_tested_after_everything_else() -> Result<()> {
 fn nobody_is_taken_from_a_final_that_needs_everyone() -> Result<()> {
     let now = SystemTime::now();
     let greedy = Policy {
-        spare_groups: 1000,
+        required_solves: 1000,
         ..Policy::with_defaults()
     };
     let (mut hunt, _) = large_hunt(now, &greedy)?;
@@ -107,5 +107,22 @@ fn nobody_is_taken_from_a_final_that_needs_everyone() -> Result<()> {
     let started = Instant::now();
     assert_eq!(hunt.form_group(now)?, None);
     println!("finding no group took {:?}", started.elapsed());
+    Ok(())
+}
+
+#[test]
+fn only_finals_take_people_from_spare_groups() -> Result<()> {
+    let now = SystemTime::now();
+    let greedy = Policy {
+        spare_groups: 1000,
+        ..Policy::with_defaults()
+    };
+    let (mut hunt, _) = large_hunt(now, &greedy)?;
+
+    for round in 0..ROUNDS {
+        let puzzle = hunt.form_group(now)?.map(|group| group.test.puzzle);
+        assert_eq!(puzzle, Some(format!("/{round}/")));
+    }
+    assert_eq!(hunt.form_group(now)?, None);
     Ok(())
 }
