@@ -59,7 +59,7 @@ These hold for every hunt that began with `Hunt::new`, through any calls and res
 
 - **Fresh eyes.** Nobody is put in a group who has been recorded as seeing that puzzle or a related one. Authors, spoilers and group members are all recorded, each with their earliest time, and nobody else is.
 - **Passing.** A draft has passed only if its current version has the required number of solves with no hint, by groups in which nobody knew too much by the time the test ended. That holds however late a hint, a spoiler or a link is reported, and a spoiler or a link undoes no other solve. No two groups on a puzzle have a member in common. The other verdicts, such as the call for a revision, follow the rules above too.
-- **Groups.** A group is formed only for a draft that needs a test. It has the size that was asked for, and its members are free for a session and in no other running test. `form_group` never returns `None` while such a draft has enough of those people and is related to no other unfinished final.
+- **Groups.** A group is formed only for a draft that needs a test. It has the size that was asked for, and its members are free for a session and in no other running test. `form_group` never returns `None` while such a draft has enough of those people, and each related final has a whole group more than it must be left with.
 - **Holding back.** A group for a puzzle that isn't a final leaves every final the fresh volunteers that it needs, spare groups included, with room for the related finals. A group for a final leaves every other final its minimum, with room for the minimums of the rest that are related. A final that was already below that keeps all that it had. That covers which puzzles are finals and each one's need and minimum, and `reserves` reports just those finals, with the right counts. A solve never leaves a final needing more people than it did.
 - **Hints.** `running_tests` lists each test that has no result, once. It says to give a hint exactly when the test can still count, is stuck and has hints left, and its other advice follows the rules too. Being stuck is timed from the latest of the test's start, progress and hints, in whatever order they're reported.
 - **Reports.** A call that's refused changes nothing, and one that's accepted changes only what it's about. No call forgets a sighting, a link, a test, a hint or a result.
@@ -67,7 +67,7 @@ These hold for every hunt that began with `Hunt::new`, through any calls and res
 
 The proofs stop at the library's edge. They know only what your service reports, and can't make it store a save before it shows a group its puzzle. They're about calls that return, so they don't cover running out of memory.
 
-**Only tested,** mostly against a plain model: that a group is found when a related final is unfinished, that spare groups are used only when no other group is found, that they never make a final wait while no test is running, which puzzle and which people go first, which `Problem` a refusal gives, that a hunt with just enough people can finish (if no puzzle feeds two finals and every test is solved), that an earlier build's save is read, that a damaged save is refused, and the Rust caller.
+**Only tested,** mostly against a plain model: that a group is found when a related final has less than a whole group to spare, that spare groups are used only when no other group is found, that they never make a final wait while no test is running, which puzzle and which people go first, which `Problem` a refusal gives, that a hunt with just enough people can finish (if no puzzle feeds two finals and every test is solved), that an earlier build's save is read, that a damaged save is refused, and the Rust caller.
 
 **Checked at run time:** the numbers in a `Policy` that Rust passes in, and on each `restore`, the checksum and the rules that testers have seen their puzzles, that groups share nobody and that chains of links are complete. A restore doesn't judge the tests against the sightings again, so don't edit a save.
 

@@ -358,13 +358,17 @@ spec fn Hunt.may_join(self, person: Str, name: Str, now: Moment) -> Bool {
     and until - now >= 1m * puzzle.policy.session_minutes
 }
 
-// Whether a puzzle needs a test, has the people for one, and is related to no other unfinished
-// final.
+// Whether a puzzle needs a test, has the people for one, and each related final could spare it a
+// whole group.
 spec fn Hunt.is_ready(self, name: Str, now: Moment) -> Bool {
   puzzle = @puzzles.get(name) else return false
   puzzle.verdict() is :needs_test
     and @volunteers.keys().count(person => @may_join(person, name, now)) >= puzzle.policy.group_size
-    and every final in @finals_besides(name) { not @spoilers.share_an_answer(name, final) }
+    and every final in @finals_besides(name) {
+      if @spoilers.share_an_answer(name, final) {
+        @spare_of(final, name, @hold_against(name)) >= puzzle.policy.group_size
+      }
+    }
 }
 
 spec fn Hunt.is_testing(self, person: Str) -> Bool {

@@ -51,10 +51,6 @@ fn Hunt.group_for(self, name: Str, busy: Set<Person>, needs: [Need], now: Moment
   // Those whom the finals have already lost go first, which saves unspoiled people for later. Then
   // come those who have seen least, which shares the work around.
   quotas = @quotas(name, needs, :in_full)
-  prove if quotas.first() is some(quota) {
-    @finals_besides(name).has(quota.final) and not @is_ready(name, now)
-  }
-
   prove are_distinct(candidates)
   candidates.sort_by(person => {
     (quotas.count(quota => @spoilers.is_fresh(person, quota.final)), @spoilers.seen_count(person))
@@ -77,13 +73,13 @@ fn Hunt.first_spare(self, candidates: [Person], size: Size, quotas: [Quota]) -> 
       and every i, person in group { candidates.has(person) and not group[..i].has(person) }
   }
 
-  claim if quotas.is_empty() and candidates.size >= size and are_distinct(candidates) {
+  claim if fit_any_group(quotas, size) and candidates.size >= size and are_distinct(candidates) {
     result is not none
   }
 
   var group = List<Person>()
   for done, person in candidates {
-    invariant if quotas.is_empty() and are_distinct(candidates) {
+    invariant if fit_any_group(quotas, size) and are_distinct(candidates) {
       group == candidates[..done] and done <= size
     }
 
@@ -95,6 +91,10 @@ fn Hunt.first_spare(self, candidates: [Person], size: Size, quotas: [Quota]) -> 
   }
 
   if group.size == size { group } else { none }
+}
+
+spec fn fit_any_group(quotas: [Quota], size: Int) -> Bool {
+  every quota in quotas { quota.spare >= size }
 }
 
 spec fn are_distinct(people: [Person]) -> Bool {

@@ -399,6 +399,11 @@ pub fn Puzzle.people_needed(self) -> Size {
 pub fn Puzzle.minimum_people(self) -> Size {
   claim result == @minimum()
 
+  // While no group could be solving it, only the spare groups are left out.
+  claim if @verdict() is :needs_draft | :needs_test | :needs_revision {
+    result == @need() - @policy.spare_groups * @policy.group_size
+  }
+
   solves = match @verdict() {
     :passed | :withdrawn => return 0
     :needs_draft | :needs_revision => 0

@@ -125,7 +125,9 @@ fn Hunt.quotas(self, name: Str, needs: [Need], hold: Hold) -> List<Quota> {
   }
 
   claim every quota in result {
-    @finals_besides(name).has(quota.final) and @spoilers.share_an_answer(name, quota.final)
+    @finals_besides(name).has(quota.final)
+      and @spoilers.share_an_answer(name, quota.final)
+      and quota.spare == @spare_of(quota.final, name, hold)
   }
 
   others = needs.filter(need => need.final != name)
