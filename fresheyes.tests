@@ -227,6 +227,16 @@ test "a late link undoes the solve of whichever puzzle its testers saw second" {
   expect hunt.verdict("maze") == :passed and hunt.verdict("final") == :needs_test
 }
 
+test "a late link undoes a solve that ended just as its testers began the related puzzle" {
+  var hunt = hunt_with("ann bo")
+  for name in ["maze", "final"] { hunt.add_draft(name, Policy { ..pairs, required_solves: 1 }) }
+  expect hunt.next() == "maze: ann bo" and hunt.finish("maze", 0) == :passed
+  expect hunt.form_group(noon + 1h)?.members == ["ann", "bo"]
+
+  hunt.link("final", "maze")
+  expect hunt.verdict("maze") == :needs_test
+}
+
 test "a withdrawn puzzle isn't tested until it has a new draft" {
   var hunt = hunt_with("ann bo cy di")
   hunt.add_draft("maze")
