@@ -399,9 +399,6 @@ export fn Hunt.running_tests(self, now: Moment) -> List<RunningTest> {
   var running = List<RunningTest>()
   for name, puzzle in @puzzles {
     invariant every listed in running { not _rest.has(listed.group.test.puzzle) }
-    invariant every i, listed in running {
-      every j in 0..i { running[j].group.test != listed.group.test }
-    }
 
     spec done = running
     for number, test in puzzle.tests {

@@ -25,7 +25,6 @@ proof fn reserves_are_kept(earlier: Hunt, later: Hunt, members: [Person], name: 
       later.fresh_count(final) >= min(earlier.fresh_count(final), earlier.share_of(final, hold))
     }
   } by {
-    loses_only_members(earlier, later, members, name, final)
     holds_own_need(earlier, final, earlier.finals_besides(name), hold)
     prove if other.need() > 0 and final != name and earlier.spoilers.is_final(final) {
       earlier.finals_besides(name).has(final)
