@@ -13,6 +13,14 @@ None.
 7. While no test is running, spare groups never make a final wait: if it would get a group were there no spare groups at all, it gets one.
 8. Nobody is put in a group when they aren't free, or while they're in another.
 9. A group that's stuck is put up for a hint, and one that's getting somewhere isn't.
+10. Nobody is put in a group that would spoil them for another puzzle for which they have an active earmark.
+11. `form_group` never returns `None` while a draft needs a test and a whole group of its own earmarked people are free for a session and in no other test.
+12. Earmarks never affect who is fresh, or whether a solve counts. With no active earmark, they affect no group and no reserve.
+
+"Earmarked" means by an active earmark. Rules 5 to 7 count people this way:
+- Someone who's earmarked for a puzzle is lost to every other final that's related to it. A final's own earmarked people count toward its need and its minimum.
+- The room for a related final is its need, or minimum, less its earmarked people, and never below zero.
+- A final whose own earmarked people cover its need leaves no room for others. The same goes for its minimum, when another final looks again.
 
 ## Other rules
 - People and puzzles are named by the service's own ids, which are compared byte for byte.
@@ -32,10 +40,13 @@ None.
 - If a hinted group's setback will send a final back, people are held for the whole revision from the time of the hint.
 - A final's minimum covers all its required solves if it has no draft, has been sent back, or is about to be sent back by a hinted group. It's never more than the final needs, so with no spare groups a running test does lower it.
 - A final that finds no group looks again, with spare groups, before the next puzzle has its turn.
-- A final that's short keeps the people it has until the editors act, except that another final may use its spare groups.
-- The library doesn't plan which finals share testers: a final leaves room for the sum of the related finals.
+- A final that's short keeps the people it has until the editors act, except that another final may use its spare groups. An earmark is accepted even if it leaves a final short.
+- The library doesn't plan which finals share testers: a final leaves room for the sum of the related finals. Editors can plan that with earmarks.
 - Nor does it search every possible group: each look picks people in one pass.
 - Volunteers who are away, or whose free time has run out, count toward a reserve. Those who have been removed don't.
 - Finals are staffed first, and then other puzzles, each in the order they were added. A final doesn't wait for its feeders to pass, and holds nobody back once it has passed.
-- A group takes first those whom the fewest related finals could still use, then those who have seen the fewest puzzles, then those who volunteered earliest.
+- A group takes first its puzzle's own earmarked people. Among them, and among the rest, it takes first those whom the fewest related finals could still use, then those who have seen the fewest puzzles, then those who volunteered earliest. An earmark's age plays no part, and a final that's covered by its earmarks still counts in this order.
+- An earmark that could be refused for several reasons gets the first of these: an unknown puzzle, not a volunteer, not fresh, an active earmark for a related puzzle. The last names the oldest such earmark.
+- Repeating an earmark keeps its age, whatever its state. One that's released and made again is the newest.
+- An earmark that wakes makes the person's newer earmarks for related puzzles wait. It doesn't stop a test that they're already in.
 - A save that was edited by hand isn't covered. If its checksum was mended, a spoiled solve may still count.
