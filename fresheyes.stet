@@ -2,6 +2,7 @@
 // keeps the chat, the calendar and the clock, and reports what happens to a `Hunt`.
 
 part src/changes
+part src/earmarks
 part src/groups
 part src/marks
 part src/reserves
@@ -40,6 +41,10 @@ pub type Problem =
   | already_finished(TestId)
   | ends_before_start(TestId)
   | unreadable_save
+  | not_a_volunteer(Person)
+  | not_fresh(Earmark)
+  // The person already has this active earmark, for a related puzzle.
+  | earmarked_elsewhere(Earmark)
 
 TestId is Shown {
   fn text(self) -> Text { "test {@number} of {@puzzle}" }
@@ -54,15 +59,21 @@ Problem is Shown {
       :already_finished(id) => "{id} already has a result"
       :ends_before_start(id) => "{id} can't end before it started"
       :unreadable_save => "that isn't a saved hunt, or it's damaged"
+      :not_a_volunteer(person) => "{person} isn't a volunteer"
+      :not_fresh(earmark) => "{earmark.person} isn't fresh for {earmark.puzzle}"
+      :earmarked_elsewhere(other) =>
+        "{other.person} is earmarked for {other.puzzle}, which is a related puzzle"
     }
   }
 }
 
-// One hunt's puzzles, volunteers and tests.
+// One hunt's puzzles, volunteers, tests and earmarks.
 pub type Hunt {
   puzzles: Map<PuzzleName, Puzzle> = Map(),
   volunteers: Map<Person, Availability> = Map(),
   spoilers: Spoilers = Spoilers.new(),
+  // Oldest first.
+  earmarks: List<Earmark> = [],
 }
   // Whoever has been put on a puzzle is known to have seen it.
   claim every name, puzzle in @puzzles {
@@ -80,6 +91,10 @@ pub type Hunt {
   claim every method {
     if (old self).is_in_step() { @is_in_step() }
   }
+  // Only these three calls add or delete an earmark.
+  claim every method except [earmark, release_earmark, remove_volunteer] {
+    @earmarks == old @earmarks
+  }
   // A refused call changes nothing.
   claim every method {
     if fails { identical(self, old self) }
@@ -89,6 +104,7 @@ Hunt is Bytes { is_saved = true }
 
 export fn Hunt.new() -> Hunt {
   claim result.puzzles.is_empty() and result.volunteers.is_empty() and result.is_in_step()
+  claim result.earmarks.is_empty()
   claim every puzzle: PuzzleName {
     (every person: Person { not result.spoilers.has_seen(person, puzzle) })
       and every answer: PuzzleName { result.spoilers.shows(puzzle, answer) == (answer == puzzle) }
@@ -211,12 +227,15 @@ export fn Hunt.set_availability(edit self, person: Str, availability: Availabili
   @volunteers[person] = availability
 }
 
-// Stops counting on someone. What they've seen is remembered, in case they come back.
+// Stops counting on someone, and deletes their earmarks. What they've seen is remembered, in case
+// they come back.
 export fn Hunt.remove_volunteer(edit self, person: Str) {
   claim not @volunteers.has(person)
+  claim @earmarks == (old @earmarks).filter(earmark => earmark.person != person)
   claim @changed_only_volunteer(person, old self)
 
   @volunteers.retain((volunteer, _) => volunteer != person)
+  @earmarks.retain(earmark => earmark.person != person)
 }
 
 // Records that someone saw a puzzle or its answer, outside a test. They needn't be a volunteer yet.

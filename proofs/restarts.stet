@@ -2,7 +2,7 @@
 part of fresheyes
 
 fn Hunt.restarted(self) -> Hunt fails Problem {
-  // It has the same puzzles, tests, volunteers, sightings and links, in the same order.
+  // It has the same puzzles, tests, volunteers, sightings, links and earmarks, in the same order.
   claim succeeds and bytes.is_copy<Hunt>(result, self)
   claim if succeeds { result.spoilers.includes(@spoilers) }
   claim if succeeds and @is_in_step() { result.is_in_step() }

@@ -55,11 +55,18 @@ spec fn Hunt.started_test(
     and @spoilers.adds_sightings(earlier.spoilers, members, name, at)
 }
 
-// Whether this is `earlier`, apart from when `person` can test.
+// Whether this is `earlier`, apart from when `person` can test, and its earmarks.
 spec fn Hunt.changed_only_volunteer(self, person: Str, earlier: Hunt) -> Bool {
   identical(@puzzles, earlier.puzzles)
     and identical(@spoilers, earlier.spoilers)
     and every other: Person {
       other == person or @volunteers.get(other) == earlier.volunteers.get(other)
     }
+}
+
+// Whether this is `earlier`, apart from its earmarks.
+spec fn Hunt.changed_only_earmarks(self, earlier: Hunt) -> Bool {
+  identical(@puzzles, earlier.puzzles)
+    and identical(@volunteers, earlier.volunteers)
+    and identical(@spoilers, earlier.spoilers)
 }

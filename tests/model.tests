@@ -1,7 +1,7 @@
 // Plays random hunts against a plain model. The model only keeps lists of what happened, and works
 // out each answer afresh from the rules in SPEC.md and README.md.
 import random
-import ../fresheyes { Assignment, Hunt, Reserve }
+import ../fresheyes { Assignment, Earmark, EarmarkState, Hunt, ListedEarmark, Problem, Reserve }
 import ../src/puzzle { Advice, Outcome, Policy, Verdict }
 
 const noon = Moment.from_seconds(1_800_000_000)
@@ -32,6 +32,8 @@ data Model {
   free_until: Map<Int, Moment> = Map(),
   sightings: List<Sighting> = [],
   attempts: List<Attempt> = [],
+  // Each is a person and a puzzle. The oldest is first.
+  earmarks: List<(Int, Int)> = [],
 }
 
 fn Model.answers_in(self, puzzle: Int) -> List<Int> {
@@ -94,6 +96,51 @@ fn Model.advice(self, attempt: Attempt) -> Advice {
   if @current(attempt.puzzle).any(it => it.outcome == :broken) { return :call_off }
   if attempt.activity.any(at => at + 1m * draft.policy.stuck_minutes > @now) { return :carry_on }
   if attempt.hints.size >= draft.policy.max_hints { :give_up } else { :give_hint }
+}
+
+fn Model.state(self, position: Int) -> EarmarkState {
+  (person, puzzle) = @earmarks[position]
+  if not @is_fresh(person, puzzle) { return :spent }
+  if @verdict(puzzle) is :passed | :withdrawn { return :resting }
+
+  for older, (who, other) in @earmarks[..position] {
+    if who == person and @overlap(other, puzzle) and @state(older) is :active { return :waiting }
+  }
+
+  :active
+}
+
+// Returns the puzzles for which `person` has an active earmark.
+fn Model.earmarked_for(self, person: Int) -> List<Int> {
+  var puzzles = List<Int>()
+  for position, (who, puzzle) in @earmarks {
+    if who == person and @state(position) is :active { puzzles.push(puzzle) }
+  }
+
+  puzzles
+}
+
+fn Model.list_earmarks(self, puzzle: Int) -> List<ListedEarmark> {
+  var listed = List<ListedEarmark>()
+  for position, (person, other) in @earmarks {
+    if other == puzzle {
+      listed.push(ListedEarmark { person: "{person}", state: @state(position) })
+    }
+  }
+
+  listed
+}
+
+fn Model.refusal(self, person: Int, puzzle: Int) -> Problem? {
+  if @earmarks.has((person, puzzle)) { return none }
+  if not @free_until.has(person) { return :not_a_volunteer("{person}") }
+  if not @is_fresh(person, puzzle) {
+    return :not_fresh(Earmark { person: "{person}", puzzle: "{puzzle}" })
+  }
+
+  puzzles = @earmarked_for(person)
+  other = try puzzles.first_where(it => @overlap(it, puzzle))
+  :earmarked_elsewhere(Earmark { person: "{person}", puzzle: "{other}" })
 }
 
 // Whether a draft has been sent back, or is about to be by a hinted group.
@@ -303,6 +350,26 @@ fn link(edit hunt: Hunt, edit model: Model, edit rng: random.Rng) {
   model.links.push((puzzle, feeder))
 }
 
+// Makes or releases an earmark. Most are for a few people, so that they often clash.
+fn change_earmarks(edit hunt: Hunt, edit model: Model, edit rng: random.Rng) {
+  person = rng.below(if rng.below(2) == 0 { 4 } else { model.people_count })
+  puzzle = rng.below(puzzle_count)
+  if rng.below(4) == 0 {
+    hunt.release_earmark("{person}", "{puzzle}")
+    model.earmarks.retain(it => it != (person, puzzle))
+    return
+  }
+
+  refusal = model.refusal(person, puzzle)
+  hunt.earmark("{person}", "{puzzle}") catch problem {
+    expect refusal == problem
+    return
+  }
+
+  expect refusal is none
+  model.earmarks.push_unique((person, puzzle))
+}
+
 fn random_policy(edit rng: random.Rng) -> Policy {
   if rng.below(8) == 0 { return Policy {} }
 
@@ -347,6 +414,7 @@ fn take_step(edit hunt: Hunt, edit model: Model, edit rng: random.Rng) {
     46 => {
       hunt.remove_volunteer("{person}")
       model.free_until.retain((other, _) => other != person)
+      model.earmarks.retain(((other, _)) => other != person)
     }
     47 => {
       hunt.withdraw("{puzzle}")
@@ -367,6 +435,9 @@ fn take_step(edit hunt: Hunt, edit model: Model, edit rng: random.Rng) {
 fn expect_agreement(hunt: Hunt, model: Model) {
   for puzzle in all_puzzles() { expect hunt.verdict("{puzzle}") == model.verdict(puzzle) }
   expect hunt.reserves() == model.reserves()
+  for puzzle in all_puzzles() {
+    expect hunt.list_earmarks("{puzzle}") == model.list_earmarks(puzzle)
+  }
 
   running = hunt.running_tests(model.now)
   expect running.size == model.attempts.count(it => it.ended is none)
@@ -393,9 +464,14 @@ test "a hunt agrees with a plain model" (seed: u64) {
     model.sightings.push(Sighting { person: author, puzzle, at: noon, is_in_test: false })
   }
 
+  has_earmarks = each(false, true)
   for _ in 0..rng.below(4) { link(edit hunt, edit model, edit rng) }
+  if has_earmarks {
+    for _ in 0..rng.below(30) { change_earmarks(edit hunt, edit model, edit rng) }
+  }
 
   for _ in 0..120 {
+    if has_earmarks and rng.below(4) == 0 { change_earmarks(edit hunt, edit model, edit rng) }
     take_step(edit hunt, edit model, edit rng)
     expect_agreement(hunt, model)
   }

@@ -2,31 +2,7 @@
 import random
 import ../fresheyes { Hunt, TestId }
 import ../src/puzzle { Outcome, Policy }
-
-const noon = Moment.from_seconds(1_800_000_000)
-
-// Takes finals as in "a: f g, b: f", where a uses the answers of f and g. The finals are added
-// first, and nothing has a draft yet.
-fn hunt_of(finals: Str, people: Int) -> Hunt {
-  var hunt = Hunt.new(), names = List<Text>(), links = List<(Text, Text)>()
-  for part in finals.split(',') {
-    (final, feeders) = part.trim().cut(':')
-    names.push(final)
-    for feeder in (feeders else panic("a final has feeders")).words() {
-      links.push((final, feeder))
-    }
-  }
-
-  for (_, feeder) in links { names.push_unique(feeder) }
-  for name in names { hunt.add_puzzle(name, [], Policy {}, noon) }
-  for (final, feeder) in links { hunt.link(final, feeder) }
-  for person in 0..people { hunt.set_availability("{person}", :free_until(noon + 1h)) }
-  hunt
-}
-
-fn submit_drafts(edit hunt: Hunt, names: Str) {
-  for name in names.words() { _ = hunt.submit_draft(name) }
-}
+import ./hunts { hunt_of, noon, submit_drafts }
 
 // Forms a group, and returns its puzzle.
 fn next(edit hunt: Hunt) -> Text { hunt.form_group(noon)?.test.puzzle else "nobody" }
