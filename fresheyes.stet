@@ -372,6 +372,7 @@ spec fn Hunt.may_test(self, members: [Person], name: Str, now: Moment) -> Bool {
 spec fn Hunt.may_join(self, person: Str, name: Str, now: Moment) -> Bool {
   puzzle = @puzzles.get(name) else return false
   not @spoilers.knows_too_much(person, name)
+    and not @is_kept_from(person, name, @active_earmarks())
     and not @is_testing(person)
     and @volunteers.get(person) is some(:free_until(until))
     and until - now >= 1m * puzzle.policy.session_minutes

@@ -46,10 +46,7 @@ export fn Hunt.earmark(edit self, person: Str, puzzle: Str) fails Problem {
 }
 
 spec fn Hunt.may_earmark(self, person: Str, puzzle: Str) -> Bool {
-  @puzzles.has(puzzle)
-    and @volunteers.has(person)
-    and not @spoilers.knows_too_much(person, puzzle)
-    and not @is_kept_from(person, puzzle, @active_earmarks())
+  @puzzles.has(puzzle) and @volunteers.has(person) and not @has_lost(person, puzzle)
 }
 
 // Deletes an earmark, if there is one.
@@ -125,6 +122,11 @@ spec fn Hunt.active_among(self, earmarks: [Earmark]) -> [Earmark] {
 
 spec fn Hunt.active_earmarks(self) -> [Earmark] { @active_among(@earmarks) }
 
+// Whether the puzzle called `name` has lost `person`, to a spoiler or to another puzzle's earmark.
+spec fn Hunt.has_lost(self, person: Str, name: Str) -> Bool {
+  @spoilers.knows_too_much(person, name) or @is_kept_from(person, name, @active_earmarks())
+}
+
 // Some active earmarks, oldest first, with an index by person.
 type ActiveEarmarks { all: List<Earmark> = [], puzzles_of: Map<Person, List<PuzzleName>> = Map() }
   claim every earmark: Earmark {
@@ -137,6 +139,12 @@ fn ActiveEarmarks.add(edit self, earmark: Earmark) {
 
   @all.push(earmark)
   @puzzles_of.get_or_insert(earmark.person, []).push(earmark.puzzle)
+}
+
+fn ActiveEarmarks.has(self, person: Str, puzzle: Str) -> Bool {
+  claim result == @all.has(Earmark { person, puzzle })
+
+  @puzzles_of.get(person) is some(puzzles) and puzzles.has(puzzle)
 }
 
 // Picks out the active ones. If `earmarks` has any of a person's, it has to have all of them.
@@ -166,4 +174,11 @@ fn Hunt.is_kept_elsewhere(self, person: Str, name: Str, active: ActiveEarmarks) 
 
   puzzles = active.puzzles_of.get(person) else return false
   puzzles.any(other => other != name and @spoilers.are_related(other, name))
+}
+
+fn Hunt.is_usable(self, person: Str, name: Str, active: ActiveEarmarks) -> Bool {
+  proved require active.all == @active_earmarks()
+  claim result == not @has_lost(person, name)
+
+  @spoilers.is_fresh(person, name) and not @is_kept_elsewhere(person, name, active)
 }

@@ -13,18 +13,27 @@ fn Hunt.next_group(self, now: Moment) -> (PuzzleName, List<Person>)? {
   }
 
   busy = @busy_people()
+  active = @find_active(@earmarks)
   needs = @needs()
 
   // Finals go first, since fewer people can test them, and passing one releases its reserve.
   for name in @puzzles.keys().sorted_by(name => not @spoilers.is_final(name)) {
-    if @group_for(name, busy, needs, now) is some(members) { return (name, members) }
+    if @group_for(name, busy, active, needs, now) is some(members) { return (name, members) }
   }
 
   none
 }
 
-fn Hunt.group_for(self, name: Str, busy: Set<Person>, needs: [Need], now: Moment) -> List<Person>? {
+fn Hunt.group_for(
+  self,
+  name: Str,
+  busy: Set<Person>,
+  active: ActiveEarmarks,
+  needs: [Need],
+  now: Moment,
+) -> List<Person>? {
   proved require every person: Person { busy.has(person) == @is_testing(person) }
+  proved require active.all == @active_earmarks()
   proved require @are_needs_of(needs, @unfinished_finals())
   claim if result is some(members) { @may_test(members, name, now) }
   claim if result is some(members) { @can_spare(members, name, @hold_against(name)) }
@@ -41,19 +50,21 @@ fn Hunt.group_for(self, name: Str, busy: Set<Person>, needs: [Need], now: Moment
       .filter(done => @may_join(done, name, now))
 
     is_free = availability is :free_until(until) and until - now >= session
-    if is_free and not busy.has(person) and @spoilers.is_fresh(person, name) {
+    if is_free and not busy.has(person) and @is_usable(person, name, active) {
       candidates.push(person)
     }
   }
 
   if candidates.size < puzzle.policy.group_size { return none }
 
-  // Those whom the finals have already lost go first, which saves unspoiled people for later. Then
-  // come those who have seen least, which shares the work around.
+  // Its own earmarked people go first. Next are those whom the finals have already lost, which
+  // saves unspoiled people for later. Then come those who have seen least, which shares the work
+  // around.
   quotas = @quotas(name, needs, :in_full)
   prove are_distinct(candidates)
   candidates.sort_by(person => {
-    (quotas.count(quota => @spoilers.is_fresh(person, quota.final)), @spoilers.seen_count(person))
+    finals = quotas.count(quota => @spoilers.is_fresh(person, quota.final))
+    (not active.has(person, name), finals, @spoilers.seen_count(person))
   })
 
   prove are_distinct(candidates)

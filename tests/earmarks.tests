@@ -1,10 +1,28 @@
 // Checks earmarks, and what they do to groups and reserves.
-import ../fresheyes { Earmark, Hunt }
-import ./hunts { hunt_of, noon }
+import ../fresheyes { Earmark, Hunt, TestId }
+import ./hunts { hunt_of, noon, submit_drafts }
 
 // Returns a puzzle's earmarks, as in "v1 active, v2 spent".
 fn listed(hunt: Hunt, puzzle: Str) -> Text {
   hunt.list_earmarks(puzzle).map(it => "{it.person} {it.state.name}").join(", ")
+}
+
+// Earmarks the volunteers from v`first` to v`last`.
+fn earmark_range(edit hunt: Hunt, puzzle: Str, first: Int, last: Int) {
+  for person in first..=last { hunt.earmark("v{person}", puzzle) }
+}
+
+// Forms a group and has it solve its puzzle. Returns the group, as in "f: v1 v2 v3".
+fn play(edit hunt: Hunt) -> Text? {
+  group = try hunt.form_group(noon)
+  _ = hunt.report_result(group.test, :solved, noon)
+  "{group.test.puzzle}: {group.members.join(" ")}"
+}
+
+fn play_out(edit hunt: Hunt) -> List<Text> {
+  var groups = List<Text>()
+  while play(edit hunt) is some(group) { groups.push(group) }
+  groups
 }
 
 test "an earmark's state follows links, withdrawals and spoilers" {
@@ -62,4 +80,50 @@ test "calls about earmarks refuse an unknown puzzle" {
   expect hunt.earmark(each("v1", "v2"), "x") fails :unknown_puzzle("x")
   expect hunt.release_earmark("v1", "x") fails :unknown_puzzle("x")
   expect hunt.list_earmarks("x") fails :unknown_puzzle("x")
+}
+
+test "earmarks rest once their puzzle passes, and wake if the pass is taken back" {
+  var hunt = hunt_of("m: f", 9)
+  submit_drafts(edit hunt, "m f")
+  earmark_range(edit hunt, "m", 1, 9)
+  var whole = copy hunt
+  expect play_out(edit whole) == ["m: v1 v2 v3", "m: v4 v5 v6", "f: v7 v8 v9"]
+
+  for _ in 0..2 { _ = play(edit hunt) }
+  spent = "v1 spent, v2 spent, v3 spent, v4 spent, v5 spent, v6 spent"
+  expect listed(hunt, "m") == "{spent}, v7 resting, v8 resting, v9 resting"
+  _ = hunt.report_hint(TestId { puzzle: "m", number: 1 }, noon)
+  expect listed(hunt, "m") == "{spent}, v7 active, v8 active, v9 active"
+
+  hunt.release_earmark("v8", "m")
+  expect play(edit hunt) == "m: v7 v9 v8"
+}
+
+test "earmarked people go first in the usual order, and others stand in for those who are away" {
+  var hunt = hunt_of("m: f", 6)
+  submit_drafts(edit hunt, "m")
+  for person in ["v6", "v5", "v4"] { hunt.earmark(person, "m") }
+  hunt.set_availability("v5", :away)
+  expect play(edit hunt) == "m: v4 v6 v1"
+}
+
+test "earmarked people test unrelated puzzles, and can be earmarked while they're busy" {
+  var hunt = hunt_of("a: e, b: f", 3)
+  earmark_range(edit hunt, "a", 1, 2)
+  submit_drafts(edit hunt, "b")
+  group = hunt.form_group(noon) else panic("b isn't related to a")
+  hunt.earmark("v3", "a")
+  submit_drafts(edit hunt, "a")
+  expect hunt.form_group(noon) is none
+
+  _ = hunt.report_result(group.test, :solved, noon)
+  expect play(edit hunt) == "a: v1 v2 v3"
+}
+
+test "people who are earmarked for a feeder aren't put on its final" {
+  var hunt = hunt_of("m: f", 8)
+  submit_drafts(edit hunt, "m")
+  earmark_range(edit hunt, "f", 1, 3)
+  expect play_out(edit hunt) == ["m: v4 v5 v6"]
+  expect hunt.is_fresh("v1", "m")
 }

@@ -120,6 +120,10 @@ fn Model.earmarked_for(self, person: Int) -> List<Int> {
   puzzles
 }
 
+fn Model.is_earmarked_away(self, person: Int, puzzle: Int) -> Bool {
+  @earmarked_for(person).any(other => other != puzzle and @overlap(other, puzzle))
+}
+
 fn Model.list_earmarks(self, puzzle: Int) -> List<ListedEarmark> {
   var listed = List<ListedEarmark>()
   for position, (person, other) in @earmarks {
@@ -201,6 +205,7 @@ fn Model.can_join(self, person: Int, puzzle: Int) -> Bool {
   until >= @now + 1m * @drafts[puzzle].policy.session_minutes
     and not @attempts.any(it => it.ended is none and it.members.has(person))
     and @is_fresh(person, puzzle)
+    and not @is_earmarked_away(person, puzzle)
 }
 
 fn Model.fresh_for(self, puzzle: Int) -> List<Int> {
@@ -266,7 +271,8 @@ fn Model.first_in_line(self, puzzle: Int) -> List<Int>? {
   finals = @finals_near(puzzle)
   line = @free_until.keys().filter(person => @can_join(person, puzzle)).sorted_by(person => {
     seen = Set.of(@sightings.filter(it => it.person == person).map(it => it.puzzle))
-    (finals.count(final => @is_fresh(person, final)), seen.size)
+    rank = if @earmarked_for(person).has(puzzle) { 0 } else { 1 }
+    (rank, finals.count(final => @is_fresh(person, final)), seen.size)
   })
 
   for keep in @searches(puzzle) {
