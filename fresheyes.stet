@@ -335,7 +335,7 @@ export fn Hunt.form_group(edit self, now: Moment) -> Assignment? {
     every final, other in old @puzzles {
       if final != group.test.puzzle and (old self).spoilers.is_final(final) {
         kept = if is_final { other.minimum() } else { other.need() }
-        @fresh_count(final) >= min((old self).fresh_count(final), kept)
+        @head_count(final) >= min((old self).head_count(final), kept)
       }
     }
   }
@@ -345,7 +345,7 @@ export fn Hunt.form_group(edit self, now: Moment) -> Assignment? {
     finals = (old self).finals_besides(group.test.puzzle)
     every final in finals {
       kept = (old self).held_for(final, finals, (old self).hold_against(group.test.puzzle))
-      @fresh_count(final) >= min((old self).fresh_count(final), kept)
+      @head_count(final) >= min((old self).head_count(final), kept)
     }
   }
 

@@ -12,17 +12,15 @@ proof fn reserves_are_kept(earlier: Hunt, later: Hunt, members: [Person], name: 
   }
 
   claim every final in earlier.finals_besides(name) {
-    later.fresh_count(final) >= min(
-      earlier.fresh_count(final),
-      earlier.held_for(final, earlier.finals_besides(name), hold),
-    )
+    later.head_count(final)
+      >= min(earlier.head_count(final), earlier.held_for(final, earlier.finals_besides(name), hold))
   } by {
     loses_only_members(earlier, later, members, name, final)
   }
 
   claim every final, other in earlier.puzzles {
     if final != name and earlier.spoilers.is_final(final) {
-      later.fresh_count(final) >= min(earlier.fresh_count(final), earlier.share_of(final, hold))
+      later.head_count(final) >= min(earlier.head_count(final), earlier.share_of(final, hold))
     }
   } by {
     holds_own_need(earlier, final, earlier.finals_besides(name), hold)
@@ -66,8 +64,8 @@ proof fn loses_only_members(earlier: Hunt, later: Hunt, members: [Person], name:
         or (members.has(who) and earlier.spoilers.share_an_answer(name, final)))
   }
 
-  claim later.fresh_count(final)
-    >= earlier.fresh_count(final)
+  claim later.head_count(final)
+    >= earlier.head_count(final)
       - if earlier.spoilers.share_an_answer(name, final) {
         members.count(person => earlier.spoilers.is_fresh(person, final))
       } else {

@@ -14,7 +14,7 @@ fn Hunt.next_group(self, now: Moment) -> (PuzzleName, List<Person>)? {
 
   busy = @busy_people()
   active = @find_active(@earmarks)
-  needs = @needs()
+  needs = @needs(active)
 
   // Finals go first, since fewer people can test them, and passing one releases its reserve.
   for name in @puzzles.keys().sorted_by(name => not @spoilers.is_final(name)) {
@@ -60,27 +60,35 @@ fn Hunt.group_for(
   // Its own earmarked people go first. Next are those whom the finals have already lost, which
   // saves unspoiled people for later. Then come those who have seen least, which shares the work
   // around.
-  quotas = @quotas(name, needs, :in_full)
+  quotas = @quotas(name, active, needs, :in_full)
   prove are_distinct(candidates)
   candidates.sort_by(person => {
-    finals = quotas.count(quota => @spoilers.is_fresh(person, quota.final))
+    finals = quotas.count(quota => @is_usable(person, quota.final, active))
     (not active.has(person, name), finals, @spoilers.seen_count(person))
   })
 
   prove are_distinct(candidates)
-  group = @first_spare(candidates, puzzle.policy.group_size, quotas)
+  group = @first_spare(candidates, puzzle.policy.group_size, quotas, active)
   proof minimums_are_within_needs(self, name)
   if group is not none or not @spoilers.is_final(name) { return group }
 
   // A test that a final needs now matters more than a spare group that another may never need.
-  @first_spare(candidates, puzzle.policy.group_size, @quotas(name, needs, :minimum))
+  minimums = @quotas(name, active, needs, :minimum)
+  @first_spare(candidates, puzzle.policy.group_size, minimums, active)
 }
 
 // Takes the first `size` people whom the finals can spare, or returns none if there aren't enough.
-fn Hunt.first_spare(self, candidates: [Person], size: Size, quotas: [Quota]) -> List<Person>? {
+fn Hunt.first_spare(
+  self,
+  candidates: [Person],
+  size: Size,
+  quotas: [Quota],
+  active: ActiveEarmarks,
+) -> List<Person>? {
+  proved require active.all == @active_earmarks()
   claim if result is some(group) {
     group.size == size
-      and @is_within(group, quotas)
+      and @fits(group, quotas)
       and every i, person in group { candidates.has(person) and not group[..i].has(person) }
   }
 
@@ -98,7 +106,7 @@ fn Hunt.first_spare(self, candidates: [Person], size: Size, quotas: [Quota]) -> 
     if group.has(person) { continue }
 
     group.push(person)
-    if not @is_within(group, quotas) { _ = group.pop() }
+    if not @is_within(group, quotas, active) { _ = group.pop() }
   }
 
   if group.size == size { group } else { none }

@@ -1,11 +1,12 @@
 // Holds back enough fresh people for the final puzzles, which are those that use other answers.
-// A reserve is a head count and not a list of names, so it doesn't matter who is free today.
+// A reserve is a head count, so it doesn't matter who is free today. Only earmarks name people.
 part of fresheyes
 
 // How an unfinished final stands for testers. It's short of people if `fresh < needed`.
 pub data Reserve {
   puzzle: PuzzleName,
-  // The volunteers who could still test it, including those who are away.
+  // The volunteers who could still test it, including those who are away, but not those who are
+  // earmarked for another puzzle that's related to it.
   fresh: Size,
   // How many are held back for it, and for the other finals that draw on the same people.
   needed: Size,
@@ -17,15 +18,16 @@ pub data Reserve {
 export fn Hunt.reserves(self) -> List<Reserve> {
   claim result.map(reserve => reserve.puzzle) == @unfinished_finals()
   claim every reserve in result {
-    reserve.fresh == @fresh_count(reserve.puzzle)
+    reserve.fresh == @head_count(reserve.puzzle)
       and reserve.needed == @held_for(reserve.puzzle, @unfinished_finals(), :in_full)
   }
 
-  needs = @needs()
+  active = @find_active(@earmarks)
+  needs = @needs(active)
   needs.map(need => Reserve {
     puzzle: need.final,
-    fresh: @fresh_count(need.final),
-    needed: @demand(need.final, needs, :in_full),
+    fresh: @usable_count(need.final, active),
+    needed: @demand(need, needs, :in_full),
   })
 }
 
@@ -61,7 +63,27 @@ spec fn Hunt.leaves_room_for(self, final: Str, other: Str) -> Bool {
 
 // How many people are held back for `final`, and for those of `finals` that it leaves room for.
 spec fn Hunt.held_for(self, final: Str, finals: [PuzzleName], hold: Hold) -> Int {
-  finals.sum(other => if @leaves_room_for(final, other) { @share_of(other, hold) } else { 0 })
+  finals.sum(other => if @leaves_room_for(final, other) {
+    @room_for(other, final, hold)
+  } else {
+    0
+  })
+}
+
+// How many of the people who are held back for `final` are there for `other`, which may be itself.
+spec fn Hunt.room_for(self, other: Str, final: Str, hold: Hold) -> Int {
+  if other == final { return @share_of(final, hold) }
+  if @earmarked_count(final) >= @share_of(final, hold) { return 0 }
+  max(@share_of(other, hold) - @earmarked_count(other), 0)
+}
+
+spec fn Hunt.earmarked_count(self, name: Str) -> Int {
+  @active_earmarks().count(earmark => earmark.puzzle == name)
+}
+
+// How many volunteers the puzzle called `name` can still count on, including its earmarked people.
+spec fn Hunt.head_count(self, name: Str) -> Int {
+  @volunteers.keys().count(person => not @has_lost(person, name))
 }
 
 // The finals that a test of the puzzle called `name` mustn't take people from.
@@ -69,8 +91,9 @@ spec fn Hunt.finals_besides(self, name: Str) -> [PuzzleName] {
   @unfinished_finals().filter(final => final != name)
 }
 
-// How many more people a final will take, with its spare groups and without.
-data Need { final: PuzzleName, in_full: Size, minimum: Size }
+// How many more people a final will take, with its spare groups and without, and how many people
+// are earmarked for it.
+data Need { final: PuzzleName, in_full: Size, minimum: Size, earmarked: Size }
 
 fn Need.people(self, hold: Hold) -> Size {
   match hold {
@@ -79,11 +102,15 @@ fn Need.people(self, hold: Hold) -> Size {
   }
 }
 
-// A group may take no more than `spare` of the people who are fresh for `final`.
+// How many people it takes besides its earmarked ones.
+fn Need.unnamed(self, hold: Hold) -> Size { max(@people(hold) - @earmarked, 0) }
+
+// A group may take no more than `spare` of the people whom `final` could still use.
 data Quota { final: PuzzleName, spare: Size }
 
 // Returns the need of each unfinished final.
-fn Hunt.needs(self) -> List<Need> {
+fn Hunt.needs(self, active: ActiveEarmarks) -> List<Need> {
+  proved require active.all == @active_earmarks()
   claim @are_needs_of(result, @unfinished_finals())
 
   var needs = List<Need>()
@@ -97,7 +124,8 @@ fn Hunt.needs(self) -> List<Need> {
 
     in_full = puzzle.people_needed()
     if in_full > 0 {
-      needs.push(Need { final: name, in_full, minimum: puzzle.minimum_people() })
+      earmarked = active.all.count(earmark => earmark.puzzle == name)
+      needs.push(Need { final: name, in_full, minimum: puzzle.minimum_people(), earmarked })
     }
   }
 
@@ -111,10 +139,12 @@ spec fn Hunt.are_needs_of(self, needs: [Need], finals: [PuzzleName]) -> Bool {
 spec fn Hunt.is_right(self, need: Need) -> Bool {
   need.in_full == @share_of(need.final, :in_full)
     and need.minimum == @share_of(need.final, :minimum)
+    and need.earmarked == @earmarked_count(need.final)
 }
 
 // Returns the quotas on a group for the puzzle called `name`. Its own need isn't held against it.
-fn Hunt.quotas(self, name: Str, needs: [Need], hold: Hold) -> List<Quota> {
+fn Hunt.quotas(self, name: Str, active: ActiveEarmarks, needs: [Need], hold: Hold) -> List<Quota> {
+  proved require active.all == @active_earmarks()
   proved require @are_needs_of(needs, @unfinished_finals())
   claim every final in @finals_besides(name) {
     if @spoilers.share_an_answer(name, final) {
@@ -135,48 +165,69 @@ fn Hunt.quotas(self, name: Str, needs: [Need], hold: Hold) -> List<Quota> {
   related = others.filter(need => @spoilers.are_related(name, need.final))
   related.map(need => Quota {
     final: need.final,
-    spare: max(@fresh_count(need.final) - @demand(need.final, others, hold), 0),
+    spare: max(@usable_count(need.final, active) - @demand(need, others, hold), 0),
   })
 }
 
-fn Hunt.is_within(self, group: [Person], quotas: [Quota]) -> Bool {
-  quotas.all(quota => group.count(person => @spoilers.is_fresh(person, quota.final)) <= quota.spare)
+fn Hunt.is_within(self, group: [Person], quotas: [Quota], active: ActiveEarmarks) -> Bool {
+  proved require active.all == @active_earmarks()
+  claim result == @fits(group, quotas)
+
+  quotas.all(quota => group.count(person => @is_usable(person, quota.final, active)) <= quota.spare)
 }
 
-fn Hunt.fresh_count(self, name: Str) -> Size {
-  claim result == @volunteers.keys().count(person => not @spoilers.knows_too_much(person, name))
-
-  @volunteers.keys().count(person => @spoilers.is_fresh(person, name))
+spec fn Hunt.fits(self, group: [Person], quotas: [Quota]) -> Bool {
+  every quota in quotas {
+    group.count(person => not @has_lost(person, quota.final)) <= quota.spare
+  }
 }
 
-// Adds up those of `needs` that would use up the people held for `final`, including its own. A
+fn Hunt.usable_count(self, name: Str, active: ActiveEarmarks) -> Size {
+  proved require active.all == @active_earmarks()
+  claim result == @head_count(name)
+
+  @volunteers.keys().count(person => @is_usable(person, name, active))
+}
+
+// Adds up those of `needs` that would use up the people held for a final, including its `own`. A
 // final that's under it is left out, since that one's reserve already leaves room for this one's.
-fn Hunt.demand(self, final: Str, needs: [Need], hold: Hold) -> Size {
-  proved require every need in needs { @is_right(need) }
-  claim result == @held_for(final, needs.map(need => need.final), hold)
+fn Hunt.demand(self, own: Need, needs: [Need], hold: Hold) -> Size {
+  proved require @is_right(own) and every need in needs { @is_right(need) }
+  claim result == @held_for(own.final, needs.map(need => need.final), hold)
 
+  // No other final can take its earmarked people, so if they're enough, it leaves no room.
+  final = own.final
+  is_covered = own.unnamed(hold) == 0
   var total: Size = 0
   for need in needs {
     other = need.final
     is_under = @spoilers.shows(final, other) and not @spoilers.shows(other, final)
     if is_under or not @spoilers.are_related(other, final) { continue }
 
-    total = Size.of(total + need.people(hold)) else panic("a hunt doesn't have millions of finals")
+    room = if other == final {
+      need.people(hold)
+    } else if is_covered {
+      0
+    } else {
+      need.unnamed(hold)
+    }
+
+    total = Size.of(total + room) else panic("a hunt doesn't have millions of finals")
   }
 
   total
 }
 
-// How many of the people who are fresh for `final` a test of the puzzle called `name` may take.
+// How many of the people whom `final` counts on a test of the puzzle called `name` may take.
 spec fn Hunt.spare_of(self, final: Str, name: Str, hold: Hold) -> Int {
-  max(@fresh_count(final) - @held_for(final, @finals_besides(name), hold), 0)
+  max(@head_count(final) - @held_for(final, @finals_besides(name), hold), 0)
 }
 
 // Whether putting `members` on the puzzle called `name` takes nobody who's held for another final.
 spec fn Hunt.can_spare(self, members: [Person], name: Str, hold: Hold) -> Bool {
   every final in @finals_besides(name) {
     if @spoilers.share_an_answer(name, final) {
-      members.count(person => @spoilers.is_fresh(person, final)) <= @spare_of(final, name, hold)
+      members.count(person => not @has_lost(person, final)) <= @spare_of(final, name, hold)
     }
   }
 }

@@ -1,10 +1,15 @@
 // Checks earmarks, and what they do to groups and reserves.
 import ../fresheyes { Earmark, Hunt, TestId }
-import ./hunts { hunt_of, noon, submit_drafts }
+import ./hunts { grid_hunt, hunt_of, noon, submit_drafts }
 
 // Returns a puzzle's earmarks, as in "v1 active, v2 spent".
 fn listed(hunt: Hunt, puzzle: Str) -> Text {
   hunt.list_earmarks(puzzle).map(it => "{it.person} {it.state.name}").join(", ")
+}
+
+// Returns each final's fresh and needed people, as in "a 15/24, b 4/13".
+fn reserves(hunt: Hunt) -> Text {
+  hunt.reserves().map(it => "{it.puzzle} {it.fresh}/{it.needed}").join(", ")
 }
 
 // Earmarks the volunteers from v`first` to v`last`.
@@ -126,4 +131,86 @@ test "people who are earmarked for a feeder aren't put on its final" {
   earmark_range(edit hunt, "f", 1, 3)
   expect play_out(edit hunt) == ["m: v4 v5 v6"]
   expect hunt.is_fresh("v1", "m")
+}
+
+test "a final's earmarked people count toward its reserve, and are there when it has a draft" {
+  (people, groups) = each((18, "f: v4 v5 v6, f: v7 v8 v9"), (17, "f: v4 v5 v6"))
+  var hunt = hunt_of("m: f", people)
+  submit_drafts(edit hunt, "f")
+  earmark_range(edit hunt, "m", 1, 3)
+  earmark_range(edit hunt, "m", 15, 17)
+  expect reserves(hunt) == "m {people}/12"
+  expect play_out(edit hunt).join(", ") == groups
+
+  submit_drafts(edit hunt, "m")
+  expect play_out(edit hunt)[..2] == ["m: v1 v2 v3", "m: v15 v16 v17"]
+}
+
+test "a feeder gets its earmarked people from a final that's short, and nobody else" {
+  (last, reserve, groups) = each((3, "m 6/12", "f: v1 v2 v3"), (2, "m 7/12", ""))
+  var hunt = hunt_of("m: f", 9)
+  submit_drafts(edit hunt, "f")
+  earmark_range(edit hunt, "f", 1, last)
+  expect reserves(hunt) == reserve
+  expect play_out(edit hunt).join(", ") == groups
+}
+
+test "a final leaves less room for one above it that has earmarked people" {
+  (last, reserve, group) = each(
+    (6, "top 27/12, m 21/18", "f: v7 v8 v9"),
+    (12, "top 27/12, m 15/12", "f: v13 v14 v15"),
+    (14, "top 27/12, m 13/12", "nobody"),
+  )
+
+  var hunt = hunt_of("top: m, m: f", 27)
+  submit_drafts(edit hunt, "f")
+  earmark_range(edit hunt, "top", 1, last)
+  expect reserves(hunt) == reserve
+  expect (play(edit hunt) else "nobody") == group
+}
+
+test "a final whose earmarked people cover its need holds nobody else back" {
+  (last, reserve, group) =
+    each((12, "a 15/12, b 3/12", "f: v13 v14 v15"), (11, "a 15/24, b 4/13", "nobody"))
+  var hunt = hunt_of("a: f g, b: g h", 15)
+  submit_drafts(edit hunt, "f")
+  earmark_range(edit hunt, "a", 1, last)
+  expect reserves(hunt) == reserve
+  expect (play(edit hunt) else "nobody") == group
+}
+
+test "a final that looks again leaves another its earmarked people and its minimum" {
+  (people, groups) = each((9, "b: v5 v6 v7"), (8, ""))
+  var hunt = hunt_of("a: f, b: f", people)
+  submit_drafts(edit hunt, "b")
+  earmark_range(edit hunt, "a", 1, 4)
+  expect play_out(edit hunt).join(", ") == groups
+}
+
+test "a final whose earmarked people cover its minimum doesn't hold back one that looks again" {
+  (last, group) = each((6, "x: v7 v8 v9"), (5, "nobody"))
+  var hunt = hunt_of("x: f, a: f g, b: g", 9)
+  submit_drafts(edit hunt, "x")
+  earmark_range(edit hunt, "a", 1, last)
+  expect (play(edit hunt) else "nobody") == group
+}
+
+test "someone who's earmarked for one feeder is lost to the final, and so goes first on another" {
+  var hunt = hunt_of("m: f g", 20)
+  submit_drafts(edit hunt, "f")
+  hunt.earmark("v20", "g")
+  expect play(edit hunt) == "f: v20 v1 v2"
+}
+
+test "with earmarks, a grid with a final for each row and column takes 18 people" {
+  set_time_limit(120s)
+  (grid, names) = grid_hunt(18)
+  var hunt = grid
+  for i in 0..5 {
+    earmark_range(edit hunt, "row{i}", 1, 6)
+    earmark_range(edit hunt, "column{i}", 7, 12)
+  }
+
+  expect play_out(edit hunt).size == 70
+  expect names.count(name => hunt.verdict(name) == :passed) == 35
 }

@@ -26,3 +26,19 @@ pub fn hunt_of(finals: Str, people: Int) -> Hunt {
 pub fn submit_drafts(edit hunt: Hunt, names: Str) {
   for name in names.words() { _ = hunt.submit_draft(name) }
 }
+
+// Returns a 5 by 5 grid of feeders with a final for each row and column, and the puzzles' names.
+// All of them have drafts.
+pub fn grid_hunt(people: Int) -> (Hunt, List<Text>) {
+  var rows = List<Text>(), columns = List<Text>(), names = List<Text>()
+  for i in 0..5 {
+    row = List.filled_by(5, j => "f{i}{j}")
+    rows.push("row{i}: {row.join(" ")}")
+    columns.push("column{i}: {List.filled_by(5, j => "f{j}{i}").join(" ")}")
+    names += row + ["row{i}", "column{i}"]
+  }
+
+  var hunt = hunt_of((rows + columns).join(", "), people)
+  submit_drafts(edit hunt, names.join(" "))
+  (hunt, names)
+}

@@ -208,8 +208,19 @@ fn Model.can_join(self, person: Int, puzzle: Int) -> Bool {
     and not @is_earmarked_away(person, puzzle)
 }
 
-fn Model.fresh_for(self, puzzle: Int) -> List<Int> {
-  @free_until.keys().filter(person => @is_fresh(person, puzzle))
+// Returns the volunteers whom a final hasn't lost.
+fn Model.fresh_for(self, final: Int) -> List<Int> {
+  @free_until.keys().filter(it => @is_fresh(it, final) and not @is_earmarked_away(it, final))
+}
+
+// How many people a final has to be left with besides its earmarked ones. It may be negative.
+fn Model.uncovered(self, final: Int, keep: Keep) -> Int {
+  @kept(final, keep) - @free_until.keys().count(person => @earmarked_for(person).has(final))
+}
+
+fn Model.room(self, final: Int, rivals: [Int], keep: Keep) -> Int {
+  if @uncovered(final, keep) <= 0 { return 0 }
+  rivals.sum(other => max(@uncovered(other, keep), 0))
 }
 
 // Returns the other finals that `final` has to leave room for.
@@ -221,10 +232,12 @@ fn Model.rivals(self, final: Int) -> List<Int> {
 
 fn Model.spares(self, members: [Int], puzzle: Int, keep: Keep) -> Bool {
   @finals_near(puzzle).all(final => {
+    if @uncovered(final, keep) <= 0 { return true }
+
     rivals = @rivals(final).filter(other => other != puzzle)
     fresh = @fresh_for(final)
     left = fresh.count(person => not members.has(person))
-    left == fresh.size or left >= @kept(final, keep) + rivals.sum(other => @kept(other, keep))
+    left == fresh.size or left >= @kept(final, keep) + @room(final, rivals, keep)
   })
 }
 
@@ -232,7 +245,7 @@ fn Model.reserves(self) -> List<Reserve> {
   all_puzzles().filter(final => @need(final) > 0).map(final => Reserve {
     puzzle: "{final}",
     fresh: @fresh_for(final).size,
-    needed: @need(final) + @rivals(final).sum(other => @need(other)),
+    needed: @need(final) + @room(final, @rivals(final), :need),
   })
 }
 
@@ -257,7 +270,10 @@ fn Model.has_group(self, puzzle: Int) -> Bool {
 fn Model.must_be_staffed(self, puzzle: Int) -> Bool {
   finals = @finals_near(puzzle)
   are_stacked = finals.all(a => finals.all(b => @answers_in(a).has(b) or @answers_in(b).has(a)))
-  @verdict(puzzle) is :needs_test and (finals.size <= 2 or are_stacked) and @has_group(puzzle)
+  own = @free_until.keys().count(it => @earmarked_for(it).has(puzzle) and @can_join(it, puzzle))
+  @verdict(puzzle) is :needs_test
+    and (own >= @drafts[puzzle].policy.group_size
+      or ((finals.size <= 2 or are_stacked) and @has_group(puzzle)))
 }
 
 fn Model.staffing_order(self) -> List<Int> {
@@ -268,11 +284,11 @@ fn Model.staffing_order(self) -> List<Int> {
 // Returns the people who are first in line, leaving out any whom the finals can't spare. The first
 // search that fills a group decides.
 fn Model.first_in_line(self, puzzle: Int) -> List<Int>? {
-  finals = @finals_near(puzzle)
+  usable = @finals_near(puzzle).map(final => @fresh_for(final))
   line = @free_until.keys().filter(person => @can_join(person, puzzle)).sorted_by(person => {
     seen = Set.of(@sightings.filter(it => it.person == person).map(it => it.puzzle))
     rank = if @earmarked_for(person).has(puzzle) { 0 } else { 1 }
-    (rank, finals.count(final => @is_fresh(person, final)), seen.size)
+    (rank, usable.count(people => people.has(person)), seen.size)
   })
 
   for keep in @searches(puzzle) {

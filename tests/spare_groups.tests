@@ -2,7 +2,7 @@
 import random
 import ../fresheyes { Hunt, TestId }
 import ../src/puzzle { Outcome, Policy }
-import ./hunts { hunt_of, noon, submit_drafts }
+import ./hunts { grid_hunt, hunt_of, noon, submit_drafts }
 
 // Forms a group, and returns its puzzle.
 fn next(edit hunt: Hunt) -> Text { hunt.form_group(noon)?.test.puzzle else "nobody" }
@@ -80,17 +80,9 @@ test "a final uses a spare group only if it finds no other" {
 
 test "a grid with a final for each row and column takes 33 people" {
   set_time_limit(120s)
-  var rows = List<Text>(), columns = List<Text>(), names = List<Text>()
-  for i in 0..5 {
-    row = List.filled_by(5, j => "f{i}{j}")
-    rows.push("row{i}: {row.join(" ")}")
-    columns.push("column{i}: {List.filled_by(5, j => "f{j}{i}").join(" ")}")
-    names += row + ["row{i}", "column{i}"]
-  }
-
   (people, tests, passed) = each((32, 0, 0), (33, 70, 35), (45, 70, 35), (60, 70, 35))
-  var hunt = hunt_of((rows + columns).join(", "), people)
-  submit_drafts(edit hunt, names.join(" "))
+  (grid, names) = grid_hunt(people)
+  var hunt = grid
   expect play_out(edit hunt).size == tests
   expect names.count(name => hunt.verdict(name) == :passed) == passed
 }
@@ -141,6 +133,10 @@ test "while no test is running, spare groups never make a final wait" (seed: u64
   })
 
   var hunt = random_hunt(policies, edit rng)
+  for _ in 0..each(0, 15) {
+    hunt.earmark("{rng.below(30)}", "{rng.below(puzzle_count)}") catch _ {}
+  }
+
   for _ in 0..20 {
     var without_spares = copy hunt
     for puzzle, policy in policies {
