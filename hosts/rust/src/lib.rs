@@ -1,7 +1,7 @@
 //! The editors' side of the library: turns its decisions into chat messages.
 use std::error::Error;
 use std::time::SystemTime;
-use stet_fresheyes::{stet, Advice, Hunt, Outcome, Problem, TestId, Verdict};
+use stet_fresheyes::{stet, Advice, EarmarkState, Hunt, Outcome, Problem, TestId, Verdict};
 
 pub type Result<T> = std::result::Result<T, Box<dyn Error>>;
 
@@ -39,6 +39,33 @@ pub fn tick(hunt: &mut Hunt, now: SystemTime) -> Result<Vec<String>> {
         ));
     }
     Ok(messages)
+}
+
+/// Keeps someone for a puzzle, and returns the message that says so, or says why not.
+pub fn earmark(hunt: &mut Hunt, person: &str, puzzle: &str) -> Result<String> {
+    match hunt.earmark(person, puzzle) {
+        Ok(()) => roster(hunt, puzzle),
+        Err(stet::Error::Failed(problem)) => Ok(format!("{puzzle}: no earmark, since {problem}")),
+        Err(error) => Err(error.into()),
+    }
+}
+
+/// Returns a message that lists a puzzle's earmarks.
+pub fn roster(hunt: &Hunt, puzzle: &str) -> Result<String> {
+    let mut people = Vec::new();
+    for earmark in hunt.list_earmarks(puzzle)? {
+        let note = match earmark.state {
+            EarmarkState::Spent => " (spent)",
+            EarmarkState::Resting => " (resting)",
+            EarmarkState::Waiting => " (waiting)",
+            EarmarkState::Active => "",
+        };
+        people.push(earmark.person + note);
+    }
+    if people.is_empty() {
+        return Ok(format!("{puzzle}: no earmarks"));
+    }
+    Ok(format!("{puzzle}: earmarked are {}", people.join(", ")))
 }
 
 /// Reports how a test ended, and returns the message that announces it.

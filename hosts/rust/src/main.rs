@@ -1,5 +1,5 @@
 //! Plays one evening of a small hunt, and prints the editors' chat.
-use editors::{finish, tick, Result};
+use editors::{earmark, finish, roster, tick, Result};
 use std::time::{Duration, SystemTime};
 use stet_fresheyes::{Availability, Hunt, Outcome, Policy, TestId};
 
@@ -10,12 +10,19 @@ enum Event {
     Draft(&'static str),
     Spoiler(&'static str, &'static str),
     Ended(&'static str, usize, Outcome),
+    Earmark(&'static str, &'static str),
+    Release(&'static str, &'static str),
 }
 
 /// What happens, by the minute of the evening.
 const EVENING: &[(u64, Event)] = &[
     (0, Event::Draft("maze")),
     (0, Event::Draft("riddle")),
+    (5, Event::Earmark("Cy", "final")),
+    (5, Event::Earmark("Oz", "final")),
+    (5, Event::Earmark("Pia", "final")),
+    (5, Event::Earmark("Ned", "final")),
+    (5, Event::Earmark("Oz", "maze")),
     (10, Event::Ended("riddle", 0, Outcome::Broken)),
     (15, Event::Draft("riddle")),
     (25, Event::Ended("maze", 0, Outcome::Solved)),
@@ -25,6 +32,7 @@ const EVENING: &[(u64, Event)] = &[
     (50, Event::Ended("maze", 2, Outcome::Solved)),
     (60, Event::Ended("maze", 3, Outcome::Solved)),
     (70, Event::Draft("final")),
+    (80, Event::Release("Pia", "final")),
     (85, Event::Ended("final", 0, Outcome::Solved)),
     (100, Event::Ended("final", 1, Outcome::Solved)),
 ];
@@ -66,6 +74,14 @@ fn report(hunt: &mut Hunt, event: &Event, now: SystemTime) -> Result<String> {
         Event::Ended(puzzle, number, outcome) => {
             let puzzle = puzzle.into();
             Ok(finish(hunt, &TestId { puzzle, number }, outcome, now)?)
+        }
+        Event::Earmark(person, puzzle) => earmark(hunt, person, puzzle),
+        Event::Release(person, puzzle) => {
+            hunt.release_earmark(person, puzzle)?;
+            Ok(format!(
+                "{}, now that {person} is released",
+                roster(hunt, puzzle)?
+            ))
         }
     }
 }

@@ -2,6 +2,11 @@
 19:00  riddle: version 1 is in
 19:00  maze: Bo and Cy, please test version 1
 19:00  riddle: Di and Ed, please test version 1
+19:05  final: no earmark, since Cy isn't fresh for final
+19:05  final: earmarked are Oz
+19:05  final: earmarked are Oz, Pia
+19:05  final: earmarked are Oz, Pia, Ned
+19:05  maze: no earmark, since Oz is earmarked for final, which is a related puzzle
 19:10  riddle: the group found a mistake, and it needs a revision
 19:15  riddle: version 2 is in
 19:15  riddle: Flo and Gus, please test version 2
@@ -18,7 +23,8 @@
 19:50  maze: Hal and Ivy, please test version 1
 20:00  maze: solved, and it has passed
 20:10  final: version 1 is in, and 7 people are still fresh for it
-20:10  final: Jo and Kit, please test version 1
+20:10  final: Ned and Oz, please test version 1
+20:20  final: earmarked are Oz (spent), Ned (spent), now that Pia is released
 20:25  final: solved, and it needs another test
-20:25  final: Lu and Max, please test version 1
+20:25  final: Jo and Kit, please test version 1
 20:40  final: solved, and it has passed

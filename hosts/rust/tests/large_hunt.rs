@@ -3,7 +3,7 @@
 use editors::Result;
 use std::collections::HashMap;
 use std::time::{Duration, Instant, SystemTime};
-use stet_fresheyes::{Availability, Hunt, Outcome, Policy, Verdict};
+use stet_fresheyes::{Availability, EarmarkState, Hunt, Outcome, Policy, Verdict};
 
 const VOLUNTEERS: usize = 1000;
 const ROUNDS: usize = 30;
@@ -91,6 +91,43 @@ fn the_last_final_can_be_tested_after_everything_else() -> Result<()> {
         names.len(),
         started.elapsed()
     );
+    Ok(())
+}
+
+#[test]
+fn everyone_can_be_earmarked() -> Result<()> {
+    let (now, started) = (SystemTime::now(), Instant::now());
+    let (mut hunt, names) = large_hunt(now, &Policy::with_defaults())?;
+
+    // The last final gets the first 30 people. Everyone else gets one puzzle in each of 3 rounds.
+    let mut earmarks = 0;
+    for number in 0..VOLUNTEERS {
+        let person = format!("solver {number}");
+        let puzzles = match number {
+            0..30 => vec![&names[0]],
+            _ => Vec::from_iter((0..3).map(|i| &names[1 + (number + i * 160) % 480])),
+        };
+        for puzzle in puzzles {
+            hunt.earmark(&person, puzzle)?;
+            earmarks += 1;
+        }
+    }
+    println!("{earmarks} earmarks took {:?}", started.elapsed());
+
+    let mut seen = HashMap::new();
+    let mut count = test_everything(&mut hunt, &mut seen, now)?;
+    hunt = Hunt::restore(&hunt.save()?)?;
+    let kept = hunt.list_earmarks("/")?;
+    let states = Vec::from_iter(kept.iter().map(|it| it.state));
+    assert_eq!(states, [EarmarkState::Active; 30]);
+
+    hunt.submit_draft("/")?;
+    count += test_everything(&mut hunt, &mut seen, now)?;
+    for name in &names {
+        assert_eq!(hunt.verdict(name)?, Verdict::Passed, "{name}");
+    }
+    assert_eq!(hunt.list_earmarks("/")?[0].state, EarmarkState::Spent);
+    println!("{count} tests with earmarks took {:?}", started.elapsed());
     Ok(())
 }
 
