@@ -144,7 +144,7 @@ fn ActiveEarmarks.add(edit self, earmark: Earmark) {
 fn ActiveEarmarks.has(self, person: Str, puzzle: Str) -> Bool {
   claim result == @all.has(Earmark { person, puzzle })
 
-  @puzzles_of.get(person) is some(puzzles) and puzzles.has(puzzle)
+  not @all.is_empty() and @puzzles_of.get(person) is some(puzzles) and puzzles.has(puzzle)
 }
 
 // Picks out the active ones. If `earmarks` has any of a person's, it has to have all of them.
@@ -180,5 +180,7 @@ fn Hunt.is_usable(self, person: Str, name: Str, active: ActiveEarmarks) -> Bool 
   proved require active.all == @active_earmarks()
   claim result == not @has_lost(person, name)
 
-  @spoilers.is_fresh(person, name) and not @is_kept_elsewhere(person, name, active)
+  // This is asked of every volunteer many times over, so a hunt with no earmarks skips the lookup.
+  @spoilers.is_fresh(person, name)
+    and (active.all.is_empty() or not @is_kept_elsewhere(person, name, active))
 }

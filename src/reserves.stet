@@ -186,7 +186,7 @@ fn Hunt.usable_count(self, name: Str, active: ActiveEarmarks) -> Size {
   proved require active.all == @active_earmarks()
   claim result == @head_count(name)
 
-  @volunteers.keys().count(person => @is_usable(person, name, active))
+  @volunteers.count((person, _) => @is_usable(person, name, active))
 }
 
 // Adds up those of `needs` that would use up the people held for a final, including its `own`. A
