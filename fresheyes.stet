@@ -6,6 +6,7 @@ part src/earmarks
 part src/groups
 part src/marks
 part src/reserves
+part proofs/earmarks
 part proofs/marks
 part proofs/reserves
 part proofs/restarts
@@ -328,6 +329,20 @@ export fn Hunt.form_group(edit self, now: Moment) -> Assignment? {
     every name, _ in @puzzles { not @is_ready(name, now) }
   }
 
+  // It never waits while it has a whole group of its own earmarked people.
+  claim if result is none {
+    every name, _ in @puzzles { not @has_own_group(name, now) }
+  }
+
+  // Nobody is spoiled for another puzzle for which they have an active earmark.
+  claim if result is some(group) {
+    every earmark in (old self).active_earmarks() {
+      earmark.puzzle == group.test.puzzle
+        or (not @spoilers.knows_too_much(earmark.person, earmark.puzzle)
+          and @active_earmarks().has(earmark))
+    }
+  }
+
   // Every other final keeps the people that it needs, or its minimum if the test is of a final, or
   // all that it has if it's already below that.
   claim if result is some(group) {
@@ -356,6 +371,7 @@ export fn Hunt.form_group(edit self, now: Moment) -> Assignment? {
   number = puzzle.tests.size
   puzzle.start_test(members, now)
   version = puzzle.version
+  proof group_costs_only_members(old self, self, members, name)
   proof reserves_are_kept(old self, self, members, name, (old self).hold_against(name))
   proof group_keeps_step(old self, self, members, name, now)
   Assignment { test: TestId { puzzle: name, number }, version, members }
@@ -373,9 +389,13 @@ spec fn Hunt.may_join(self, person: Str, name: Str, now: Moment) -> Bool {
   puzzle = @puzzles.get(name) else return false
   not @spoilers.knows_too_much(person, name)
     and not @is_kept_from(person, name, @active_earmarks())
-    and not @is_testing(person)
+    and @is_free(person, puzzle.policy, now)
+}
+
+spec fn Hunt.is_free(self, person: Str, policy: Policy, now: Moment) -> Bool {
+  not @is_testing(person)
     and @volunteers.get(person) is some(:free_until(until))
-    and until - now >= 1m * puzzle.policy.session_minutes
+    and until - now >= 1m * policy.session_minutes
 }
 
 // Whether a puzzle needs a test, has the people for one, and each related final could spare it a
@@ -389,6 +409,16 @@ spec fn Hunt.is_ready(self, name: Str, now: Moment) -> Bool {
         @spare_of(final, name, @hold_against(name)) >= puzzle.policy.group_size
       }
     }
+}
+
+// Whether a puzzle needs a test, and a whole group of its earmarked people are free for one.
+spec fn Hunt.has_own_group(self, name: Str, now: Moment) -> Bool {
+  puzzle = @puzzles.get(name) else return false
+  ready = @volunteers.keys().count(person => {
+    @is_earmarked(person, name) and @is_free(person, puzzle.policy, now)
+  })
+
+  puzzle.verdict() is :needs_test and ready >= puzzle.policy.group_size
 }
 
 spec fn Hunt.is_testing(self, person: Str) -> Bool {

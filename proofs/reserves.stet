@@ -5,8 +5,8 @@ proof fn reserves_are_kept(earlier: Hunt, later: Hunt, members: [Person], name: 
   require earlier.can_spare(members, name, hold), identical(later.volunteers, earlier.volunteers)
   require every who: Person {
     every what: PuzzleName {
-      later.spoilers.knows_too_much(who, what)
-        == (earlier.spoilers.knows_too_much(who, what)
+      later.has_lost(who, what)
+        == (earlier.has_lost(who, what)
           or (members.has(who) and earlier.spoilers.share_an_answer(name, what)))
     }
   }
@@ -59,22 +59,22 @@ proof fn minimum_holds_less(hunt: Hunt, final: Str, finals: [PuzzleName]) {
 proof fn loses_only_members(earlier: Hunt, later: Hunt, members: [Person], name: Str, final: Str) {
   require identical(later.volunteers, earlier.volunteers)
   require every who: Person {
-    later.spoilers.knows_too_much(who, final)
-      == (earlier.spoilers.knows_too_much(who, final)
+    later.has_lost(who, final)
+      == (earlier.has_lost(who, final)
         or (members.has(who) and earlier.spoilers.share_an_answer(name, final)))
   }
 
   claim later.head_count(final)
     >= earlier.head_count(final)
       - if earlier.spoilers.share_an_answer(name, final) {
-        members.count(person => earlier.spoilers.is_fresh(person, final))
+        members.count(person => not earlier.has_lost(person, final))
       } else {
         0
       }
 
   people = earlier.volunteers.keys()
   if earlier.spoilers.share_an_answer(name, final) {
-    count_without(people, members, person => earlier.spoilers.is_fresh(person, final))
+    count_without(people, members, person => not earlier.has_lost(person, final))
   }
 }
 

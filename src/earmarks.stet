@@ -38,7 +38,11 @@ export fn Hunt.earmark(edit self, person: Str, puzzle: Str) fails Problem {
   if not @spoilers.is_fresh(person, puzzle) { fail :not_fresh(earmark) }
 
   active = @find_active(theirs)
+  proof earmarks_are_personal(self, @earmarks, person)
   if active.all.first_where(other => @spoilers.are_related(other.puzzle, puzzle)) is some(other) {
+    prove active.all.has(other)
+    prove theirs.has(other) by { active_are_among(self, theirs) }
+    prove other.person == person and other.puzzle != puzzle and @active_earmarks().has(other)
     fail :earmarked_elsewhere(other)
   }
 
@@ -122,6 +126,10 @@ spec fn Hunt.active_among(self, earmarks: [Earmark]) -> [Earmark] {
 
 spec fn Hunt.active_earmarks(self) -> [Earmark] { @active_among(@earmarks) }
 
+spec fn Hunt.is_earmarked(self, person: Str, puzzle: Str) -> Bool {
+  @active_earmarks().has(Earmark { person, puzzle })
+}
+
 // Whether the puzzle called `name` has lost `person`, to a spoiler or to another puzzle's earmark.
 spec fn Hunt.has_lost(self, person: Str, name: Str) -> Bool {
   @spoilers.knows_too_much(person, name) or @is_kept_from(person, name, @active_earmarks())
@@ -173,12 +181,12 @@ fn Hunt.is_kept_elsewhere(self, person: Str, name: Str, active: ActiveEarmarks) 
   claim result == @is_kept_from(person, name, active.all)
 
   puzzles = active.puzzles_of.get(person) else return false
+  prove every other in puzzles { active.all.has(Earmark { person, puzzle: other }) }
   puzzles.any(other => other != name and @spoilers.are_related(other, name))
 }
 
 fn Hunt.is_usable(self, person: Str, name: Str, active: ActiveEarmarks) -> Bool {
-  proved require active.all == @active_earmarks()
-  claim result == not @has_lost(person, name)
+  claim if active.all == @active_earmarks() { result == not @has_lost(person, name) }
 
   // This is asked of every volunteer many times over, so a hunt with no earmarks skips the lookup.
   @spoilers.is_fresh(person, name)

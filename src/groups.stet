@@ -9,7 +9,7 @@ fn Hunt.next_group(self, now: Moment) -> (PuzzleName, List<Person>)? {
   }
 
   claim if result is none {
-    every name, _ in @puzzles { not @is_ready(name, now) }
+    every name, _ in @puzzles { not @is_ready(name, now) and not @has_own_group(name, now) }
   }
 
   busy = @busy_people()
@@ -38,7 +38,7 @@ fn Hunt.group_for(
   claim if result is some(members) { @may_test(members, name, now) }
   claim if result is some(members) { @can_spare(members, name, @hold_against(name)) }
   claim if result is not none { @puzzles[name].verdict() is :needs_test }
-  claim if @is_ready(name, now) { result is not none }
+  claim if @is_ready(name, now) or @has_own_group(name, now) { result is not none }
 
   puzzle = try @puzzles.get(name)
   if puzzle.verdict() is not :needs_test { return none }
@@ -55,6 +55,7 @@ fn Hunt.group_for(
     }
   }
 
+  proof own_people_are_candidates(self, name, candidates, now)
   if candidates.size < puzzle.policy.group_size { return none }
 
   // Its own earmarked people go first. Next are those whom the finals have already lost, which
@@ -68,6 +69,7 @@ fn Hunt.group_for(
   })
 
   prove are_distinct(candidates)
+  proof own_people_cost_nothing(self, name, candidates, quotas)
   group = @first_spare(candidates, puzzle.policy.group_size, quotas, active)
   proof minimums_are_within_needs(self, name)
   if group is not none or not @spoilers.is_final(name) { return group }
@@ -96,10 +98,21 @@ fn Hunt.first_spare(
     result is not none
   }
 
+  claim if candidates.count(person => @costs_nothing(person, quotas)) >= size
+      and are_distinct(candidates) {
+    result is not none
+  }
+
   var group = List<Person>()
   for done, person in candidates {
     invariant if fit_any_group(quotas, size) and are_distinct(candidates) {
       group == candidates[..done] and done <= size
+    }
+
+    invariant group.size <= size and @fits(group, quotas)
+    invariant every member in group { candidates[..done].has(member) }
+    invariant if are_distinct(candidates) {
+      group.size >= candidates[..done].count(earlier => @costs_nothing(earlier, quotas))
     }
 
     if group.size == size { break }
@@ -110,6 +123,10 @@ fn Hunt.first_spare(
   }
 
   if group.size == size { group } else { none }
+}
+
+spec fn Hunt.costs_nothing(self, person: Str, quotas: [Quota]) -> Bool {
+  every quota in quotas { @has_lost(person, quota.final) }
 }
 
 spec fn fit_any_group(quotas: [Quota], size: Int) -> Bool {

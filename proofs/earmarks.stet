@@ -1,0 +1,186 @@
+// What follows from the rule for which earmarks are active.
+part of fresheyes
+
+proof fn active_are_among(hunt: Hunt, earmarks: [Earmark]) {
+  claim every earmark in hunt.active_among(earmarks) { earmarks.has(earmark) }
+
+  if earmarks.size > 0 { active_are_among(hunt, earmarks[..earmarks.size - 1]) }
+}
+
+// Which of someone's earmarks are active doesn't depend on anyone else's.
+proof fn earmarks_are_personal(hunt: Hunt, earmarks: [Earmark], person: Str) {
+  claim every earmark: Earmark {
+    hunt.active_among(earmarks.filter(other => other.person == person)).has(earmark)
+      == (earmark.person == person and hunt.active_among(earmarks).has(earmark))
+  }
+
+  if earmarks.last() is some(newest) {
+    older = earmarks[..earmarks.size - 1]
+    earmarks_are_personal(hunt, older, person)
+    theirs = earmarks.filter(other => other.person == person)
+    their_older = older.filter(other => other.person == person)
+    if newest.person == person {
+      prove theirs == their_older + [newest]
+      prove theirs[..theirs.size - 1] == their_older
+      prove hunt.is_kept_from(person, newest.puzzle, hunt.active_among(older))
+        == hunt.is_kept_from(person, newest.puzzle, hunt.active_among(their_older))
+    } else {
+      prove theirs == their_older
+    }
+  }
+}
+
+// Nobody has active earmarks for two related puzzles.
+proof fn active_earmarks_never_clash(hunt: Hunt, earmarks: [Earmark]) {
+  claim every earmark in hunt.active_among(earmarks) {
+    not hunt.spoilers.knows_too_much(earmark.person, earmark.puzzle)
+      and not hunt.is_kept_from(earmark.person, earmark.puzzle, hunt.active_among(earmarks))
+  }
+
+  if earmarks.size > 0 {
+    active_earmarks_never_clash(hunt, earmarks[..earmarks.size - 1])
+  }
+}
+
+// Whether `later` is `earlier`, as far as an earmark can tell, after `members` saw the puzzle
+// called `name`.
+spec fn spoils_only(earlier: Hunt, later: Hunt, members: [Person], name: Str) -> Bool {
+  every a: Text {
+    later.is_done_with(a) == earlier.is_done_with(a) and every b: Text {
+      later.spoilers.share_an_answer(a, b) == earlier.spoilers.share_an_answer(a, b)
+        and later.spoilers.knows_too_much(a, b)
+          == (earlier.spoilers.knows_too_much(a, b)
+            or (members.has(a) and earlier.spoilers.share_an_answer(name, b)))
+    }
+  }
+}
+
+// A group spends its members' earmarks for its own puzzle. No other earmark stops being active, and
+// none wakes.
+proof fn group_spends_own_earmarks(
+  earlier: Hunt,
+  later: Hunt,
+  members: [Person],
+  name: Str,
+  earmarks: [Earmark],
+) {
+  require spoils_only(earlier, later, members, name)
+  require every person in members {
+    not earlier.is_kept_from(person, name, earlier.active_among(earmarks))
+  }
+
+  claim every earmark: Earmark {
+    later.active_among(earmarks).has(earmark)
+      == (earlier.active_among(earmarks).has(earmark)
+        and not (earmark.puzzle == name and members.has(earmark.person)))
+  }
+
+  if earmarks.last() is some(newest) {
+    older = earmarks[..earmarks.size - 1]
+    (was, now) = (earlier.active_among(older), later.active_among(older))
+    prove every earmark in was { earlier.active_among(earmarks).has(earmark) }
+    group_spends_own_earmarks(earlier, later, members, name, older)
+    prove earlier.spoilers.shows(name, name)
+    if not (members.has(newest.person) and earlier.spoilers.share_an_answer(name, newest.puzzle)) {
+      prove later.is_kept_from(newest.person, newest.puzzle, now)
+        == earlier.is_kept_from(newest.person, newest.puzzle, was)
+    }
+  }
+}
+
+// So a final loses nobody but the group's members, and those only if it's related.
+proof fn group_costs_only_members(earlier: Hunt, later: Hunt, members: [Person], name: Str) {
+  require spoils_only(earlier, later, members, name), later.earmarks == earlier.earmarks
+  require every person in members { not earlier.has_lost(person, name) }
+  claim every who: Person {
+    every what: PuzzleName {
+      later.has_lost(who, what)
+        == (earlier.has_lost(who, what)
+          or (members.has(who) and earlier.spoilers.share_an_answer(name, what)))
+    }
+  }
+
+  claim every earmark: Earmark {
+    later.active_earmarks().has(earmark)
+      == (earlier.active_earmarks().has(earmark)
+        and not (earmark.puzzle == name and members.has(earmark.person)))
+  }
+
+  claim every earmark in later.active_earmarks() {
+    not later.spoilers.knows_too_much(earmark.person, earmark.puzzle)
+  }
+
+  group_spends_own_earmarks(earlier, later, members, name, earlier.earmarks)
+  active_earmarks_never_clash(later, later.earmarks)
+  prove every who: Person {
+    every what: PuzzleName {
+      later.has_lost(who, what)
+        == (earlier.has_lost(who, what)
+          or (members.has(who) and earlier.spoilers.share_an_answer(name, what)))
+    }
+  } by {
+    others_are_still_kept(
+      earlier,
+      later,
+      members,
+      name,
+      who,
+      what,
+      earlier.active_earmarks(),
+      later.active_earmarks(),
+    )
+  }
+}
+
+proof fn others_are_still_kept(
+  earlier: Hunt,
+  later: Hunt,
+  members: [Person],
+  name: Str,
+  who: Str,
+  what: Str,
+  was: [Earmark],
+  now: [Earmark],
+) {
+  require every other: PuzzleName {
+    later.spoilers.share_an_answer(other, what) == earlier.spoilers.share_an_answer(other, what)
+  }
+
+  require every earmark: Earmark {
+    now.has(earmark)
+      == (was.has(earmark) and not (earmark.puzzle == name and members.has(earmark.person)))
+  }
+
+  claim if not (members.has(who) and earlier.spoilers.share_an_answer(name, what)) {
+    later.is_kept_from(who, what, now) == earlier.is_kept_from(who, what, was)
+  }
+
+  prove every earmark in now { was.has(earmark) }
+  prove every earmark in was {
+    now.has(earmark) or (earmark.puzzle == name and members.has(earmark.person))
+  }
+}
+
+proof fn own_people_are_candidates(hunt: Hunt, name: Str, candidates: [Person], now: Moment) {
+  require candidates == hunt.volunteers.keys().filter(person => hunt.may_join(person, name, now))
+  claim if hunt.has_own_group(name, now) {
+    candidates.count(person => hunt.is_earmarked(person, name))
+      >= hunt.puzzles[name].policy.group_size
+  }
+
+  active_earmarks_never_clash(hunt, hunt.earmarks)
+}
+
+// Every related final has already lost a puzzle's own earmarked people.
+proof fn own_people_cost_nothing(hunt: Hunt, name: Str, people: [Person], quotas: [Quota]) {
+  require every quota in quotas {
+    quota.final != name and hunt.spoilers.share_an_answer(name, quota.final)
+  }
+
+  claim people.count(person => hunt.costs_nothing(person, quotas))
+    >= people.count(person => hunt.is_earmarked(person, name))
+
+  prove every person in people {
+    if hunt.is_earmarked(person, name) { hunt.costs_nothing(person, quotas) }
+  }
+}
