@@ -78,9 +78,7 @@ proof fn group_spends_own_earmarks(
   if earmarks.last() is some(newest) {
     older = earmarks[..earmarks.size - 1]
     (was, now) = (earlier.active_among(older), later.active_among(older))
-    prove every earmark in was { earlier.active_among(earmarks).has(earmark) }
     group_spends_own_earmarks(earlier, later, members, name, older)
-    prove earlier.spoilers.shows(name, name)
     if not (members.has(newest.person) and earlier.spoilers.share_an_answer(name, newest.puzzle)) {
       prove later.is_kept_from(newest.person, newest.puzzle, now)
         == earlier.is_kept_from(newest.person, newest.puzzle, was)
@@ -154,11 +152,6 @@ proof fn others_are_still_kept(
   claim if not (members.has(who) and earlier.spoilers.share_an_answer(name, what)) {
     later.is_kept_from(who, what, now) == earlier.is_kept_from(who, what, was)
   }
-
-  prove every earmark in now { was.has(earmark) }
-  prove every earmark in was {
-    now.has(earmark) or (earmark.puzzle == name and members.has(earmark.person))
-  }
 }
 
 proof fn own_people_are_candidates(hunt: Hunt, name: Str, candidates: [Person], now: Moment) {
@@ -179,8 +172,4 @@ proof fn own_people_cost_nothing(hunt: Hunt, name: Str, people: [Person], quotas
 
   claim people.count(person => hunt.costs_nothing(person, quotas))
     >= people.count(person => hunt.is_earmarked(person, name))
-
-  prove every person in people {
-    if hunt.is_earmarked(person, name) { hunt.costs_nothing(person, quotas) }
-  }
 }

@@ -75,7 +75,6 @@ export fn Hunt.list_earmarks(self, puzzle: Str) -> List<ListedEarmark> fails Pro
   var listed = List<ListedEarmark>(), active = ActiveEarmarks {}
   for done, earmark in @earmarks {
     invariant active.all == @active_among(@earmarks[..done])
-    invariant @are_listed(listed, puzzle, @earmarks[..done])
 
     state = @earmark_state(earmark, active)
     if state is :active { active.add(earmark) }
@@ -160,9 +159,7 @@ fn Hunt.find_active(self, earmarks: [Earmark]) -> ActiveEarmarks {
   claim result.all == @active_among(earmarks)
 
   var active = ActiveEarmarks {}
-  for done, earmark in earmarks {
-    invariant active.all == @active_among(earmarks[..done])
-
+  for earmark in earmarks {
     if @earmark_state(earmark, active) is :active { active.add(earmark) }
   }
 

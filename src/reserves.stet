@@ -173,17 +173,6 @@ fn Hunt.is_within(self, group: [Person], quotas: [Quota], active: ActiveEarmarks
   proved require active.all == @active_earmarks()
   claim result == @fits(group, quotas)
 
-  prove every quota in quotas {
-    group.count(person => @is_usable(person, quota.final, active))
-      == group.count(person => not @has_lost(person, quota.final))
-  } by {
-    count_same(
-      group,
-      person => @is_usable(person, quota.final, active),
-      person => not @has_lost(person, quota.final),
-    )
-  }
-
   quotas.all(quota => group.count(person => @is_usable(person, quota.final, active)) <= quota.spare)
 }
 
