@@ -38,6 +38,7 @@ hosts/rust is a small caller, which turns the library's decisions into chat. To 
 |-|-|
 | Describe the puzzles | `add_puzzle`, `link` (one uses another's answer), `submit_draft`, `set_policy`, `withdraw` |
 | Report on people | `set_availability`, `remove_volunteer`, `report_spoiler` |
+| Keep named people for a puzzle | `earmark`, `release_earmark`, `list_earmarks` |
 | Start tests | `form_group`, until it returns `None` |
 | Look after tests | `running_tests` (carry on, give a hint, give up or call off), `report_progress`, `report_hint`, `report_result` |
 | See where things stand | `verdict`, `reserves`, `is_fresh` |
@@ -51,24 +52,51 @@ hosts/rust is a small caller, which turns the library's decisions into chat. To 
 - **Spare groups.** Only another final may use a final's spare groups, and only if it finds no group without them. It still leaves every other final its *minimum*, with room for the minimums of the related finals. A minimum is a group for each clean solve that the final still lacks, even one that's being tried now, but never more than it needs. A puzzle that isn't a final never uses a spare group, and `reserves` always counts them.
 
 Those numbers are the defaults of each puzzle's `Policy`. Holding back errs on the safe side in two ways:
-- Where puzzles feed several finals, the library can still ask for more people than a perfect plan would, since it doesn't plan which finals share testers. All testing can then stop until you recruit or ask less of a final. A 5 by 5 grid with a final for each row and column starts no test with 32 volunteers, though 18 could pass every puzzle.
+- Where puzzles feed several finals, the library can still ask for more people than a perfect plan would, since it doesn't plan which finals share testers. All testing can then stop until you recruit, ask less of a final, or plan it yourself with earmarks. A 5 by 5 grid with a final for each row and column starts no test with 32 volunteers. With 6 people earmarked for every row and 6 others for every column, 18 pass every puzzle.
 - If a puzzle is related to three or more finals that aren't stacked one on another, and they have almost nobody to spare, its test may wait although some group would have fitted.
+
+## Earmarks
+A reserve is only a head count, so it can fill up with people who never come. To keep someone reliable, earmark them for any puzzle, drafted or not:
+
+```rust
+hunt.earmark("bo", "final")?;
+for earmark in hunt.list_earmarks("final")? {
+    println!("{} is {:?}", earmark.person, earmark.state); // bo is Active
+}
+hunt.release_earmark("bo", "final")?;
+```
+**Earmarking your regulars slows the feeders.** Someone who's earmarked for a final can't test any of its feeders, which are left to those who come less often. An earmark is also accepted even if it leaves a final short, so look at `reserves` afterward.
+
+An earmark is refused if the puzzle is unknown, or the person isn't a volunteer, isn't fresh for it, or has an active earmark for a related puzzle. Repeating one changes nothing. It lasts through revisions and restarts, until you release it or remove the volunteer. Its state is the first of these that fits now:
+
+| State | When |
+|-|-|
+| `Spent` | The person is no longer fresh for the puzzle. |
+| `Resting` | The puzzle has passed or is withdrawn. The earmark wakes if that changes. |
+| `Waiting` | The person has an older, active earmark for a related puzzle, as can happen after a late link. |
+| `Active` | Otherwise. Only these have any effect. |
+
+- **Groups.** Someone who's earmarked for a puzzle isn't put on any other that's related to it, but still tests unrelated ones. A puzzle's own earmarked people come first, if they're free and not busy. Others fill the places that are left, within the reserves.
+- **Reserves.** Someone who's earmarked for a puzzle counts as lost to every other related final, in `reserves` too, though `is_fresh` doesn't change. A final's own earmarked people count toward its need and its minimum, and other finals leave room only for the rest. If they cover its need, it leaves no room for others, and so holds nobody else back. The same goes for its minimum, when another final is looking for spare groups.
+
+Older saves open with no earmarks. A build from before earmarks can't read a newer save, even one that has none.
 
 ## What's proved
 These hold for every hunt that began with `Hunt::new`, through any calls and restarts.
 
 - **Fresh eyes.** Nobody is put in a group who has been recorded as seeing that puzzle or a related one. Authors, spoilers and group members are all recorded, each with their earliest time, and nobody else is.
 - **Passing.** A draft has passed only if its current version has the required number of solves with no hint, by groups in which nobody knew too much by the time the test ended. That holds however late a hint, a spoiler or a link is reported, and a spoiler or a link undoes no other solve. No two groups on a puzzle have a member in common. The other verdicts, such as the call for a revision, follow the rules above too.
-- **Groups.** A group is formed only for a draft that needs a test. It has the size that was asked for, and its members are free for a session and in no other running test. `form_group` never returns `None` while such a draft has enough of those people, and each related final has a whole group more than it must be left with.
-- **Holding back.** A group for a puzzle that isn't a final leaves every final the fresh volunteers that it needs, spare groups included, with room for the related finals. A group for a final leaves every other final its minimum, with room for the minimums of the rest that are related. A final that was already below that keeps all that it had. That covers which puzzles are finals and each one's need and minimum, and `reserves` reports just those finals, with the right counts. A solve never leaves a final needing more people than it did.
+- **Groups.** A group is formed only for a draft that needs a test. It has the size that was asked for, and its members are free for a session, in no other running test and not earmarked for another related puzzle. `form_group` never returns `None` while such a draft has enough of those people, and each related final has a whole group more than it must be left with.
+- **Earmarks.** No group spoils anyone for another puzzle for which they have an active earmark, and that earmark stays active. `form_group` never returns `None` while a draft needs a test and a whole group of its own earmarked people are free for a session and in no other test. Earmarks are accepted, refused and listed as above, oldest first and with the right states. Only `earmark`, `release_earmark` and `remove_volunteer` add or delete one.
+- **Holding back.** People and room are counted here as under Earmarks. A group for a puzzle that isn't a final leaves every final the fresh volunteers that it needs, spare groups included, with room for the related finals. A group for a final leaves every other final its minimum, with room for the minimums of the rest that are related. A final that was already below that keeps all that it had. That covers which puzzles are finals and each one's need and minimum, and `reserves` reports just those finals, with the right counts. A solve never leaves a final needing more people than it did.
 - **Hints.** `running_tests` lists each test that has no result, once. It says to give a hint exactly when the test can still count, is stuck and has hints left, and its other advice follows the rules too. Being stuck is timed from the latest of the test's start, progress and hints, in whatever order they're reported.
 - **Reports.** A call that's refused changes nothing, and one that's accepted changes only what it's about. No call forgets a sighting, a link, a test, a hint or a result.
-- **Restarts.** `restore` accepts what `save` returned, and gives back the same puzzles, tests, volunteers, sightings and links.
+- **Restarts.** `restore` accepts what `save` returned, and gives back the same puzzles, tests, volunteers, sightings, links and earmarks, in the same order.
 
 The proofs stop at the library's edge. They know only what your service reports, and can't make it store a save before it shows a group its puzzle. They're about calls that return, so they don't cover running out of memory.
 
-**Only tested,** mostly against a plain model: that a group is found when a related final has less than a whole group to spare, that spare groups are used only when no other group is found, that they never make a final wait while no test is running, which puzzle and which people go first, which `Problem` a refusal gives, that a hunt with just enough people can finish (if no puzzle feeds two finals and every test is solved), that an earlier build's save is read, that a damaged save is refused, and the Rust caller.
+**Only tested,** mostly against a plain model: that a group is found when a related final has less than a whole group to spare, that spare groups are used only when no other group is found, that they never make a final wait while no test is running, that a final that's covered by its earmarks holds nobody back, which puzzle and which people go first (earmarked people included), which `Problem` a refusal gives, that a hunt with just enough people can finish (if no puzzle feeds two finals and every test is solved), that an earlier build's save is read, that a damaged save is refused, and the Rust caller.
 
 **Checked at run time:** the numbers in a `Policy` that Rust passes in, and on each `restore`, the checksum and the rules that testers have seen their puzzles, that groups share nobody and that chains of links are complete. A restore doesn't judge the tests against the sightings again, so don't edit a save.
 
-The tests in hosts/rust include a hunt of 1,000 volunteers and 481 puzzles. Its 1,166 tests are scheduled in under half a second, and a call that finds everyone held back takes about 60 ms.
+The tests in hosts/rust include a hunt of 1,000 volunteers and 481 puzzles. Its 1,166 tests are scheduled in under half a second, and a call that finds everyone held back takes about 30 ms. With 2,940 earmarks, the hunt takes under a second.
