@@ -1,13 +1,14 @@
 # Notes
 
 ## Open questions
-None.
+- May a swap override a reserve or an earmark? The ticket's examples of refusals name neither, but rules 5, 6 and 10 must always hold, so such a swap is refused. The editors can release the earmark, or ask less of the final, and try again.
+- Does a spoiler that a leaver sees at the very time of their swap harm the test? It does for now, as a tie with a test's end does, since it may have come first.
 
 ## Rules that must always hold
 1. Nobody is asked to test a puzzle after seeing it or its answer, including through a related puzzle.
 2. What someone has seen is never forgotten: not after a revision, not when they leave and come back, and not after a restart.
 3. A draft passes only after the required number of unhinted, unspoiled solves of its current version.
-4. No two groups that test a puzzle have a member in common.
+4. No two groups that test a puzzle have a member in common, counting those who left or stepped in.
 5. Testing a final never leaves another final with less than its minimum and room for the minimums of the related finals, or with less than it had if it was already below that.
 6. Testing any other puzzle never takes people whom an unfinished final needs, spare groups included.
 7. While no test is running, spare groups never make a final wait: if it would get a group were there no spare groups at all, it gets one.
@@ -16,6 +17,10 @@ None.
 10. Nobody is put in a group that would spoil them for another puzzle for which they have an active earmark.
 11. `form_group` never returns `None` while a draft needs a test and a whole group of its own earmarked people are free for a session and in no other test.
 12. Earmarks never affect who is fresh, or whether a solve counts. With no active earmark, they affect no group and no reserve.
+13. A swap never changes a group's size, and never puts anyone in two running tests.
+14. Whoever has been in a test, however briefly, is never fresh for that puzzle again.
+
+Rules 1, 5, 6, 8 and 10 cover a swap's newcomer too, as a group of one.
 
 "Earmarked" means by an active earmark. Rules 5 to 7 count people this way:
 - Someone who's earmarked for a puzzle is lost to every other final that's related to it. A final's own earmarked people count toward its need and its minimum.
@@ -24,16 +29,16 @@ None.
 
 ## Other rules
 - People and puzzles are named by the service's own ids, which are compared byte for byte.
-- Times are taken on trust. Progress that's dated in the future puts off a hint until then, and a spoiler that's dated in the future has a running test called off at once.
+- Times are taken on trust. Progress that's dated in the future puts off a hint until then, and a spoiler that's dated in the future has a running test called off at once. A swap takes effect at once too, whatever its date.
 - Knowing a feeder's answer spoils someone for its final, and the reverse. Two puzzles that only feed the same final don't spoil each other.
 - A spoiler is accepted for anyone, even someone who hasn't volunteered yet.
-- A group's members count as having seen the puzzle as soon as it's formed, even if the test is then called off. They stay busy until a result is reported.
-- A spoiler undoes a member's solve unless it was seen after the test ended. A tie undoes it. So a pass can be taken back.
+- A group's members count as having seen the puzzle as soon as it's formed, even if the test is then called off. They stay busy until a result is reported, or they're swapped out.
+- A spoiler undoes a member's solve unless it was seen after the test ended, or after they left it. A tie undoes it. So a pass can be taken back.
 - Any hint that's reported undoes that group's solve, even after the result. Two hints with the same time are one hint.
-- A link can't be removed, and is taken to have always been there. It undoes a solve if a member had seen a puzzle that's now related by the time the test ended. A tie undoes it here too, as when a service passes one `now` to `report_result` and then `form_group`. A link doesn't start a new version.
+- A link can't be removed, and is taken to have always been there. It undoes a solve if a member had seen a puzzle that's now related by the time the test ended, or they left it if that was sooner. A tie undoes it here too, as when a service passes one `now` to `report_result` and then `form_group`. A link doesn't start a new version.
 - A mistake or a setback counts against the version that was tested, even if the group was spoiled. A mistake outweighs any number of solves, and enough solves outweigh setbacks.
 - A test that's running when its draft passes, or is sent back for setbacks, carries on. It could still find a mistake, or count under a new policy.
-- A test's first result stands. A second is refused, and so is one that's dated before the start.
+- A test's first result stands. A second is refused, and so is one that's dated before the start. One that's dated before a swap is accepted.
 - Changing a policy judges the existing tests again, so it can pass a draft or take a pass back.
 - A withdrawn puzzle isn't tested and holds nobody back, until it gets a new draft.
 - A final with no spare groups holds nobody back, and isn't in `reserves`, while an unhinted group works on its last solve.
@@ -49,4 +54,7 @@ None.
 - An earmark that could be refused for several reasons gets the first of these: an unknown puzzle, not a volunteer, not fresh, an active earmark for a related puzzle. The last names the oldest such earmark.
 - Repeating an earmark keeps its age, whatever its state. One that's released and made again is the newest.
 - An earmark that wakes makes the person's newer earmarks for related puzzles wait. It doesn't stop a test that they're already in.
+- A swap that could be refused for several reasons gets the first in the ticket's order, then an active earmark for a related puzzle (the oldest), then a final that can't spare the newcomer (the first that was added).
+- A swap in a final's test may use other finals' spare groups, even if another newcomer wouldn't have to. It may also leave its own final short.
+- A swap is judged by what has been reported so far. Once a member's spoiler is in, the test should be called off, and a swap that's dated before the spoiler can't save it.
 - A save that was edited by hand isn't covered. If its checksum was mended, a spoiled solve may still count.
