@@ -76,15 +76,16 @@ pub type Hunt {
   // Oldest first.
   earmarks: List<Earmark> = [],
 }
-  // Whoever has been put on a puzzle is known to have seen it.
+  // Whoever has been put on a puzzle is known to have seen it, even if they left.
   claim every name, puzzle in @puzzles {
     every test in puzzle.tests {
-      every person in test.members { @spoilers.has_seen(person, name) }
+      (every person in test.members { @spoilers.has_seen(person, name) })
+        and every swap in test.swaps { @spoilers.has_seen(swap.leaver, name) }
     }
   }
   // No sighting and no link is ever forgotten, and no sighting is moved later.
   claim every method { @spoilers.includes((old self).spoilers) }
-  // Nor is any test, hint or result.
+  // Nor is any test, swap, hint or result.
   claim every method {
     every name, was in old @puzzles { @puzzles.get(name) is some(now) and now.includes(was) }
   }
@@ -240,8 +241,8 @@ export fn Hunt.remove_volunteer(edit self, person: Str) {
 }
 
 // Records that someone saw a puzzle or its answer, outside a test. They needn't be a volunteer yet.
-// If they have tested it or a related puzzle, that test stops counting, unless it ended before
-// `seen_at`. So a draft that had passed may need another test.
+// If they have tested it or a related puzzle, that test stops counting, unless it ended or they
+// left it before `seen_at`. So a draft that had passed may need another test.
 export fn Hunt.report_spoiler(edit self, person: Str, puzzle: Str, seen_at: Moment) fails Problem {
   claim succeeds == (old @puzzles).has(puzzle)
   claim if succeeds { @spoilers.has_seen(person, puzzle) }

@@ -28,19 +28,24 @@ spec fn has_every_mark(test: Test, name: Str, spoilers: Spoilers) -> Bool {
   }
 }
 
-// Whether, by `time`, a member of this test of the puzzle called `name` had seen a related puzzle,
-// or had seen this one before the test. Only a person's first sighting of a puzzle is kept, so a
-// spoiler for this one that came after the start is known only by the mark that it's proved to
-// leave.
+// Whether, by `time` and before leaving, a member of this test of the puzzle called `name` had seen
+// a related puzzle, or had seen this one before joining. Only a person's first sighting of a puzzle
+// is kept, so a spoiler for this one that came after they joined is known only by the mark that
+// it's proved to leave.
 spec fn knew_too_much(test: Test, name: Str, spoilers: Spoilers, time: Moment) -> Bool {
-  any person in test.members {
+  any person: Person {
     any other: PuzzleName {
       spoilers.share_an_answer(other, name)
         and spoilers.first_seen(person, other) is some(at)
         and at <= time
-        and (other != name or at < test.started)
+        and test.keeps_until(person, at)
+        and (other != name or joined_after(test, person, at))
     }
   }
+}
+
+spec fn joined_after(test: Test, person: Str, at: Moment) -> Bool {
+  at < test.started or any swap in test.swaps { swap.newcomer == person and at < swap.at }
 }
 
 // Marks the tests that `person` took of any puzzle that's related to `seen`.
@@ -105,9 +110,11 @@ spec fn are_rechecked(puzzles: Puzzles, earlier: Puzzles, spoilers: Spoilers) ->
 fn recheck_testers(edit puzzle: Puzzle, name: Str, spoilers: Spoilers) {
   claim is_rechecked(puzzle, old puzzle, name, spoilers)
 
-  testers = puzzle.tests.flat_map(test => test.members)
+  testers = puzzle.tests.flat_map(test => test.members + test.swaps.map(swap => swap.leaver))
   prove every test in puzzle.tests {
-    every person in test.members { testers.has(person) }
+    every person: Person {
+      if test.has_had(person) { testers.has(person) }
+    }
   }
 
   for done, person in testers {
@@ -126,9 +133,11 @@ fn recheck_testers(edit puzzle: Puzzle, name: Str, spoilers: Spoilers) {
 // changed.
 spec fn is_rechecked(puzzle: Puzzle, earlier: Puzzle, name: Str, spoilers: Spoilers) -> Bool {
   has_only_fair_marks(puzzle, earlier, name, spoilers) and every test in puzzle.tests {
-    every person in test.members {
+    every person: Person {
       every at: Moment {
-        if spoilers.saw_related_at(person, name, at) { test.is_marked_by(at) }
+        if test.keeps_until(person, at) and spoilers.saw_related_at(person, name, at) {
+          test.is_marked_by(at)
+        }
       }
     }
   }
@@ -145,6 +154,8 @@ spec fn has_only_fair_marks(
     puzzle.tests[i].spoiled_at == was.spoiled_at
       or (puzzle.tests[i].spoiled_at is some(at)
         and not was.is_marked_by(at)
-        and any person in was.members { spoilers.saw_related_at(person, name, at) })
+        and any person: Person {
+          was.keeps_until(person, at) and spoilers.saw_related_at(person, name, at)
+        })
   }
 }

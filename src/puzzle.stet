@@ -37,19 +37,25 @@ pub type Outcome =
 
 pub data Ending { outcome: Outcome, at: Moment }
 
+// One person taking another's place in a test.
+pub data Swap { leaver: Person, newcomer: Person, at: Moment }
+
 // One group's attempt at one version of a puzzle.
 pub data Test {
   version: Size,
+  // The group as it is after its swaps.
   members: List<Person>,
   started: Moment,
   // The latest of its start, its progress and its hints.
   stuck_since: Moment,
   // When each hint was given. A report that's sent twice is only one hint.
   hints: Set<Moment> = Set(),
-  // When a member first learned too much, apart from by taking this test.
+  // When a member first learned too much, apart from by taking this test or after leaving it.
   spoiled_at: Moment? = none,
   // There's none while the test is running.
   ending: Ending? = none,
+  // Oldest first.
+  swaps: List<Swap> = [],
 }
 
 // Where a puzzle stands, and so what to do about it next.
@@ -72,25 +78,40 @@ pub type Puzzle {
   pub readonly tests: List<Test> = [],
   pub readonly is_withdrawn: Bool = false,
 }
-  // No two groups have a member in common, even if they tested different versions.
+  // No two groups have a member in common, even if they tested different versions or the member
+  // left.
   // allow(slow-guard): each test of a puzzle uses up a group of people, so there are few.
   claim every i, test in @tests {
     every j, other in @tests {
-      i == j or every person in test.members { not other.members.has(person) }
+      i == j
+        or ((every person in test.members { not other.has_had(person) })
+          and every swap in test.swaps { not other.has_had(swap.leaver) })
     }
   }
   // No test is of a draft that's yet to come.
   claim every test in @tests { test.version <= @version }
 
-// Whether every test that `earlier` had is still here, with its group, version, hints and result.
+// Whether every test that `earlier` had is still here, with its people, swaps, version, hints and
+// result.
 pub spec fn Puzzle.includes(self, earlier: Puzzle) -> Bool {
   @tests.size >= earlier.tests.size and every i, was in earlier.tests {
-    @tests[i].members == was.members
+    @tests[i].has_group_of(was)
       and @tests[i].version == was.version
       and (was.ending is none or @tests[i].ending == was.ending)
       and (every at in was.hints { @tests[i].hints.has(at) })
       and if was.spoiled_at is some(at) { @tests[i].spoiled_at is some(since) and since <= at }
   }
+}
+
+// Whether this test's group is that of `earlier`, apart from swaps that it has had since.
+spec fn Test.has_group_of(self, earlier: Test) -> Bool {
+  if @swaps == earlier.swaps { return @members == earlier.members }
+
+  earlier.ending is none
+    and @swaps.size > earlier.swaps.size
+    and @swaps[..earlier.swaps.size] == earlier.swaps
+    and @members.size == earlier.members.size
+    and every person in earlier.members { @has_had(person) }
 }
 
 // Whether the puzzle is made of just these parts.
@@ -125,10 +146,21 @@ pub fn Puzzle.withdraw(edit self) { @is_withdrawn = true }
 
 pub fn Puzzle.start_test(edit self, take members: List<Person>, now: Moment) {
   proved require every test in @tests {
-    every person in members { not test.members.has(person) }
+    every person in members { not test.has_had(person) }
   }
 
   @tests.push(Test { version: @version, members, started: now, stuck_since: now })
+}
+
+pub fn Puzzle.note_swap(edit self, number: Size, take swap: Swap) {
+  require number < @tests.size
+  proved require every test in @tests { not test.has_had(swap.newcomer) }
+  proved require @tests[number].members.has(swap.leaver)
+
+  edit test = @tests[number]
+  test.members =
+    test.members.map(member => if member == swap.leaver { swap.newcomer } else { member })
+  test.swaps.push(swap)
 }
 
 pub fn Puzzle.finish_test(edit self, number: Size, ending: Ending) {
@@ -161,14 +193,21 @@ pub fn Puzzle.note_spoiler(edit self, person: Str, at: Moment) {
   claim @is_marked_from(old self, person, at)
 
   for edit test in @tests {
-    if test.members.has(person) { test.spoiled_at = min(test.spoiled_at else at, at) }
+    // What someone learns after leaving does the test no harm.
+    left_later = test.swaps.any(swap => swap.leaver == person and at <= swap.at)
+    if test.members.has(person) or left_later { test.spoiled_at = min(test.spoiled_at else at, at) }
   }
 }
 
-// Whether each test that `person` took is marked as spoiled from `at`, or earlier.
+// Whether `person` is or was a member, and hadn't left before `at`.
+pub spec fn Test.keeps_until(self, person: Str, at: Moment) -> Bool {
+  @members.has(person) or any swap in @swaps { swap.leaver == person and swap.at >= at }
+}
+
+// Whether each test that `person` took, and hadn't left, is marked as spoiled from `at` or earlier.
 pub spec fn Puzzle.is_spoiled_by(self, person: Str, at: Moment) -> Bool {
   every test in @tests {
-    if test.members.has(person) { test.is_marked_by(at) }
+    if test.keeps_until(person, at) { test.is_marked_by(at) }
   }
 }
 
@@ -187,10 +226,11 @@ pub spec fn Puzzle.changed_only_marks(self, earlier: Puzzle) -> Bool {
     }
 }
 
-// Whether this is `earlier`, with just the tests that `person` took marked as spoiled from `at`.
+// Whether this is `earlier`, with just the tests that `person` took, and hadn't left, marked as
+// spoiled from `at`.
 pub spec fn Puzzle.is_marked_from(self, earlier: Puzzle, person: Str, at: Moment) -> Bool {
   @changed_only_marks(earlier) and every i, was in earlier.tests {
-    if was.members.has(person) {
+    if was.keeps_until(person, at) {
       @tests[i].spoiled_at == min(was.spoiled_at else at, at)
     } else {
       @tests[i].spoiled_at == was.spoiled_at
@@ -209,6 +249,11 @@ pub fn Puzzle.add_current_testers(self, edit people: Set<Person>) {
   for test in @tests {
     if test.is_running() { people.extend(test.members) }
   }
+}
+
+// Whether `person` has been a member, however briefly.
+pub fn Test.has_had(self, person: Str) -> Bool {
+  @members.has(person) or @swaps.any(swap => swap.leaver == person)
 }
 
 pub fn Test.is_running(self) -> Bool { @ending is none }

@@ -9,9 +9,8 @@ fn drafted(policy: Policy = Policy {}) -> Puzzle {
 // Starts a test by someone new at noon, and returns its number.
 fn Puzzle.start(edit self) -> Size {
   number = @tests.size
-  testers = @tests.flat_map(test => test.members)
   var person = "solver {number}"
-  while testers.has(person) { person += "'" }
+  while @tests.any(test => test.has_had(person)) { person += "'" }
 
   @start_test([person], noon)
   number
@@ -84,6 +83,24 @@ test "a hinted solve is a setback, and not a step toward passing" {
     puzzle.note_hint(number, noon + 20m)
     expect puzzle.finish(number, :solved) == verdict
   }
+}
+
+test "a swap changes who can spoil a test, and until when" {
+  (person, seen_at, verdict) = each(
+    ("solver 0", noon + 9m, Verdict.needs_test),
+    ("solver 0", noon + 10m, Verdict.needs_test),
+    ("solver 0", noon + 10m + 1s, Verdict.passed),
+    ("ann", noon + 5m, Verdict.needs_test),
+    ("ann", noon + 1h, Verdict.needs_test),
+    ("ann", noon + 1h + 1s, Verdict.passed),
+  )
+
+  var puzzle = drafted(Policy { required_solves: 1 })
+  number = puzzle.start()
+  puzzle.note_swap(number, Swap { leaver: "solver 0", newcomer: "ann", at: noon + 10m })
+  expect puzzle.tests[number].members == ["ann"]
+  puzzle.note_spoiler(person, seen_at)
+  expect puzzle.finish(number, :solved) == verdict
 }
 
 // Something that happens to a puzzle. A report is about one of its three latest tests.
