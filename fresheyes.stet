@@ -6,6 +6,7 @@ part src/earmarks
 part src/groups
 part src/marks
 part src/reserves
+part src/swaps
 part proofs/earmarks
 part proofs/marks
 part proofs/reserves
@@ -13,7 +14,7 @@ part proofs/restarts
 
 import bytes { Bytes }
 import crc
-import ./src/puzzle { Advice, Ending, Outcome, Policy, Puzzle, Test, Verdict }
+import ./src/puzzle { Advice, Ending, Outcome, Policy, Puzzle, Swap, Test, Verdict }
 import ./src/spoilers { Person, PuzzleName, Spoilers }
 
 // A panic would cost the caller its hunt.
@@ -25,6 +26,10 @@ pub type Availability =
   | free_until(Moment)
   // They can't test now, but are expected back.
   | away
+
+fn Availability.lasts_a_session(self, policy: Policy, now: Moment) -> Bool {
+  self is :free_until(until) and until - now >= 1m * policy.session_minutes
+}
 
 // Names one test of a puzzle. Each puzzle's tests are numbered from 0.
 pub data TestId { puzzle: PuzzleName, number: Size }
@@ -46,6 +51,13 @@ pub type Problem =
   | not_fresh(Earmark)
   // The person already has this active earmark, for a related puzzle.
   | earmarked_elsewhere(Earmark)
+  | should_be_called_off(TestId)
+  // The swap is dated before the test's start, or its last swap.
+  | swap_too_early(TestId)
+  | not_a_member(Person)
+  // The person is in a running test.
+  | busy(Person)
+  | not_free(Person)
 
 TestId is Shown {
   fn text(self) -> Text { "test {@number} of {@puzzle}" }
@@ -64,6 +76,11 @@ Problem is Shown {
       :not_fresh(earmark) => "{earmark.person} isn't fresh for {earmark.puzzle}"
       :earmarked_elsewhere(other) =>
         "{other.person} is earmarked for {other.puzzle}, which is a related puzzle"
+      :should_be_called_off(id) => "{id} can no longer count, and should be called off"
+      :swap_too_early(id) => "{id} can't have a swap before its start or its last swap"
+      :not_a_member(person) => "{person} isn't a member of the group"
+      :busy(person) => "{person} is in a running test"
+      :not_free(person) => "{person} isn't free for a whole session"
     }
   }
 }

@@ -414,6 +414,21 @@ test "a hunt that an earlier build saved is restored" {
   expect Hunt.restore(first_format) == hunt_in_progress()
 }
 
+test "a test that an earlier build saved can have a swap" {
+  var hunt = Hunt.restore(first_format)
+  expect hunt.swap(first_maze, "ann", "di", noon + 25m).members == ["di", "bo"]
+}
+
+test "a save that has lost a leaver's sighting is refused" {
+  var hunt = hunt_in_progress(), spoilers = Spoilers.new()
+  _ = hunt.swap(first_maze, "ann", "di", noon + 25m)
+  spoilers.expose_all(["bo", "di"], "maze", noon)
+  expect not is_restored(hunt.puzzles, spoilers)
+
+  spoilers.expose("ann", "maze", noon)
+  expect is_restored(hunt.puzzles, spoilers)
+}
+
 test "a save that has lost a tester's sighting is refused, even with the right checksum" {
   hunt = hunt_in_progress()
   (spoilers, is_accepted) = each((hunt.spoilers, true), (Spoilers.new(), false))

@@ -43,13 +43,12 @@ fn Hunt.group_for(
   puzzle = try @puzzles.get(name)
   if puzzle.verdict() is not :needs_test { return none }
 
-  session = 1m * puzzle.policy.session_minutes
   var candidates = List<Person>()
   for person, availability in @volunteers {
     invariant candidates == @volunteers.keys()[..@volunteers.size - _rest.size()]
       .filter(done => @may_join(done, name, now))
 
-    is_free = availability is :free_until(until) and until - now >= session
+    is_free = availability.lasts_a_session(puzzle.policy, now)
     if is_free and not busy.has(person) and @is_usable(person, name, active) {
       candidates.push(person)
     }

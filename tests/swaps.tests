@@ -1,0 +1,152 @@
+// Checks that someone can step in for a member who drops out.
+import ../fresheyes { Assignment, Earmark, Hunt, TestId }
+import ../src/puzzle { Advice, Policy, Verdict }
+import ./hunts { noon }
+
+const first = TestId { puzzle: "f", number: 0 }
+
+fn minute(minutes: Int) -> Moment { noon + 1m * minutes }
+
+// Returns a hunt in which v1, v2 and v3 began the first test of f at minute 0.
+fn hunt_under_way(people: Int) -> Hunt {
+  var hunt = Hunt.new()
+  for person in 1..=people { hunt.set_availability("v{person}", :free_until(noon + 24h)) }
+  add_draft(edit hunt, "f")
+  expect next(edit hunt, 0) == "f: v1 v2 v3"
+  hunt
+}
+
+fn add_draft(edit hunt: Hunt, name: Str) {
+  hunt.add_puzzle(name, [], Policy {}, noon)
+  _ = hunt.submit_draft(name)
+}
+
+// Forms a group, and returns it as in "f: v1 v2 v3".
+fn next(edit hunt: Hunt, at: Int) -> Text {
+  group = hunt.form_group(minute(at)) else return "nobody"
+  "{group.test.puzzle}: {group.members.join(" ")}"
+}
+
+// Makes a swap in the first test of f, and returns its members, as in "v1 v5 v3".
+fn step_in(edit hunt: Hunt, newcomer: Str, leaver: Str, at: Int) -> Text {
+  hunt.swap(first, leaver, newcomer, minute(at)).members.join(" ")
+}
+
+fn solve(edit hunt: Hunt, number: Size, at: Int) -> Verdict {
+  hunt.report_result(TestId { puzzle: "f", number }, :solved, minute(at))
+}
+
+fn advice(hunt: Hunt, at: Int) -> Advice? {
+  hunt.running_tests(minute(at)).first_where(it => it.group.test == first)?.advice
+}
+
+test "a newcomer takes the leaver's place, and neither is fresh again" {
+  var hunt = hunt_under_way(7)
+  group = Assignment { test: first, version: 1, members: ["v1", "v5", "v3"] }
+  expect hunt.swap(first, "v2", "v5", minute(10)) == group
+  expect hunt.running_tests(minute(10)).map(it => it.group) == [group]
+  expect not hunt.is_fresh("v2", "f") and not hunt.is_fresh("v5", "f")
+
+  expect solve(edit hunt, 0, 30) == :needs_test
+  expect next(edit hunt, 30) == "f: v4 v6 v7"
+  expect solve(edit hunt, 1, 60) == :passed
+}
+
+test "the leaver may test another puzzle, while the newcomer is busy" {
+  var hunt = hunt_under_way(6)
+  expect step_in(edit hunt, "v4", "v1", 10) == "v4 v2 v3"
+  add_draft(edit hunt, "g")
+  expect next(edit hunt, 10) == "g: v5 v6 v1"
+  expect hunt.verdict("f") == :being_tested
+}
+
+test "a swap neither puts off a hint nor forgets one, and a newcomer may leave in turn" {
+  var hunt = hunt_under_way(11)
+  expect step_in(edit hunt, "v4", "v1", 15) == "v4 v2 v3"
+  expect advice(hunt, 19) == :carry_on and advice(hunt, 20) == :give_hint
+  _ = hunt.report_hint(first, minute(20))
+  expect step_in(edit hunt, "v5", "v4", 25) == "v5 v2 v3"
+
+  expect solve(edit hunt, 0, 30) == :needs_test
+  expect next(edit hunt, 30) == "f: v6 v7 v8" and solve(edit hunt, 1, 40) == :needs_test
+  expect next(edit hunt, 40) == "f: v9 v10 v11" and solve(edit hunt, 2, 50) == :passed
+}
+
+test "the leaver may read the solution" {
+  var hunt = hunt_under_way(7)
+  _ = step_in(edit hunt, "v4", "v2", 10)
+  hunt.report_spoiler("v2", "f", minute(11))
+  expect advice(hunt, 12) == :carry_on
+  expect solve(edit hunt, 0, 30) == :needs_test
+  expect next(edit hunt, 30) == "f: v5 v6 v7" and solve(edit hunt, 1, 60) == :passed
+}
+
+test "a newcomer who sees the answer spoils the test, and no swap saves it" {
+  var hunt = hunt_under_way(7)
+  _ = step_in(edit hunt, "v4", "v2", 10)
+  hunt.report_spoiler("v4", "f", minute(11))
+  expect advice(hunt, 12) == :call_off
+  expect step_in(edit hunt, "v5", "v4", each(10, 12)) fails :should_be_called_off(_)
+}
+
+test "a newcomer has to be a fresh volunteer, in no test and free for a session" {
+  var hunt = hunt_under_way(9)
+  add_draft(edit hunt, "g")
+  expect next(edit hunt, 0) == "g: v4 v5 v6"
+  hunt.report_spoiler("v7", "f", noon)
+  hunt.set_availability("v8", :away)
+  hunt.set_availability("v9", :free_until(minute(69)))
+
+  before = copy hunt
+  for person in ["v1", "v2", "v7"] {
+    expect step_in(edit hunt, person, "v1", 10) fails :not_fresh(Earmark { puzzle: "f", .. })
+  }
+
+  expect step_in(edit hunt, "v4", "v1", 10) fails :busy("v4")
+  expect step_in(edit hunt, "v8", "v1", 10) fails :not_free("v8")
+  expect step_in(edit hunt, "v9", "v1", 10) fails :not_free("v9")
+  expect step_in(edit hunt, "v10", "v1", 10) fails :not_a_volunteer("v10")
+  expect hunt == before
+  expect step_in(edit hunt, "v9", "v1", 9) == "v9 v2 v3"
+}
+
+test "swaps survive a restart, and the leaver needn't be a volunteer" {
+  var hunt = hunt_under_way(6)
+  hunt.remove_volunteer("v3")
+  _ = step_in(edit hunt, "v4", "v3", 10)
+  hunt = Hunt.restore(hunt.save())
+  expect hunt.running_tests(minute(10))[0].group.members == ["v1", "v2", "v4"]
+
+  expect step_in(edit hunt, "v5", "v3", 11) fails :not_a_member("v3")
+  expect step_in(edit hunt, "v5", "v1", 9) fails :swap_too_early(_)
+  expect step_in(edit hunt, "v5", "v1", 10) == "v5 v2 v4"
+  expect step_in(edit hunt, "v1", "v2", 12) fails :not_fresh(_)
+  _ = solve(edit hunt, 0, 30)
+  expect step_in(edit hunt, "v6", "v2", 30) fails :already_finished(_)
+}
+
+test "a swap needs a test that has started, and can still count" {
+  var hunt = hunt_under_way(4)
+  unknown = each(TestId { puzzle: "f", number: 1 }, TestId { puzzle: "g", number: 0 })
+  expect hunt.swap(unknown, "v1", "v4", noon) fails :unknown_test(_)
+  expect step_in(edit hunt, "v4", "v1", -1) fails :swap_too_early(_)
+
+  if each(true, false) { hunt.withdraw("f") } else { _ = hunt.submit_draft("f") }
+  expect step_in(edit hunt, "v4", "v1", 0) fails :should_be_called_off(_)
+}
+
+test "a late spoiler or link undoes a solve if the leaver knew too much by the time they left" {
+  var hunt = hunt_under_way(4)
+  hunt.set_policy("f", Policy { required_solves: 1 })
+  hunt.add_puzzle("g", [], Policy {}, noon)
+  _ = step_in(edit hunt, "v4", "v2", 10)
+  expect solve(edit hunt, 0, 30) == :passed
+  hunt = Hunt.restore(hunt.save())
+
+  (seen_at, verdict) = each((9, Verdict.needs_test), (10, Verdict.needs_test), (11, Verdict.passed))
+  is_link_first = each(true, false)
+  if is_link_first { hunt.link("g", "f") }
+  hunt.report_spoiler("v2", each("f", "g"), minute(seen_at))
+  if not is_link_first { hunt.link("g", "f") }
+  expect hunt.verdict("f") == verdict
+}
