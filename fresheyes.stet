@@ -58,6 +58,8 @@ pub type Problem =
   // The person is in a running test.
   | busy(Person)
   | not_free(Person)
+  // This final can't spare the newcomer.
+  | held_back_for(PuzzleName)
 
 TestId is Shown {
   fn text(self) -> Text { "test {@number} of {@puzzle}" }
@@ -81,6 +83,7 @@ Problem is Shown {
       :not_a_member(person) => "{person} isn't a member of the group"
       :busy(person) => "{person} is in a running test"
       :not_free(person) => "{person} isn't free for a whole session"
+      :held_back_for(final) => "the newcomer is held back for {final}"
     }
   }
 }

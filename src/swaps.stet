@@ -4,6 +4,7 @@ part of fresheyes
 // Puts `newcomer` in `leaver`'s place in a running test, and returns the group as it now is. The
 // newcomer counts as having seen the puzzle from `at`. The leaver is no longer busy, and what they
 // learn after `at` does the test no harm. A swap isn't progress, so it doesn't put off a hint.
+// It's refused if `form_group` couldn't use the newcomer either, even for an earmark or a reserve.
 export fn Hunt.swap(edit self, id: TestId, leaver: Str, newcomer: Str, at: Moment) -> Assignment
     fails Problem {
   puzzle = @puzzles.get(id.puzzle) else fail :unknown_test(id)
@@ -27,4 +28,19 @@ fn Hunt.check_newcomer(self, person: Str, name: Str, policy: Policy, at: Moment)
   if not @spoilers.is_fresh(person, name) { fail :not_fresh(Earmark { person, puzzle: name }) }
   if @busy_people().has(person) { fail :busy(person) }
   if not availability.lasts_a_session(policy, at) { fail :not_free(person) }
+
+  active = @find_active(@earmarks)
+  kept = active.all.first_where(other => {
+    other.person == person and other.puzzle != name and @spoilers.are_related(other.puzzle, name)
+  })
+
+  if kept is some(other) { fail :earmarked_elsewhere(other) }
+
+  // The editors chose this person, so a final's test goes straight to the others' spare groups.
+  hold: Hold = if @spoilers.is_final(name) { :minimum } else { :in_full }
+  for quota in @quotas(name, active, @needs(active), hold) {
+    if quota.spare == 0 and @is_usable(person, quota.final, active) {
+      fail :held_back_for(quota.final)
+    }
+  }
 }

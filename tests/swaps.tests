@@ -1,7 +1,7 @@
 // Checks that someone can step in for a member who drops out.
 import ../fresheyes { Assignment, Earmark, Hunt, TestId }
 import ../src/puzzle { Advice, Policy, Verdict }
-import ./hunts { noon }
+import ./hunts { hunt_of, noon, submit_drafts }
 
 const first = TestId { puzzle: "f", number: 0 }
 
@@ -149,4 +149,46 @@ test "a late spoiler or link undoes a solve if the leaver knew too much by the t
   hunt.report_spoiler("v2", each("f", "g"), minute(seen_at))
   if not is_link_first { hunt.link("g", "f") }
   expect hunt.verdict("f") == verdict
+}
+
+// Starts the first test of f, in a hunt whose volunteers are free for just one session from noon.
+fn hunt_with_finals(finals: Str, people: Int) -> Hunt {
+  var hunt = hunt_of(finals, people)
+  submit_drafts(edit hunt, "f")
+  expect next(edit hunt, 0) == "f: v1 v2 v3"
+  hunt
+}
+
+test "nobody steps in who's earmarked for a related puzzle, until they're released" {
+  var hunt = hunt_with_finals("m: f, other: g", 20)
+  for puzzle in ["m", "other"] { hunt.earmark("v4", puzzle) }
+  expect step_in(edit hunt, "v4", "v1", 0) fails :earmarked_elsewhere(Earmark {
+    person: "v4",
+    puzzle: "m",
+  })
+
+  hunt.release_earmark("v4", "m")
+  expect step_in(edit hunt, "v4", "v1", 0) == "v4 v2 v3"
+}
+
+test "a swap in a feeder's test leaves a final all that it needs" {
+  var hunt = hunt_with_finals("m: f g", 16)
+  expect step_in(edit hunt, "v4", "v1", 0) == "v4 v2 v3"
+  expect step_in(edit hunt, "v5", "v2", 0) fails :held_back_for("m")
+
+  // Someone whom the final has already lost costs it nothing, even though it's then short.
+  if each(true, false) { hunt.earmark("v5", "f") } else { hunt.report_spoiler("v5", "g", noon) }
+  expect step_in(edit hunt, "v5", "v2", 0) == "v4 v5 v3"
+  expect hunt.reserves()[0].fresh == 11
+}
+
+test "a swap in a final's test may use another's spare groups, but not its minimum" {
+  var hunt = hunt_with_finals("f: g, m: g", 10)
+  expect step_in(edit hunt, "v4", "v1", 0) == "v4 v2 v3"
+  expect step_in(edit hunt, "v5", "v2", 0) fails :held_back_for("m")
+}
+
+test "a swap in a final's test may use that final's last fresh person" {
+  var hunt = hunt_with_finals("f: g", 4)
+  expect step_in(edit hunt, "v4", "v1", 0) == "v4 v2 v3"
 }
