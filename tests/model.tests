@@ -14,6 +14,8 @@ data Attempt {
   group: Assignment,
   puzzle: Int,
   members: List<Int>,
+  // Who has left, and when.
+  leavers: Map<Int, Moment> = Map(),
   started: Moment,
   activity: List<Moment>,
   hints: List<Moment> = [],
@@ -58,7 +60,8 @@ fn Model.is_fresh(self, person: Int, puzzle: Int) -> Bool {
 
 fn Model.was_fair(self, attempt: Attempt) -> Bool {
   not @sightings.any(seen => {
-    attempt.members.has(seen.person)
+    (attempt.members.has(seen.person)
+        or (attempt.leavers.get(seen.person) is some(left) and seen.at <= left))
       and not (seen.is_in_test and seen.puzzle == attempt.puzzle)
       and seen.at <= (attempt.ended else seen.at)
       and @overlap(seen.puzzle, attempt.puzzle)
@@ -231,14 +234,16 @@ fn Model.rivals(self, final: Int) -> List<Int> {
 }
 
 fn Model.spares(self, members: [Int], puzzle: Int, keep: Keep) -> Bool {
-  @finals_near(puzzle).all(final => {
-    if @uncovered(final, keep) <= 0 { return true }
+  @finals_near(puzzle).all(final => @is_spared_by(final, members, puzzle, keep))
+}
 
-    rivals = @rivals(final).filter(other => other != puzzle)
-    fresh = @fresh_for(final)
-    left = fresh.count(person => not members.has(person))
-    left == fresh.size or left >= @kept(final, keep) + @room(final, rivals, keep)
-  })
+fn Model.is_spared_by(self, final: Int, members: [Int], puzzle: Int, keep: Keep) -> Bool {
+  if @uncovered(final, keep) <= 0 { return true }
+
+  rivals = @rivals(final).filter(other => other != puzzle)
+  fresh = @fresh_for(final)
+  left = fresh.count(person => not members.has(person))
+  left == fresh.size or left >= @kept(final, keep) + @room(final, rivals, keep)
 }
 
 fn Model.reserves(self) -> List<Reserve> {
@@ -302,6 +307,32 @@ fn Model.first_in_line(self, puzzle: Int) -> List<Int>? {
   none
 }
 
+// Returns why `newcomer` can't step in for `leaver`, if there's a reason.
+fn Model.swap_refusal(self, attempt: Attempt, leaver: Int, newcomer: Int, at: Moment) -> Problem? {
+  (id, puzzle, name) = (attempt.group.test, attempt.puzzle, "{newcomer}")
+  if attempt.ended is not none { return :already_finished(id) }
+  if @advice(attempt) is :call_off { return :should_be_called_off(id) }
+  if at < (attempt.leavers.values().last() else attempt.started) { return :swap_too_early(id) }
+  if not attempt.members.has(leaver) { return :not_a_member("{leaver}") }
+
+  until = @free_until.get(newcomer) else return :not_a_volunteer(name)
+  if not @is_fresh(newcomer, puzzle) {
+    return :not_fresh(Earmark { person: name, puzzle: id.puzzle })
+  }
+
+  if @attempts.any(it => it.ended is none and it.members.has(newcomer)) { return :busy(name) }
+  if until < at + 1m * @drafts[puzzle].policy.session_minutes { return :not_free(name) }
+  if @earmarked_for(newcomer).first_where(it => it != puzzle and @overlap(it, puzzle))
+      is some(other) {
+    return :earmarked_elsewhere(Earmark { person: name, puzzle: "{other}" })
+  }
+
+  keep = @searches(puzzle).last() else panic("there's always a search")
+  finals = @finals_near(puzzle)
+  short = try finals.first_where(final => not @is_spared_by(final, [newcomer], puzzle, keep))
+  :held_back_for("{short}")
+}
+
 fn number(name: Str) -> Int { name.to_int() else panic("every name is a number") }
 
 fn form_group(edit hunt: Hunt, edit model: Model) {
@@ -363,6 +394,45 @@ fn report(edit hunt: Hunt, edit model: Model, edit rng: random.Rng) {
       (attempt.outcome, attempt.ended) = (outcome, at)
       expect verdict == model.verdict(number(id.puzzle))
     }
+  }
+}
+
+// Tries a swap, usually for a member of a running test.
+fn try_swap(edit hunt: Hunt, edit model: Model, edit rng: random.Rng) {
+  if model.attempts.is_empty() { return }
+
+  any_attempt = rng.below(model.attempts.size)
+  running = if rng.below(5) == 0 {
+    none
+  } else {
+    model.attempts.find_last_where(it => it.ended is none)
+  }
+
+  position = running else any_attempt
+  was = copy model.attempts[position]
+  place = rng.below(was.members.size)
+  leaver = if rng.below(8) == 0 { rng.below(model.people_count) } else { was.members[place] }
+  newcomer = rng.below(model.people_count)
+  at = model.report_time(edit rng)
+
+  refusal = model.swap_refusal(was, leaver, newcomer, at)
+  group = hunt.swap(was.group.test, "{leaver}", "{newcomer}", at) catch problem {
+    expect refusal == problem
+    return
+  }
+
+  edit attempt = model.attempts[position]
+  attempt.members = was.members.map(member => if member == leaver { newcomer } else { member })
+  attempt.group.members = attempt.members.map(member => "{member}")
+  attempt.leavers[leaver] = at
+  expect refusal is none and group == attempt.group
+  model.sightings.push(Sighting { person: newcomer, puzzle: was.puzzle, at, is_in_test: true })
+
+  // A leaver often sees something just before or after they go.
+  if rng.below(2) == 0 {
+    (puzzle, seen_at) = (rng.below(puzzle_count), at + 1m * (rng.below(4) - 1))
+    hunt.report_spoiler("{leaver}", "{puzzle}", seen_at)
+    model.sightings.push(Sighting { person: leaver, puzzle, at: seen_at, is_in_test: false })
   }
 }
 
@@ -486,7 +556,7 @@ test "a hunt agrees with a plain model" (seed: u64) {
     model.sightings.push(Sighting { person: author, puzzle, at: noon, is_in_test: false })
   }
 
-  has_earmarks = each(false, true)
+  (has_earmarks, has_swaps) = (each(false, true), each(false, true))
   for _ in 0..rng.below(4) { link(edit hunt, edit model, edit rng) }
   if has_earmarks {
     for _ in 0..rng.below(30) { change_earmarks(edit hunt, edit model, edit rng) }
@@ -495,6 +565,7 @@ test "a hunt agrees with a plain model" (seed: u64) {
   for _ in 0..120 {
     if has_earmarks and rng.below(4) == 0 { change_earmarks(edit hunt, edit model, edit rng) }
     take_step(edit hunt, edit model, edit rng)
+    if has_swaps { try_swap(edit hunt, edit model, edit rng) }
     expect_agreement(hunt, model)
   }
 
