@@ -41,6 +41,26 @@ pub fn tick(hunt: &mut Hunt, now: SystemTime) -> Result<Vec<String>> {
     Ok(messages)
 }
 
+/// Lets someone step in for a member, and returns the message that says so, or says why not. A
+/// service would store `hunt.save()` before it shows the newcomer the puzzle.
+pub fn swap(
+    hunt: &mut Hunt,
+    test: &TestId,
+    leaver: &str,
+    newcomer: &str,
+    now: SystemTime,
+) -> Result<String> {
+    let puzzle = &test.puzzle;
+    match hunt.swap(test, leaver, newcomer, now) {
+        Ok(group) => Ok(format!(
+            "{puzzle}: {newcomer} steps in for {leaver}, so the group is {}",
+            group.members.join(" and ")
+        )),
+        Err(stet::Error::Failed(problem)) => Ok(format!("{puzzle}: no swap, since {problem}")),
+        Err(error) => Err(error.into()),
+    }
+}
+
 /// Keeps someone for a puzzle, and returns the message that says so, or says why not.
 pub fn earmark(hunt: &mut Hunt, person: &str, puzzle: &str) -> Result<String> {
     match hunt.earmark(person, puzzle) {

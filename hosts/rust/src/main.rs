@@ -1,5 +1,5 @@
 //! Plays one evening of a small hunt, and prints the editors' chat.
-use editors::{earmark, finish, roster, tick, Result};
+use editors::{earmark, finish, roster, swap, tick, Result};
 use std::time::{Duration, SystemTime};
 use stet_fresheyes::{Availability, Hunt, Outcome, Policy, TestId};
 
@@ -12,6 +12,8 @@ enum Event {
     Ended(&'static str, usize, Outcome),
     Earmark(&'static str, &'static str),
     Release(&'static str, &'static str),
+    /// A puzzle, its test's number, the leaver and the newcomer.
+    Swap(&'static str, usize, &'static str, &'static str),
 }
 
 /// What happens, by the minute of the evening.
@@ -28,6 +30,9 @@ const EVENING: &[(u64, Event)] = &[
     (25, Event::Ended("maze", 0, Outcome::Solved)),
     (30, Event::Ended("riddle", 1, Outcome::Solved)),
     (35, Event::Spoiler("Di", "maze")),
+    (40, Event::Swap("riddle", 2, "Cy", "Oz")),
+    (40, Event::Swap("riddle", 2, "Cy", "Ivy")),
+    (42, Event::Spoiler("Cy", "riddle")),
     (45, Event::Ended("riddle", 2, Outcome::Solved)),
     (50, Event::Ended("maze", 2, Outcome::Solved)),
     (60, Event::Ended("maze", 3, Outcome::Solved)),
@@ -74,6 +79,10 @@ fn report(hunt: &mut Hunt, event: &Event, now: SystemTime) -> Result<String> {
         Event::Ended(puzzle, number, outcome) => {
             let puzzle = puzzle.into();
             Ok(finish(hunt, &TestId { puzzle, number }, outcome, now)?)
+        }
+        Event::Swap(puzzle, number, leaver, newcomer) => {
+            let puzzle = puzzle.into();
+            swap(hunt, &TestId { puzzle, number }, leaver, newcomer, now)
         }
         Event::Earmark(person, puzzle) => earmark(hunt, person, puzzle),
         Event::Release(person, puzzle) => {

@@ -80,6 +80,41 @@ fn threads_that_share_a_hunt_never_get_the_same_person() -> TestResult {
 }
 
 #[test]
+fn threads_that_share_a_hunt_never_swap_one_person_into_two_tests() -> TestResult {
+    let mut hunt = hunt_with_maze()?;
+    hunt.add_puzzle(
+        "riddle",
+        &["zoë".into()],
+        &Policy::with_defaults(),
+        minute(0),
+    )?;
+    hunt.submit_draft("riddle")?;
+    hunt.set_availability("gus", &Availability::FreeUntil(minute(600)))?;
+    while hunt.form_group(minute(0))?.is_some() {}
+    let running = hunt.running_tests(minute(0))?;
+    assert_eq!(running.len(), 2);
+
+    let hunt = &std::sync::Mutex::new(hunt);
+    std::thread::scope(|scope| {
+        for group in running.iter().map(|it| &it.group) {
+            for leaver in &group.members {
+                let swap = move || {
+                    hunt.lock()
+                        .unwrap()
+                        .swap(&group.test, leaver, "gus", minute(5))
+                };
+                scope.spawn(move || swap().is_ok());
+            }
+        }
+    });
+    let running = hunt.lock().unwrap().running_tests(minute(5))?;
+    let people = Vec::from_iter(running.into_iter().flat_map(|it| it.group.members));
+    assert_eq!(people.len(), 6);
+    assert_eq!(people.iter().filter(|it| *it == "gus").count(), 1);
+    Ok(())
+}
+
+#[test]
 fn a_restart_forgets_nobody() -> TestResult {
     let mut hunt = hunt_with_maze()?;
     let group = hunt.form_group(minute(0))?.ok_or("no group")?;

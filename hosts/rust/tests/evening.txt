@@ -18,6 +18,9 @@
 19:35  maze: Di saw the answer by accident
 19:35  maze: the test is called off, and it needs another test
 19:35  maze: Flo and Gus, please test version 1
+19:40  riddle: no swap, since Oz is earmarked for final, which is a related puzzle
+19:40  riddle: Ivy steps in for Cy, so the group is Ivy and Hal
+19:42  riddle: Cy saw the answer by accident
 19:45  riddle: solved, and it has passed
 19:50  maze: solved, and it needs another test
 19:50  maze: Hal and Ivy, please test version 1

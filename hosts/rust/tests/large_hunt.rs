@@ -3,7 +3,7 @@
 use editors::Result;
 use std::collections::HashMap;
 use std::time::{Duration, Instant, SystemTime};
-use stet_fresheyes::{Availability, EarmarkState, Hunt, Outcome, Policy, Verdict};
+use stet_fresheyes::{stet, Availability, EarmarkState, Hunt, Outcome, Policy, Problem, Verdict};
 
 const VOLUNTEERS: usize = 1000;
 const ROUNDS: usize = 30;
@@ -128,6 +128,31 @@ fn everyone_can_be_earmarked() -> Result<()> {
     }
     assert_eq!(hunt.list_earmarks("/")?[0].state, EarmarkState::Spent);
     println!("{count} tests with earmarks took {:?}", started.elapsed());
+    Ok(())
+}
+
+#[test]
+fn one_place_can_pass_to_everyone_whom_the_finals_can_spare() -> Result<()> {
+    let now = SystemTime::now();
+    let (mut hunt, _) = large_hunt(now, &Policy::with_defaults())?;
+    let mut group = hunt.form_group(now)?.ok_or("no group")?;
+    assert_eq!(group.test.puzzle, "/0/");
+
+    // The last final keeps its minimum, which is 6 people.
+    let started = Instant::now();
+    for person in 3..VOLUNTEERS - 6 {
+        let newcomer = format!("solver {person}");
+        group = hunt.swap(&group.test, &group.members[0], &newcomer, now)?;
+        assert_eq!(group.members, [newcomer.as_str(), "solver 1", "solver 2"]);
+    }
+    println!("{} swaps took {:?}", VOLUNTEERS - 9, started.elapsed());
+
+    hunt = Hunt::restore(&hunt.save()?)?;
+    let Err(stet::Error::Failed(problem)) = hunt.swap(&group.test, "solver 1", "solver 999", now)
+    else {
+        panic!("a swap took someone whom the last final needs");
+    };
+    assert_eq!(problem, Problem::HeldBackFor("/".into()));
     Ok(())
 }
 
