@@ -355,35 +355,9 @@ export fn Hunt.form_group(edit self, now: Moment) -> Assignment? {
     every name, _ in @puzzles { not @has_own_group(name, now) }
   }
 
-  // Nobody is spoiled for another puzzle for which they have an active earmark.
-  claim if result is some(group) {
-    every earmark in (old self).active_earmarks() {
-      earmark.puzzle == group.test.puzzle
-        or (not @spoilers.knows_too_much(earmark.person, earmark.puzzle)
-          and @active_earmarks().has(earmark))
-    }
-  }
-
-  // Every other final keeps the people that it needs, or its minimum if the test is of a final, or
-  // all that it has if it's already below that.
-  claim if result is some(group) {
-    is_final = (old self).spoilers.is_final(group.test.puzzle)
-    every final, other in old @puzzles {
-      if final != group.test.puzzle and (old self).spoilers.is_final(final) {
-        kept = if is_final { other.minimum() } else { other.need() }
-        @head_count(final) >= min((old self).head_count(final), kept)
-      }
-    }
-  }
-
-  // It also keeps room for the related finals.
-  claim if result is some(group) {
-    finals = (old self).finals_besides(group.test.puzzle)
-    every final in finals {
-      kept = (old self).held_for(final, finals, (old self).hold_against(group.test.puzzle))
-      @head_count(final) >= min((old self).head_count(final), kept)
-    }
-  }
+  claim if result is some(group) { @keeps_earmarks(group.test.puzzle, old self) }
+  claim if result is some(group) { @keeps_reserves(group.test.puzzle, old self) }
+  claim if result is some(group) { @keeps_room(group.test.puzzle, old self) }
 
   (name, members) = try @next_group(now)
   @spoilers.expose_all(members, name, now)
@@ -396,6 +370,37 @@ export fn Hunt.form_group(edit self, now: Moment) -> Assignment? {
   proof reserves_are_kept(old self, self, members, name, (old self).hold_against(name))
   proof group_keeps_step(old self, self, members, name, now)
   Assignment { test: TestId { puzzle: name, number }, version, members }
+}
+
+// Whether, after more people began testing the puzzle called `name`, nobody is spoiled for another
+// puzzle for which they had an active earmark.
+spec fn Hunt.keeps_earmarks(self, name: Str, earlier: Hunt) -> Bool {
+  every earmark in earlier.active_earmarks() {
+    earmark.puzzle == name
+      or (not @spoilers.knows_too_much(earmark.person, earmark.puzzle)
+        and @active_earmarks().has(earmark))
+  }
+}
+
+// Whether every other final keeps the people that it needs, or its minimum if the test is of a
+// final, or all that it had if it was already below that.
+spec fn Hunt.keeps_reserves(self, name: Str, earlier: Hunt) -> Bool {
+  is_final = earlier.spoilers.is_final(name)
+  every final, other in earlier.puzzles {
+    if final != name and earlier.spoilers.is_final(final) {
+      kept = if is_final { other.minimum() } else { other.need() }
+      @head_count(final) >= min(earlier.head_count(final), kept)
+    }
+  }
+}
+
+// Whether it also keeps room for the related finals.
+spec fn Hunt.keeps_room(self, name: Str, earlier: Hunt) -> Bool {
+  finals = earlier.finals_besides(name)
+  every final in finals {
+    kept = earlier.held_for(final, finals, earlier.hold_against(name))
+    @head_count(final) >= min(earlier.head_count(final), kept)
+  }
 }
 
 // What has to be true of any group that's formed.

@@ -25,26 +25,30 @@ proof fn link_keeps_step(earlier: Hunt, later: Hunt, above: Str, feeder: Str) {
 // The recheck covers the other puzzles, and a link changes nothing about the tested one itself.
 proof fn test_is_rechecked(was: Test, test: Test, name: Str, earlier: Spoilers, later: Spoilers) {
   require has_every_mark(was, name, earlier), keeps_mark(was, test)
-  require every person in was.members {
+  require every person: Person {
     later.first_seen(person, name) == earlier.first_seen(person, name)
   }
 
-  require every person in test.members {
+  require every person: Person {
     every at: Moment {
-      if later.saw_related_at(person, name, at) { test.is_marked_by(at) }
+      if test.keeps_until(person, at) and later.saw_related_at(person, name, at) {
+        test.is_marked_by(at)
+      }
     }
   }
 
   claim has_every_mark(test, name, later)
 
   prove earlier.shows(name, name)
-  prove every person in test.members {
-    if earlier.first_seen(person, name) is some(at) and at < test.started {
+  prove every person: Person {
+    if earlier.first_seen(person, name) is some(at)
+        and test.keeps_until(person, at)
+        and joined_after(test, person, at) {
       knew_too_much(was, name, earlier, at)
     }
   }
 
-  prove every person in test.members {
+  prove every person: Person {
     every other: PuzzleName {
       if other != name
           and later.share_an_answer(other, name)
@@ -57,6 +61,7 @@ proof fn test_is_rechecked(was: Test, test: Test, name: Str, earlier: Spoilers, 
 
 spec fn keeps_mark(was: Test, test: Test) -> Bool {
   test.members == was.members
+    and test.swaps == was.swaps
     and test.started == was.started
     and if was.spoiled_at is some(at) { test.is_marked_by(at) }
 }
@@ -101,7 +106,10 @@ proof fn group_keeps_step(
     } by {
       if i < earlier.puzzles[name].tests.size {
         // Fresh people took no earlier test of a related puzzle.
-        prove every person in test.members { earlier.spoilers.has_seen(person, name) }
+        prove every person: Person {
+          if test.has_had(person) { earlier.spoilers.has_seen(person, name) }
+        }
+
         test_allows_for(
           earlier.puzzles[name].tests[i],
           test,
@@ -120,9 +128,72 @@ proof fn group_keeps_step(
 }
 
 proof fn fresh_group_needs_no_mark(test: Test, name: Str, earlier: Spoilers, later: Spoilers) {
-  require later.adds_sightings(earlier, test.members, name, test.started)
+  require later.adds_sightings(earlier, test.members, name, test.started), test.swaps.size == 0
   require every person in test.members { not earlier.knows_too_much(person, name) }
   claim has_every_mark(test, name, later)
+}
+
+proof fn swap_keeps_step(earlier: Hunt, later: Hunt, id: TestId, swap: Swap) {
+  require later.made_swap(id, swap, earlier), earlier.test_at(id).members.has(swap.leaver)
+  require not earlier.spoilers.knows_too_much(swap.newcomer, id.puzzle)
+  require swap.at >= earlier.test_at(id).started
+  require every past in earlier.test_at(id).swaps { swap.at >= past.at }
+  claim if earlier.is_in_step() { later.is_in_step() }
+
+  if earlier.is_in_step() {
+    prove every name, puzzle in later.puzzles {
+      every i, test in puzzle.tests { has_every_mark(test, name, later.spoilers) }
+    } by {
+      was = earlier.puzzles[name].tests[i]
+      if name == id.puzzle and i == id.number {
+        swap_needs_no_mark(was, test, name, earlier.spoilers, later.spoilers, swap)
+      } else {
+        // A fresh newcomer took no other test of a related puzzle.
+        prove if test.has_had(swap.newcomer) { earlier.spoilers.has_seen(swap.newcomer, name) }
+        test_allows_for(
+          was,
+          test,
+          name,
+          earlier.spoilers,
+          later.spoilers,
+          [swap.newcomer],
+          id.puzzle,
+          swap.at,
+        )
+      }
+    }
+  }
+}
+
+// The newcomer knows nothing from before the swap, and the leaver counts for less than they did.
+proof fn swap_needs_no_mark(
+  was: Test,
+  test: Test,
+  name: Str,
+  earlier: Spoilers,
+  later: Spoilers,
+  swap: Swap,
+) {
+  require has_every_mark(was, name, earlier),
+    test.is_swapped_from(was, swap),
+    was.members.has(swap.leaver)
+  require later.adds_sightings(earlier, [swap.newcomer], name, swap.at)
+  require not earlier.knows_too_much(swap.newcomer, name)
+  require swap.at >= was.started, every past in was.swaps { swap.at >= past.at }
+  claim has_every_mark(test, name, later)
+
+  prove earlier.shows(name, name)
+  prove not joined_after(test, swap.newcomer, swap.at)
+  prove every person: Person {
+    every other: PuzzleName {
+      if earlier.share_an_answer(other, name)
+          and earlier.first_seen(person, other) is some(time)
+          and test.keeps_until(person, time)
+          and (other != name or joined_after(test, person, time)) {
+        knew_too_much(was, name, earlier, time)
+      }
+    }
+  }
 }
 
 // New sightings leave a test in step, if it's marked for those that concern it.
@@ -138,17 +209,20 @@ proof fn test_allows_for(
 ) {
   require has_every_mark(was, name, earlier), keeps_mark(was, test)
   require later.adds_sightings(earlier, people, seen, at)
-  require every person in test.members {
-    if people.has(person) and earlier.share_an_answer(seen, name) { test.is_marked_by(at) }
+  require every person in people {
+    if test.keeps_until(person, at) and earlier.share_an_answer(seen, name) {
+      test.is_marked_by(at)
+    }
   }
 
   claim has_every_mark(test, name, later)
 
-  prove every person in test.members {
+  prove every person: Person {
     every other: PuzzleName {
       if earlier.share_an_answer(other, name)
           and earlier.first_seen(person, other) is some(time)
-          and (other != name or time < test.started) {
+          and test.keeps_until(person, time)
+          and (other != name or joined_after(test, person, time)) {
         knew_too_much(was, name, earlier, time)
       }
     }

@@ -55,6 +55,16 @@ spec fn Hunt.started_test(
     and @spoilers.adds_sightings(earlier.spoilers, members, name, at)
 }
 
+// Whether this is `earlier`, after `swap` in the test that `id` names.
+spec fn Hunt.made_swap(self, id: TestId, swap: Swap, earlier: Hunt) -> Bool {
+  earlier.puzzles.get(id.puzzle) is some(was)
+    and @puzzles.get(id.puzzle) is some(now)
+    and now.is_swapped_from(was, id.number, swap)
+    and @keeps_other_puzzles(id.puzzle, earlier)
+    and identical(@volunteers, earlier.volunteers)
+    and @spoilers.adds_sightings(earlier.spoilers, [swap.newcomer], id.puzzle, swap.at)
+}
+
 // Whether this is `earlier`, apart from when `person` can test, and its earmarks.
 spec fn Hunt.changed_only_volunteer(self, person: Str, earlier: Hunt) -> Bool {
   identical(@puzzles, earlier.puzzles)

@@ -156,11 +156,35 @@ pub fn Puzzle.note_swap(edit self, number: Size, take swap: Swap) {
   require number < @tests.size
   proved require every test in @tests { not test.has_had(swap.newcomer) }
   proved require @tests[number].members.has(swap.leaver)
+  claim @is_swapped_from(old self, number, swap)
+  claim if (old @tests)[number].ending is none { @includes(old self) }
 
   edit test = @tests[number]
   test.members =
     test.members.map(member => if member == swap.leaver { swap.newcomer } else { member })
   test.swaps.push(swap)
+}
+
+// Whether this is `earlier`, apart from `swap` in one of its tests.
+pub spec fn Puzzle.is_swapped_from(self, earlier: Puzzle, number: Size, swap: Swap) -> Bool {
+  was = earlier.tests.get(number) else return false
+  test = @tests.get(number) else return false
+  test.is_swapped_from(was, swap)
+    and @is_made_of(
+      earlier.policy,
+      earlier.version,
+      earlier.is_withdrawn,
+      earlier.tests.with_item_at(number, test),
+    )
+}
+
+pub spec fn Test.is_swapped_from(self, was: Test, swap: Swap) -> Bool {
+  identical(self, Test { ..was, members: @members, swaps: @swaps })
+    and @swaps == was.swaps + [swap]
+    and @members.size == was.members.size
+    and every place, member in was.members {
+      @members[place] == if member == swap.leaver { swap.newcomer } else { member }
+    }
 }
 
 pub fn Puzzle.finish_test(edit self, number: Size, ending: Ending) {

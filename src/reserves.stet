@@ -88,6 +88,8 @@ spec fn Hunt.head_count(self, name: Str) -> Int {
 
 // The finals that a test of the puzzle called `name` mustn't take people from.
 spec fn Hunt.finals_besides(self, name: Str) -> [PuzzleName] {
+  claim every final in result { final.size <= Size.max_items() }
+
   @unfinished_finals().filter(final => final != name)
 }
 
