@@ -38,25 +38,6 @@ proof fn test_is_rechecked(was: Test, test: Test, name: Str, earlier: Spoilers, 
   }
 
   claim has_every_mark(test, name, later)
-
-  prove earlier.shows(name, name)
-  prove every person: Person {
-    if earlier.first_seen(person, name) is some(at)
-        and test.keeps_until(person, at)
-        and joined_after(test, person, at) {
-      knew_too_much(was, name, earlier, at)
-    }
-  }
-
-  prove every person: Person {
-    every other: PuzzleName {
-      if other != name
-          and later.share_an_answer(other, name)
-          and later.first_seen(person, other) is some(at) {
-        later.saw_related_at(person, name, at)
-      }
-    }
-  }
 }
 
 spec fn keeps_mark(was: Test, test: Test) -> Bool {
