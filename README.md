@@ -41,6 +41,7 @@ hosts/rust is a small caller, which turns the library's decisions into chat. To 
 | Keep named people for a puzzle | `earmark`, `release_earmark`, `list_earmarks` |
 | Start tests | `form_group`, until it returns `None` |
 | Look after tests | `running_tests` (carry on, give a hint, give up or call off), `report_progress`, `report_hint`, `report_result` |
+| Replace a member who drops out | `swap` |
 | See where things stand | `verdict`, `reserves`, `is_fresh` |
 | Survive a restart | `save`, `Hunt::restore` |
 
@@ -49,7 +50,7 @@ hosts/rust is a small caller, which turns the library's decisions into chat. To 
 - **Passing.** A puzzle has one group at a time, of 3 people who are free for 60 minutes. A draft passes after 2 solves with no hint and no spoiler. It needs a revision after 2 setbacks (giving up, or solving with a hint), or once a group finds a mistake.
 - **Hints.** A group is due a hint after 20 minutes without progress or a hint. If it's still stuck after 2 hints, it should give up. A test can no longer count, and should be called off, once a member is spoiled, or its draft is replaced, withdrawn or found to have a mistake.
 - **Holding back.** A *final* is any puzzle that uses another's answer. Until it passes, it needs enough fresh volunteers for its remaining solves and 2 spare groups. A group that's testing it stands for one of those solves, until it gets a hint. It also leaves room for each related final that isn't under it. A test that would take any of those people waits, except as below, and `reserves` shows which finals are short.
-- **Spare groups.** Only another final may use a final's spare groups, and only if it finds no group without them. It still leaves every other final its *minimum*, with room for the minimums of the related finals. A minimum is a group for each clean solve that the final still lacks, even one that's being tried now, but never more than it needs. A puzzle that isn't a final never uses a spare group, and `reserves` always counts them.
+- **Spare groups.** Only another final may use a final's spare groups, and only if it finds no group without them, or for a swap. It still leaves every other final its *minimum*, with room for the minimums of the related finals. A minimum is a group for each clean solve that the final still lacks, even one that's being tried now, but never more than it needs. A puzzle that isn't a final never uses a spare group, and `reserves` always counts them.
 
 Those numbers are the defaults of each puzzle's `Policy`. Holding back errs on the safe side in two ways:
 - Where puzzles feed several finals, the library can still ask for more people than a perfect plan would, since it doesn't plan which finals share testers. All testing can then stop until you recruit, ask less of a final, or plan it yourself with earmarks. A 5 by 5 grid with a final for each row and column starts no test with 32 volunteers. With 6 people earmarked for every row and 6 others for every column, 18 pass every puzzle.
@@ -81,22 +82,47 @@ An earmark is refused if the puzzle is unknown, or the person isn't a volunteer,
 
 Older saves open with no earmarks. A build from before earmarks can't read a newer save, even one that has none.
 
+## Swaps
+When a member drops out of a running test, name them and then whoever steps in:
+
+```rust
+let group = hunt.swap(&group.test, "cy", "ed", now)?; // Save before Ed sees the puzzle.
+println!("{:?}", group.members); // ["bo", "ed", "di"]
+```
+- **The newcomer** takes the leaver's place in the list, has seen the puzzle from that time, and is busy like any other member. They may leave in turn.
+- **The leaver** is no longer listed or busy, and needn't still be a volunteer. Their availability doesn't change, so `form_group` may pick them for another puzzle unless you set them `Away`. They're never fresh for this one again. What they see *after* the time of the swap does the test no harm, but a spoiler from that time or earlier still undoes it, however late it's reported.
+- **The test** keeps its number, version and hints, and is judged like any other. A swap isn't progress, so it doesn't put off a hint.
+
+A swap that's refused changes nothing, and gives the first of these that fits:
+
+| `Problem` | When |
+|-|-|
+| `UnknownTest`, `AlreadyFinished`, `ShouldBeCalledOff` | The test is unknown, has a result, or can no longer count. |
+| `SwapTooEarly` | The time is before the test's start or its last swap. |
+| `NotAMember` | The leaver isn't a member now. |
+| `NotAVolunteer`, `NotFresh`, `Busy`, `NotFree` | The newcomer isn't a volunteer, isn't fresh for the puzzle, is in a running test, or isn't free for a whole session from that time. |
+| `EarmarkedElsewhere` | The newcomer has an active earmark for another puzzle that's related to this one. |
+| `HeldBackFor` | That final can't spare the newcomer. As with a new group, a final's test has to leave each other final its minimum, and any other test has to leave the spare groups too. |
+
+Older saves open with no swaps. A build from before swaps can't read a newer save that has any test in it.
+
 ## What's proved
 These hold for every hunt that began with `Hunt::new`, through any calls and restarts.
 
-- **Fresh eyes.** Nobody is put in a group who has been recorded as seeing that puzzle or a related one. Authors, spoilers and group members are all recorded, each with their earliest time, and nobody else is.
-- **Passing.** A draft has passed only if its current version has the required number of solves with no hint, by groups in which nobody knew too much by the time the test ended. That holds however late a hint, a spoiler or a link is reported, and a spoiler or a link undoes no other solve. No two groups on a puzzle have a member in common. The other verdicts, such as the call for a revision, follow the rules above too.
+- **Fresh eyes.** Nobody is put in a group who has been recorded as seeing that puzzle or a related one. Authors, spoilers and group members, newcomers included, are all recorded, each with their earliest time, and nobody else is.
+- **Passing.** A draft has passed only if its current version has the required number of solves with no hint, by groups in which nobody knew too much by the time the test ended, or they left it. That holds however late a hint, a spoiler or a link is reported, and a spoiler or a link undoes no other solve. No two groups on a puzzle have a member in common, counting those who left. The other verdicts, such as the call for a revision, follow the rules above too.
 - **Groups.** A group is formed only for a draft that needs a test. It has the size that was asked for, and its members are free for a session, in no other running test and not earmarked for another related puzzle. `form_group` never returns `None` while such a draft has enough of those people, and each related final has a whole group more than it must be left with.
 - **Earmarks.** No group spoils anyone for another puzzle for which they have an active earmark, and that earmark stays active. `form_group` never returns `None` while a draft needs a test and a whole group of its own earmarked people are free for a session and in no other test. Earmarks are accepted, refused and listed as above, oldest first and with the right states. Only `earmark`, `release_earmark` and `remove_volunteer` add or delete one.
 - **Holding back.** People and room are counted here as under Earmarks. A group for a puzzle that isn't a final leaves every final the fresh volunteers that it needs, spare groups included, with room for the related finals. A group for a final leaves every other final its minimum, with room for the minimums of the rest that are related. A final that was already below that keeps all that it had. That covers which puzzles are finals and each one's need and minimum, and `reserves` reports just those finals, with the right counts. A solve never leaves a final needing more people than it did.
+- **Swaps.** A swap is accepted exactly when none of the reasons above fits. It puts the newcomer in the leaver's place, records their sighting, and changes nothing else. The group keeps its size, and the newcomer is in no other running test. Whoever has been in a test, however briefly, is never fresh for that puzzle again. Like a new group, a swap spoils nobody for another puzzle for which they have an active earmark, and leaves the other finals what's said under Holding back.
 - **Hints.** `running_tests` lists each test that has no result, once. It says to give a hint exactly when the test can still count, is stuck and has hints left, and its other advice follows the rules too. Being stuck is timed from the latest of the test's start, progress and hints, in whatever order they're reported.
-- **Reports.** A call that's refused changes nothing, and one that's accepted changes only what it's about. No call forgets a sighting, a link, a test, a hint or a result.
-- **Restarts.** `restore` accepts what `save` returned, and gives back the same puzzles, tests, volunteers, sightings, links and earmarks, in the same order.
+- **Reports.** A call that's refused changes nothing, and one that's accepted changes only what it's about. No call forgets a sighting, a link, a test, a swap, a hint or a result.
+- **Restarts.** `restore` accepts what `save` returned, and gives back the same puzzles, tests, swaps, volunteers, sightings, links and earmarks, in the same order.
 
 The proofs stop at the library's edge. They know only what your service reports, and can't make it store a save before it shows a group its puzzle. They're about calls that return, so they don't cover running out of memory.
 
-**Only tested,** mostly against a plain model: that a group is found when a related final has less than a whole group to spare, that spare groups are used only when no other group is found, that they never make a final wait while no test is running, that a final that's covered by its earmarks holds nobody back, which puzzle and which people go first (earmarked people included), which `Problem` a refusal gives, that a hunt with just enough people can finish (if no puzzle feeds two finals and every test is solved), that an earlier build's save is read, that a damaged save is refused, and the Rust caller.
+**Only tested,** mostly against a plain model: that a group is found when a related final has less than a whole group to spare, that spare groups are used only when no other group is found, that they never make a final wait while no test is running, that a final that's covered by its earmarks holds nobody back, which puzzle and which people go first (earmarked people included), which `Problem` a refusal gives, that a leaver is in no other running test, that a hunt with just enough people can finish (if no puzzle feeds two finals and every test is solved), that an earlier build's save is read, that a damaged save is refused, and the Rust caller.
 
-**Checked at run time:** the numbers in a `Policy` that Rust passes in, and on each `restore`, the checksum and the rules that testers have seen their puzzles, that groups share nobody and that chains of links are complete. A restore doesn't judge the tests against the sightings again, so don't edit a save.
+**Checked at run time:** the numbers in a `Policy` that Rust passes in, and on each `restore`, the checksum and the rules that testers and leavers have seen their puzzles, that groups share nobody and that chains of links are complete. A restore doesn't judge the tests against the sightings again, so don't edit a save.
 
-The tests in hosts/rust include a hunt of 1,000 volunteers and 481 puzzles. Its 1,166 tests are scheduled in under half a second, and a call that finds everyone held back takes about 30 ms. With 2,940 earmarks, the hunt takes under a second.
+The tests in hosts/rust include a hunt of 1,000 volunteers and 481 puzzles. Its 1,166 tests are scheduled in under half a second, and a call that finds everyone held back takes about 30 ms. With 2,940 earmarks, the hunt takes under a second. Passing one place along 991 people takes about 25 ms.

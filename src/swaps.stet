@@ -4,7 +4,7 @@ part of fresheyes
 // Puts `newcomer` in `leaver`'s place in a running test, and returns the group as it now is. The
 // newcomer counts as having seen the puzzle from `at`. The leaver is no longer busy, and what they
 // learn after `at` does the test no harm. A swap isn't progress, so it doesn't put off a hint.
-// It's refused if `form_group` couldn't use the newcomer either, even for an earmark or a reserve.
+// Earmarks and reserves apply to the newcomer, as they do to a new group.
 export fn Hunt.swap(edit self, id: TestId, leaver: Str, newcomer: Str, at: Moment) -> Assignment
     fails Problem {
   claim succeeds == (old self).may_swap(id, leaver, newcomer, at)
