@@ -107,21 +107,33 @@ A swap that's refused changes nothing, and gives the first of these that fits:
 Older saves open with no swaps. A build from before swaps can't read a newer save that has any test in it.
 
 ## What's proved
-These hold for every hunt that began with `Hunt::new`, through any calls and restarts.
+These hold for every hunt that began with `Hunt::new`, through any calls and restarts. Here "earmarked" means by an active earmark, and a test is "running" until you report its result, whatever the dates say.
 
-- **Fresh eyes.** Nobody is put in a group who has been recorded as seeing that puzzle or a related one. Authors, spoilers and group members, newcomers included, are all recorded, each with their earliest time, and nobody else is.
-- **Passing.** A draft has passed only if its current version has the required number of solves with no hint, by groups in which nobody knew too much by the time the test ended, or they left it. That holds however late a hint, a spoiler or a link is reported, and a spoiler or a link undoes no other solve. No two groups on a puzzle have a member in common, counting those who left. The other verdicts, such as the call for a revision, follow the rules above too.
-- **Groups.** A group is formed only for a draft that needs a test. It has the size that was asked for, and its members are free for a session, in no other running test and not earmarked for another related puzzle. `form_group` never returns `None` while such a draft has enough of those people, and each related final has a whole group more than it must be left with.
-- **Earmarks.** No group spoils anyone for another puzzle for which they have an active earmark, and that earmark stays active. `form_group` never returns `None` while a draft needs a test and a whole group of its own earmarked people are free for a session and in no other test. Earmarks are accepted, refused and listed as above, oldest first and with the right states. Only `earmark`, `release_earmark` and `remove_volunteer` add or delete one.
-- **Holding back.** People and room are counted here as under Earmarks. A group for a puzzle that isn't a final leaves every final the fresh volunteers that it needs, spare groups included, with room for the related finals. A group for a final leaves every other final its minimum, with room for the minimums of the rest that are related. A final that was already below that keeps all that it had. That covers which puzzles are finals and each one's need and minimum, and `reserves` reports just those finals, with the right counts. A solve never leaves a final needing more people than it did.
-- **Swaps.** A swap is accepted exactly when none of the reasons above fits. It puts the newcomer in the leaver's place, records their sighting, and changes nothing else. The group keeps its size, and the newcomer is in no other running test. Whoever has been in a test, however briefly, is never fresh for that puzzle again. Like a new group, a swap spoils nobody for another puzzle for which they have an active earmark, and leaves the other finals what's said under Holding back.
-- **Hints.** `running_tests` lists each test that has no result, once. It says to give a hint exactly when the test can still count, is stuck and has hints left, and its other advice follows the rules too. Being stuck is timed from the latest of the test's start, progress and hints, in whatever order they're reported.
+- **Fresh eyes.** Nobody is put in a group who has been recorded as seeing that puzzle or a related one. Authors, people who are reported as spoiled, group members and newcomers are all recorded, each with their earliest time, and nobody else is. Whoever has been in a test, however briefly, is never fresh for that puzzle again.
+- **Passing.** A draft has passed only if its current version has the required number of solves with no hint and no spoiler. A solve is spoiled exactly when a member knew too much by the time the test ended, or by the time they left if that was sooner. That holds however late a hint, a spoiler or a link is reported. No two groups on a puzzle have a member in common, counting those who left. The other verdicts, such as the call for a revision, follow the rules above too.
+- **Groups.** A group is formed only for a draft that needs a test, and has the size that was asked for. Its members are free for a session, in no other running test and not earmarked for another related puzzle. `form_group` never returns `None` while such a draft has enough fresh people like that, and each related final could spare a whole group.
+- **Earmarks.** No group or swap spoils anyone for another puzzle that they're earmarked for, and that earmark stays active. `form_group` never returns `None` while a draft needs a test and a whole group of its own earmarked people are free for a session and in no running test. Earmarks are accepted, refused and listed as above, oldest first and with the right states. Only `earmark`, `release_earmark` and `remove_volunteer` add or delete one.
+- **Holding back.** A group or swap for a puzzle that isn't a final leaves every final the people that it needs, spare groups included, and its room for related finals. One for a final leaves every *other* final its minimum, and its room for the minimums of related finals besides the one being tested. A final that was already below that keeps all that it had.
+- **Reserves.** `reserves` lists just the finals that still need people, with the counts that are described above. A final's solve never raises its own need. The room that a final leaves for others, which `needed` includes, can still grow after a solve.
+- **Swaps.** A swap is accepted exactly when none of the reasons above fits. It puts the newcomer in the leaver's place, records that they've seen the puzzle, and changes nothing else. The group keeps its size, and the newcomer is in no other running test.
+- **Hints.** `running_tests` lists each running test once. It says to give a hint exactly when the test can still count, is stuck and has hints left, and its other advice follows the rules too. Being stuck is timed from the latest of the test's start, progress and hints, in whatever order they're reported.
 - **Reports.** A call that's refused changes nothing, and one that's accepted changes only what it's about. No call forgets a sighting, a link, a test, a swap, a hint or a result.
-- **Restarts.** `restore` accepts what `save` returned, and gives back the same puzzles, tests, swaps, volunteers, sightings, links and earmarks, in the same order.
+- **Restarts.** `restore` accepts what the same build's `save` returned, and gives back the same puzzles, tests, swaps, volunteers, sightings, links and earmarks, in the same order.
+
+**A final can still run out of people.** Holding back protects it only from other puzzles' tests, and only while it's in `reserves`. Swaps in its own test, spoilers, earmarks or a pass that's taken back can all leave it short.
 
 The proofs stop at the library's edge. They know only what your service reports, and can't make it store a save before it shows a group its puzzle. They're about calls that return, so they don't cover running out of memory.
 
-**Only tested,** mostly against a plain model: that a group is found when a related final has less than a whole group to spare, that spare groups are used only when no other group is found, that they never make a final wait while no test is running, that a final that's covered by its earmarks holds nobody back, which puzzle and which people go first (earmarked people included), which `Problem` a refusal gives, that a leaver is in no other running test, that a hunt with just enough people can finish (if no puzzle feeds two finals and every test is solved), that an earlier build's save is read, that a damaged save is refused, and the Rust caller.
+**Only tested,** mostly against a plain model:
+- Which puzzle and which people go first, earmarked people included.
+- A group is found when a related final has less than a whole group to spare, within the limits under How it decides.
+- A new group uses spare groups only when no other group is found, and they never make a final wait while no test is running.
+- A final that's covered by its earmarks holds nobody back.
+- A hunt with just enough people can finish, if no puzzle feeds two finals, every test is a clean solve and there are no swaps or earmarks.
+- Which `Problem` a refusal gives.
+- Straight after a swap, no other test is keeping the leaver busy.
+- An earlier build's save is read, and a damaged save is refused.
+- The Rust caller.
 
 **Checked at run time:** the numbers in a `Policy` that Rust passes in, and on each `restore`, the checksum and the rules that testers and leavers have seen their puzzles, that groups share nobody and that chains of links are complete. A restore doesn't judge the tests against the sightings again, so don't edit a save.
 
