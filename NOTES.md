@@ -1,8 +1,7 @@
 # Notes
 
 ## Open questions
-- May a swap override a reserve or an earmark? The ticket's examples of refusals name neither, but rules 5, 6 and 10 must always hold, so such a swap is refused. The editors can release the earmark, or ask less of the final, and try again.
-- Does a spoiler that a leaver sees at the very time of their swap harm the test? It does for now, as a tie with a test's end does, since it may have come first.
+None.
 
 ## Rules that must always hold
 1. Nobody is asked to test a puzzle after seeing it or its answer, including through a related puzzle.
@@ -20,7 +19,7 @@
 13. A swap never changes a group's size, and never puts anyone in two running tests.
 14. Whoever has been in a test, however briefly, is never fresh for that puzzle again.
 
-Rules 1, 5, 6, 8 and 10 cover a swap's newcomer too, as a group of one.
+Rules 1, 5, 6, 8 and 10 cover a swap's newcomer too, as a group of one. So a swap never overrides a reserve or an earmark.
 
 "Earmarked" means by an active earmark. Rules 5 to 7 count people this way:
 - Someone who's earmarked for a puzzle is lost to every other final that's related to it. A final's own earmarked people count toward its need and its minimum.
@@ -55,6 +54,7 @@ Rules 1, 5, 6, 8 and 10 cover a swap's newcomer too, as a group of one.
 - Repeating an earmark keeps its age, whatever its state. One that's released and made again is the newest.
 - An earmark that wakes makes the person's newer earmarks for related puzzles wait. It doesn't stop a test that they're already in.
 - A swap that could be refused for several reasons gets the first in the ticket's order, then an active earmark for a related puzzle (the oldest), then a final that can't spare the newcomer (the first that was added).
+- A spoiler that a leaver sees at the very time of their swap harms the test.
 - A swap in a final's test may use other finals' spare groups, even if another newcomer wouldn't have to. It may also leave its own final short.
 - A swap is judged by what has been reported so far. Once a member's spoiler is in, the test should be called off, and a swap that's dated before the spoiler can't save it.
 - A save that was edited by hand isn't covered. If its checksum was mended, a spoiled solve may still count.
