@@ -1,0 +1,50 @@
+// Checks that a test is judged by when things happened, and not by when the service heard of them.
+import ../fresheyes { Hunt, TestId }
+import ../src/puzzle { Advice, Outcome, Verdict }
+import ./first_test { first, hunt_under_way, minute, next, solve }
+
+const second = TestId { puzzle: "f", number: 1 }
+
+fn finish(edit hunt: Hunt, outcome: Outcome, at: Int) -> Verdict {
+  hunt.report_result(first, outcome, minute(at))
+}
+
+// Returns a hunt whose first test was called off at 12, since v1 saw the answer at 11.
+fn hunt_called_off(people: Int) -> Hunt {
+  var hunt = hunt_under_way(people)
+  hunt.report_spoiler("v1", "f", minute(11))
+  expect finish(edit hunt, :called_off, 12) == :needs_test
+  hunt
+}
+
+test "a mistake that was found before the test was called off still calls for a revision" {
+  var hunt = hunt_called_off(9)
+  expect next(edit hunt, 12) == "f: v4 v5 v6"
+  expect finish(edit hunt, :broken, 13) fails :already_finished(_)
+
+  expect finish(edit hunt, :broken, 10) == :needs_revision
+  expect hunt.running_tests(minute(13)).map(it => (it.group.test, it.advice))
+    == [(second, Advice.call_off)]
+  expect finish(edit hunt, :solved, 9) fails :already_finished(_)
+  expect solve(edit hunt, 1, 30) == :needs_revision
+}
+
+test "a solve from before the test was called off counts, if it came before the spoiler too" {
+  (at, verdict) = each((10, Verdict.passed), (11, Verdict.needs_test), (12, Verdict.needs_test))
+  var hunt = hunt_called_off(6)
+  expect solve(edit hunt, 0, at) == :needs_test
+
+  hunt = Hunt.restore(hunt.save())
+  expect next(edit hunt, 12) == "f: v4 v5 v6"
+  expect solve(edit hunt, 1, 30) == verdict
+}
+
+test "a solve takes the place of giving up, which is then no setback" {
+  var hunt = hunt_under_way(6)
+  expect finish(edit hunt, :gave_up, 60) == :needs_test
+  expect next(edit hunt, 60) == "f: v4 v5 v6"
+  expect hunt.report_result(second, :gave_up, minute(120)) == :needs_revision
+
+  expect solve(edit hunt, 0, -1) fails :already_finished(_)
+  expect solve(edit hunt, 0, each(0, 60)) == :needs_test
+}
