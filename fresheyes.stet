@@ -105,7 +105,7 @@ pub type Hunt {
   }
   // No sighting and no link is ever forgotten, and no sighting is moved later.
   claim every method { @spoilers.includes((old self).spoilers) }
-  // Nor is any test, swap, hint or result.
+  // Nor is any test, swap, hint, solve or mistake.
   claim every method {
     every name, was in old @puzzles { @puzzles.get(name) is some(now) and now.includes(was) }
   }
@@ -552,8 +552,16 @@ export fn Hunt.report_result(edit self, id: TestId, outcome: Outcome, at: Moment
 
   claim succeeds
     == ((old self).has_test(id)
-      and (old self).test_at(id).ending is none
+      and (old self).test_at(id).may_end_as(Ending { outcome, at })
       and at >= (old self).test_at(id).started)
+
+  // Unless its group had solved it, a draft can't pass with a mistake that was found during a test.
+  claim if outcome is :broken and (old self).has_test(id) {
+    (test, puzzle) = ((old self).test_at(id), @puzzles[id.puzzle])
+    is_in_time = at >= test.started
+      and if test.ending is some(ending) { at <= ending.at and ending.outcome is not :solved }
+    if is_in_time and test.version == puzzle.version { puzzle.verdict() is not :passed }
+  }
 
   edit puzzle = @puzzles.get(id.puzzle) else fail :unknown_test(id)
   test = puzzle.tests.get(id.number) else fail :unknown_test(id)

@@ -91,16 +91,23 @@ pub type Puzzle {
   // No test is of a draft that's yet to come.
   claim every test in @tests { test.version <= @version }
 
-// Whether every test that `earlier` had is still here, with its people, swaps, version, hints and
-// result.
+// Whether every test that `earlier` had is still here, with its people, swaps, version and hints,
+// and with its result or one that may replace it.
 pub spec fn Puzzle.includes(self, earlier: Puzzle) -> Bool {
   @tests.size >= earlier.tests.size and every i, was in earlier.tests {
     @tests[i].has_group_of(was)
       and @tests[i].version == was.version
-      and (was.ending is none or @tests[i].ending == was.ending)
+      and (@tests[i].ending == was.ending
+        or (@tests[i].ending is some(ending) and was.may_end_as(ending)))
       and (every at in was.hints { @tests[i].hints.has(at) })
       and if was.spoiled_at is some(at) { @tests[i].spoiled_at is some(since) and since <= at }
   }
+}
+
+// The rule for which result stands. Nothing replaces a solve or a mistake.
+pub spec fn Test.may_end_as(self, ending: Ending) -> Bool {
+  was = @ending else return true
+  was.outcome is :called_off | :gave_up and ending.outcome is :solved | :broken and ending.at <= was.at
 }
 
 // Whether this test's group is that of `earlier`, apart from swaps that it has had since.

@@ -333,6 +333,18 @@ fn Model.swap_refusal(self, attempt: Attempt, leaver: Int, newcomer: Int, at: Mo
   :held_back_for("{short}")
 }
 
+// Returns why a result can't be reported, if there's a reason.
+fn Attempt.result_refusal(self, outcome: Outcome, at: Moment) -> Problem? {
+  if @ended is some(ended) {
+    was_stopped = @outcome == :called_off or @outcome == :gave_up
+    is_finding = outcome == :solved or outcome == :broken
+    if was_stopped and is_finding and @started <= at <= ended { return none }
+    return :already_finished(@group.test)
+  }
+
+  if at < @started { :ends_before_start(@group.test) } else { none }
+}
+
 fn number(name: Str) -> Int { name.to_int() else panic("every name is a number") }
 
 fn form_group(edit hunt: Hunt, edit model: Model) {
@@ -384,15 +396,16 @@ fn report(edit hunt: Hunt, edit model: Model, edit rng: random.Rng) {
       hunt.report_progress(id, at)
       attempt.activity.push(at)
     }
-    _ if attempt.ended is not none =>
-      expect hunt.report_result(id, :solved, at) fails :already_finished(_)
-    _ if at < attempt.started =>
-      expect hunt.report_result(id, :solved, at) fails :ends_before_start(_)
     else => {
       outcome = if rng.below(2) == 0 { Outcome.solved } else { Outcome.all[rng.below(4)] }
-      verdict = hunt.report_result(id, outcome, at)
+      refusal = attempt.result_refusal(outcome, at)
+      verdict = hunt.report_result(id, outcome, at) catch problem {
+        expect refusal == problem
+        return
+      }
+
       (attempt.outcome, attempt.ended) = (outcome, at)
-      expect verdict == model.verdict(number(id.puzzle))
+      expect refusal is none and verdict == model.verdict(number(id.puzzle))
     }
   }
 }
