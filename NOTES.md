@@ -18,6 +18,7 @@ None.
 12. Earmarks never affect who is fresh, or whether a solve counts. With no active earmark, they affect no group and no reserve.
 13. A swap never changes a group's size, and never puts anyone in two running tests.
 14. Whoever has been in a test, however briefly, is never fresh for that puzzle again.
+15. Once a solve or a mistake is accepted, nothing replaces it, and a draft with a mistake never passes.
 
 Rules 1, 5, 6, 8 and 10 cover a swap's newcomer too, as a group of one. So a swap never overrides a reserve or an earmark.
 
@@ -37,7 +38,8 @@ Rules 1, 5, 6, 8 and 10 cover a swap's newcomer too, as a group of one. So a swa
 - A link can't be removed, and is taken to have always been there. It undoes a solve if a member had seen a puzzle that's now related by the time the test ended, or they left it if that was sooner. A tie undoes it here too, as when a service passes one `now` to `report_result` and then `form_group`. A link doesn't start a new version.
 - A mistake or a setback counts against the version that was tested, even if the group was spoiled. A mistake outweighs any number of solves, and enough solves outweigh setbacks.
 - A test that's running when its draft passes, or is sent back for setbacks, carries on. It could still find a mistake, or count under a new policy.
-- A test's first result stands. A second is refused, and so is one that's dated before the start. One that's dated before a swap is accepted.
+- A result that's dated before the start is refused, and one that's dated before a swap is accepted. A second result that's refused always gets `AlreadyFinished`, even if it's dated before the start.
+- A result that replaces another doesn't stop a later test that has started, unless it's a mistake in the same draft.
 - Changing a policy judges the existing tests again, so it can pass a draft or take a pass back.
 - A withdrawn puzzle isn't tested and holds nobody back, until it gets a new draft.
 - A final with no spare groups holds nobody back, and isn't in `reserves`, while an unhinted group works on its last solve.

@@ -538,7 +538,9 @@ export fn Hunt.report_hint(edit self, id: TestId, at: Moment) -> Verdict fails P
   puzzle.verdict()
 }
 
-// Records how a test ended, frees its members, and says where its puzzle now stands.
+// Records how a test ended, frees its members, and says where its puzzle now stands. A second
+// result is refused, except that a solve or a mistake replaces a call-off or a giving up, if it's
+// dated no later.
 export fn Hunt.report_result(edit self, id: TestId, outcome: Outcome, at: Moment) -> Verdict
     fails Problem {
   claim if succeeds { result == @puzzles[id.puzzle].verdict() }
@@ -547,8 +549,13 @@ export fn Hunt.report_result(edit self, id: TestId, outcome: Outcome, at: Moment
     @changed_test(id, Test { ..(old self).test_at(id), ending: Ending { outcome, at } }, old self)
   }
 
-  // A reserve counts only on what can still happen, so a solve never leaves a final needing more.
-  claim if succeeds and outcome is :solved { @need_of(id.puzzle) <= (old self).need_of(id.puzzle) }
+  // A reserve counts only on what can still happen, so a solve never leaves a final needing more,
+  // unless it turns a call-off into a setback.
+  claim if succeeds and outcome is :solved {
+    was = (old self).test_at(id)
+    @need_of(id.puzzle) <= (old self).need_of(id.puzzle)
+      or (was.ending is some(ending) and ending.outcome is :called_off and was.hints.size > 0)
+  }
 
   claim succeeds
     == ((old self).has_test(id)
@@ -565,9 +572,10 @@ export fn Hunt.report_result(edit self, id: TestId, outcome: Outcome, at: Moment
 
   edit puzzle = @puzzles.get(id.puzzle) else fail :unknown_test(id)
   test = puzzle.tests.get(id.number) else fail :unknown_test(id)
-  if not test.is_running() { fail :already_finished(id) }
+  ending = Ending { outcome, at }
+  if not test.is_running() and not test.gives_way_to(ending) { fail :already_finished(id) }
   if at < test.started { fail :ends_before_start(id) }
 
-  puzzle.finish_test(id.number, Ending { outcome, at })
+  puzzle.finish_test(id.number, ending)
   puzzle.verdict()
 }

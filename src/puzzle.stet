@@ -107,7 +107,9 @@ pub spec fn Puzzle.includes(self, earlier: Puzzle) -> Bool {
 // The rule for which result stands. Nothing replaces a solve or a mistake.
 pub spec fn Test.may_end_as(self, ending: Ending) -> Bool {
   was = @ending else return true
-  was.outcome is :called_off | :gave_up and ending.outcome is :solved | :broken and ending.at <= was.at
+  was.outcome is :called_off | :gave_up
+    and ending.outcome is :solved | :broken
+    and ending.at <= was.at
 }
 
 // Whether this test's group is that of `earlier`, apart from swaps that it has had since.
@@ -291,6 +293,14 @@ pub fn Test.is_running(self) -> Bool { @ending is none }
 
 fn Test.ended_as(self, outcome: Outcome) -> Bool {
   @ending is some(ending) and ending.outcome == outcome
+}
+
+// Whether the group had already solved the puzzle or found a mistake, when its test was stopped.
+pub fn Test.gives_way_to(self, late: Ending) -> Bool {
+  ending = @ending else return false
+  ending.outcome is :called_off | :gave_up
+    and late.outcome is :solved | :broken
+    and @started <= late.at <= ending.at
 }
 
 // What a member learns once the test is over does it no harm.
