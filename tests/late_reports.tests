@@ -48,3 +48,16 @@ test "a solve takes the place of giving up, which is then no setback" {
   expect solve(edit hunt, 0, -1) fails :already_finished(_)
   expect solve(edit hunt, 0, each(0, 60)) == :needs_test
 }
+
+test "a hint that's dated after a solve doesn't undo it, but one from the same time does" {
+  var hunt = hunt_under_way(6)
+  for at in [20, 40] { _ = hunt.report_hint(first, minute(at)) }
+  expect finish(edit hunt, :gave_up, 60) == :needs_test
+  expect solve(edit hunt, 0, 19) == :needs_test
+
+  expect next(edit hunt, 60) == "f: v4 v5 v6"
+  expect hunt.report_hint(second, minute(80)) == :being_tested
+  expect solve(edit hunt, 1, 79) == :passed
+  expect hunt.report_hint(second, minute(100)) == :passed
+  expect hunt.report_hint(second, minute(79)) == :needs_test
+}
