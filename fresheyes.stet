@@ -315,7 +315,7 @@ spec fn Hunt.has_fair_solves(self, name: Str) -> Bool {
     test.version == puzzle.version
       and test.ending is some(ending)
       and ending.outcome is :solved
-      and test.hints.size == 0
+      and not test.was_hinted_by(ending.at)
       and not test.is_marked_by(ending.at)
       and not knew_too_much(test, name, @spoilers, ending.at)
   })
@@ -528,6 +528,11 @@ export fn Hunt.report_hint(edit self, id: TestId, at: Moment) -> Verdict fails P
       and every given: Moment { hints.has(given) == (given == at or was.hints.has(given)) }
   }
 
+  // A hint that comes after its test has ended changes no verdict.
+  claim if succeeds and @test_at(id).ending is some(ending) and at > ending.at {
+    result == (old @puzzles)[id.puzzle].verdict()
+  }
+
   claim if succeeds { @puzzles[id.puzzle].tests[id.number].hints.has(at) }
   claim if succeeds { result == @puzzles[id.puzzle].verdict() }
   claim if succeeds and result is :passed { @puzzles[id.puzzle].has_required_solves() }
@@ -554,7 +559,7 @@ export fn Hunt.report_result(edit self, id: TestId, outcome: Outcome, at: Moment
   claim if succeeds and outcome is :solved {
     was = (old self).test_at(id)
     @need_of(id.puzzle) <= (old self).need_of(id.puzzle)
-      or (was.ending is some(ending) and ending.outcome is :called_off and was.hints.size > 0)
+      or (was.ending is some(ending) and ending.outcome is :called_off and was.was_hinted_by(at))
   }
 
   claim succeeds

@@ -379,9 +379,13 @@ spec fn Puzzle.solve_count(self) -> Int {
     test.version == @version
       and test.ending is some(ending)
       and ending.outcome is :solved
-      and test.hints.size == 0
+      and not test.was_hinted_by(ending.at)
       and if test.spoiled_at is some(since) { since > ending.at }
   })
+}
+
+pub spec fn Test.was_hinted_by(self, time: Moment) -> Bool {
+  any at in @hints { at <= time }
 }
 
 spec fn Puzzle.has_mistake(self) -> Bool {
@@ -394,7 +398,7 @@ spec fn Puzzle.is_sent_back(self) -> Bool {
   setbacks = @tests.count(test => {
     test.version == @version
       and test.ending is some(ending)
-      and (ending.outcome is :gave_up or (ending.outcome is :solved and test.hints.size > 0))
+      and (ending.outcome is :gave_up or (ending.outcome is :solved and test.was_hinted_by(ending.at)))
   })
 
   @has_mistake() or (setbacks >= @policy.setbacks_before_revision and not @has_required_solves())
@@ -413,7 +417,7 @@ spec fn Puzzle.setbacks_in_sight(self) -> Int {
   @tests.count(test => {
     test.version == @version and match test.ending {
       some(ending) =>
-        ending.outcome is :gave_up or (ending.outcome is :solved and test.hints.size > 0)
+        ending.outcome is :gave_up or (ending.outcome is :solved and test.was_hinted_by(ending.at))
       none => test.hints.size > 0
     }
   })

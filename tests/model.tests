@@ -68,19 +68,22 @@ fn Model.was_fair(self, attempt: Attempt) -> Bool {
   })
 }
 
+// Whether the group had had a hint when its test ended, or has had one so far.
+fn Attempt.had_help(self) -> Bool { @hints.any(given => given <= (@ended else given)) }
+
 fn Model.current(self, puzzle: Int) -> List<Attempt> {
   @attempts.filter(it => it.puzzle == puzzle and it.group.version == @drafts[puzzle].version)
 }
 
 fn Model.solves(self, puzzle: Int) -> Int {
-  @current(puzzle).count(it => it.outcome == :solved and it.hints.size == 0 and @was_fair(it))
+  @current(puzzle).count(it => it.outcome == :solved and not it.had_help() and @was_fair(it))
 }
 
 fn Model.verdict(self, puzzle: Int) -> Verdict {
   draft = @drafts[puzzle]
   attempts = @current(puzzle)
   setbacks =
-    attempts.count(it => it.outcome == :gave_up or (it.outcome == :solved and it.hints.size > 0))
+    attempts.count(it => it.outcome == :gave_up or (it.outcome == :solved and it.had_help()))
 
   if draft.is_withdrawn { return :withdrawn }
   if draft.version == 0 { return :needs_draft }
@@ -153,7 +156,7 @@ fn Model.refusal(self, person: Int, puzzle: Int) -> Problem? {
 // Whether a draft has been sent back, or is about to be by a hinted group.
 fn Model.starts_again(self, puzzle: Int) -> Bool {
   setbacks = @current(puzzle).count(it => {
-    it.outcome == :gave_up or ((it.outcome else :solved) == :solved and it.hints.size > 0)
+    it.outcome == :gave_up or ((it.outcome else :solved) == :solved and it.had_help())
   })
 
   @verdict(puzzle) is :needs_revision or setbacks >= @drafts[puzzle].policy.setbacks_before_revision
