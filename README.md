@@ -50,6 +50,7 @@ hosts/rust is a small caller, which turns the library's decisions into chat. To 
 - **Passing.** A puzzle has one group at a time, of 3 people who are free for 60 minutes. A draft passes after 2 solves with no hint and no spoiler. It needs a revision after 2 setbacks (giving up, or solving with a hint), or once a group finds a mistake.
 - **Hints.** A group is due a hint after 20 minutes without progress or a hint. If it's still stuck after 2 hints, it should give up. A test can no longer count, and should be called off, once a member is spoiled, or its draft is replaced, withdrawn or found to have a mistake.
 - **Late results.** If a test was called off or given up, a solve or a mistake replaces that result, so long as it's dated no later and not before the start. Every other second result is refused. So date a result when it happened, and not when you heard of it.
+- **Late hints.** Date a hint when it was given, too. One that's dated after a solve neither undoes it nor makes it a setback. One from that very time or earlier does both, however late it's reported.
 - **Holding back.** A *final* is any puzzle that uses another's answer. Until it passes, it needs enough fresh volunteers for its remaining solves and 2 spare groups. A group that's testing it stands for one of those solves, until it gets a hint. It also leaves room for each related final that isn't under it. A test that would take any of those people waits, except as below, and `reserves` shows which finals are short.
 - **Spare groups.** Only another final may use a final's spare groups, and only if it finds no group without them, or for a swap. It still leaves every other final its *minimum*, with room for the minimums of the related finals. A minimum is a group for each clean solve that the final still lacks, even one that's being tried now, but never more than it needs. A puzzle that isn't a final never uses a spare group, and `reserves` always counts them.
 

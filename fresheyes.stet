@@ -518,8 +518,9 @@ export fn Hunt.report_progress(edit self, id: TestId, at: Moment) fails Problem 
   puzzle.note_progress(id.number, at)
 }
 
-// Records that a group was given a hint, so that its solve won't count. That holds even if the
-// result has already been reported, so a draft that had passed may need another test.
+// Records that a group was given a hint at this time, so that a solve from then on won't count.
+// That holds even if the result has already been reported, so a draft that had passed may need
+// another test.
 export fn Hunt.report_hint(edit self, id: TestId, at: Moment) -> Verdict fails Problem {
   claim succeeds == (old self).has_test(id)
   claim if succeeds {

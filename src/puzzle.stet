@@ -303,24 +303,22 @@ pub fn Test.gives_way_to(self, late: Ending) -> Bool {
     and @started <= late.at <= ending.at
 }
 
-// What a member learns once the test is over does it no harm.
-fn Test.is_spoiled(self) -> Bool {
-  since = @spoiled_at else return false
-  ending = @ending else return true
-  since <= ending.at
-}
+// A hint or a spoiler that comes once the test is over does it no harm.
+fn Test.is_over_before(self, at: Moment) -> Bool { @ending is some(ending) and ending.at < at }
+
+fn Test.is_hinted(self) -> Bool { @hints.any(at => not @is_over_before(at)) }
+
+fn Test.is_spoiled(self) -> Bool { @spoiled_at is some(since) and not @is_over_before(since) }
 
 fn Test.is_clean_solve(self) -> Bool {
-  @ended_as(:solved) and @hints.is_empty() and not @is_spoiled()
+  @ended_as(:solved) and not @is_hinted() and not @is_spoiled()
 }
 
 // A setback suggests that the draft is too hard.
-fn Test.is_setback(self) -> Bool {
-  @ended_as(:gave_up) or (@ended_as(:solved) and not @hints.is_empty())
-}
+fn Test.is_setback(self) -> Bool { @ended_as(:gave_up) or (@ended_as(:solved) and @is_hinted()) }
 
 // A hinted group is in for a setback, whether it goes on to solve the puzzle or gives up.
-fn Test.is_setback_to_come(self) -> Bool { @is_running() and not @hints.is_empty() }
+fn Test.is_setback_to_come(self) -> Bool { @is_running() and @is_hinted() }
 
 // Whether a group has found a mistake in the current draft, which can then never pass.
 fn Puzzle.is_broken(self) -> Bool {
@@ -398,7 +396,8 @@ spec fn Puzzle.is_sent_back(self) -> Bool {
   setbacks = @tests.count(test => {
     test.version == @version
       and test.ending is some(ending)
-      and (ending.outcome is :gave_up or (ending.outcome is :solved and test.was_hinted_by(ending.at)))
+      and (ending.outcome is :gave_up
+        or (ending.outcome is :solved and test.was_hinted_by(ending.at)))
   })
 
   @has_mistake() or (setbacks >= @policy.setbacks_before_revision and not @has_required_solves())
@@ -507,7 +506,7 @@ pub fn Puzzle.minimum_people(self) -> Size {
 // on if a hinted group is about to have the draft sent back.
 fn Puzzle.solves_to_count_on(self) -> Int {
   if @is_going_back() { return 0 }
-  @clean_solves() + Int(@tests.any(test => @is_live(test) and test.hints.is_empty()))
+  @clean_solves() + Int(@tests.any(test => @is_live(test) and not test.is_hinted()))
 }
 
 // Whether the draft will have had too many setbacks, once its hinted groups have finished.
