@@ -467,6 +467,13 @@ export fn Hunt.running_tests(self, now: Moment) -> List<RunningTest> {
     }
   }
 
+  // A group with no volunteer in it is never steered toward a setback.
+  claim every listed in result {
+    if listed.advice is :give_hint | :give_up {
+      any person in listed.group.members { @volunteers.has(person) }
+    }
+  }
+
   // No group is put up for two hints at once.
   claim every i, listed in result {
     every j in 0..i { result[j].group.test != listed.group.test }
@@ -499,10 +506,11 @@ spec fn Hunt.is_running_as(self, listed: RunningTest, now: Moment) -> Bool {
   if not @has_test(id) { return false }
 
   test = @test_at(id)
+  has_volunteer = any person in test.members { @volunteers.has(person) }
   test.ending is none
     and listed.group.members == test.members
     and listed.group.version == test.version
-    and @puzzles[id.puzzle].calls_for(listed.advice, test, now)
+    and @puzzles[id.puzzle].calls_for(listed.advice, test, has_volunteer, now)
 }
 
 // Records that a group got somewhere, which puts off its next hint.

@@ -335,18 +335,18 @@ fn Puzzle.is_live(self, test: Test) -> Bool {
 }
 
 // The rule for hints, written apart from the code that decides it.
-pub spec fn Puzzle.calls_for(self, advice: Advice, test: Test, now: Moment) -> Bool {
+pub spec fn Puzzle.calls_for(self, advice: Advice, test: Test, has_volunteer: Bool, now: Moment) -> Bool {
   is_stuck = now - test.stuck_since >= 1m * @policy.stuck_minutes
   has_hints_left = test.hints.size < @policy.max_hints
   match advice {
-    :call_off => not @could_count(test)
+    :call_off => not @could_count(test) or (is_stuck and not has_volunteer)
     :carry_on => @could_count(test) and not is_stuck
-    :give_hint => @could_count(test) and is_stuck and has_hints_left
-    :give_up => @could_count(test) and is_stuck and not has_hints_left
+    :give_hint => @could_count(test) and is_stuck and has_volunteer and has_hints_left
+    :give_up => @could_count(test) and is_stuck and has_volunteer and not has_hints_left
   }
 }
 
-spec fn Puzzle.could_count(self, test: Test) -> Bool {
+pub spec fn Puzzle.could_count(self, test: Test) -> Bool {
   test.ending is none
     and test.spoiled_at is none
     and test.version == @version
@@ -355,7 +355,7 @@ spec fn Puzzle.could_count(self, test: Test) -> Bool {
 }
 
 pub fn Puzzle.advice(self, test: Test, now: Moment) -> Advice {
-  claim @calls_for(result, test, now)
+  claim @calls_for(result, test, true, now)
 
   // A stuck group is never left to sit.
   claim if now - test.stuck_since >= 1m * @policy.stuck_minutes { result is not :carry_on }

@@ -64,7 +64,7 @@ spec fn Hunt.may_swap(self, id: TestId, leaver: Str, newcomer: Str, at: Moment) 
 
   test = @test_at(id)
   test.ending is none
-    and not @puzzles[id.puzzle].calls_for(:call_off, test, at)
+    and @puzzles[id.puzzle].could_count(test)
     and at >= test.started
     and (every swap in test.swaps { at >= swap.at })
     and test.members.has(leaver)

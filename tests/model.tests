@@ -93,14 +93,19 @@ fn Model.verdict(self, puzzle: Int) -> Verdict {
   if attempts.any(it => it.ended is none and @was_fair(it)) { :being_tested } else { :needs_test }
 }
 
+fn Model.can_count(self, attempt: Attempt) -> Bool {
+  draft = @drafts[attempt.puzzle]
+  not draft.is_withdrawn
+    and attempt.group.version == draft.version
+    and @was_fair(attempt)
+    and not @current(attempt.puzzle).any(it => it.outcome == :broken)
+}
+
 fn Model.advice(self, attempt: Attempt) -> Advice {
   draft = @drafts[attempt.puzzle]
-  if draft.is_withdrawn or attempt.group.version != draft.version or not @was_fair(attempt) {
-    return :call_off
-  }
-
-  if @current(attempt.puzzle).any(it => it.outcome == :broken) { return :call_off }
+  if not @can_count(attempt) { return :call_off }
   if attempt.activity.any(at => at + 1m * draft.policy.stuck_minutes > @now) { return :carry_on }
+  if not attempt.members.any(person => @free_until.has(person)) { return :call_off }
   if attempt.hints.size >= draft.policy.max_hints { :give_up } else { :give_hint }
 }
 
@@ -314,7 +319,7 @@ fn Model.first_in_line(self, puzzle: Int) -> List<Int>? {
 fn Model.swap_refusal(self, attempt: Attempt, leaver: Int, newcomer: Int, at: Moment) -> Problem? {
   (id, puzzle, name) = (attempt.group.test, attempt.puzzle, "{newcomer}")
   if attempt.ended is not none { return :already_finished(id) }
-  if @advice(attempt) is :call_off { return :should_be_called_off(id) }
+  if not @can_count(attempt) { return :should_be_called_off(id) }
   if at < (attempt.leavers.values().last() else attempt.started) { return :swap_too_early(id) }
   if not attempt.members.has(leaver) { return :not_a_member("{leaver}") }
 
@@ -520,9 +525,13 @@ fn take_step(edit hunt: Hunt, edit model: Model, edit rng: random.Rng) {
       model.free_until[person] = noon
     }
     46 => {
-      hunt.remove_volunteer("{person}")
-      model.free_until.retain((other, _) => other != person)
-      model.earmarks.retain(((other, _)) => other != person)
+      // Half the time, the latest group never turns up either.
+      absent = if rng.below(2) == 0 { model.attempts.last()?.members } else { none }
+      for gone in (absent else []) + [person] {
+        hunt.remove_volunteer("{gone}")
+        model.free_until.retain((other, _) => other != gone)
+        model.earmarks.retain(((other, _)) => other != gone)
+      }
     }
     47 => {
       hunt.withdraw("{puzzle}")
