@@ -12,7 +12,7 @@ None.
 6. Testing any other puzzle never takes people whom an unfinished final needs, spare groups included.
 7. While no test is running, spare groups never make a final wait: if it would get a group were there no spare groups at all, it gets one.
 8. Nobody is put in a group when they aren't free, or while they're in another.
-9. A group that's stuck is put up for a hint, and one that's getting somewhere isn't.
+9. A group that's stuck is put up for a hint, and one that's getting somewhere isn't. But a stuck group with no volunteer among its present members is put up to be called off.
 10. Nobody is put in a group that would spoil them for another puzzle for which they have an active earmark.
 11. `form_group` never returns `None` while a draft needs a test and a whole group of its own earmarked people are free for a session and in no other test.
 12. Earmarks never affect who is fresh, or whether a solve counts. With no active earmark, they affect no group and no reserve.

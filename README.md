@@ -49,6 +49,7 @@ hosts/rust is a small caller, which turns the library's decisions into chat. To 
 - **Fresh eyes.** Seeing a puzzle gives away its answer, and every answer that it uses, through any chain of links. Two puzzles are *related* if they give away an answer in common, and whoever has seen one isn't fresh for the other.
 - **Passing.** A puzzle has one group at a time, of 3 people who are free for 60 minutes. A draft passes after 2 solves with no hint and no spoiler. It needs a revision after 2 setbacks (giving up, or solving with a hint), or once a group finds a mistake.
 - **Hints.** A group is due a hint after 20 minutes without progress or a hint. If it's still stuck after 2 hints, it should give up. A test can no longer count, and should be called off, once a member is spoiled, or its draft is replaced, withdrawn or found to have a mistake.
+- **Absent groups.** A stuck group should be called off too, if none of its present members is a volunteer. Someone who's `Away` is still one. It's only advice: until you report a result, the test can count and someone may step in. Otherwise **the library can't tell a silent group from a stuck one,** and will advise hints and then giving up, which is a setback. So if a group never turns up, report `CalledOff` by hand.
 - **Late results.** If a test was called off or given up, a solve or a mistake replaces that result, so long as it's dated no later and not before the start. Every other second result is refused. So date a result when it happened, and not when you heard of it.
 - **Late hints.** Date a hint when it was given, too. One that's dated after a solve neither undoes it nor makes it a setback. One from that very time or earlier does both, however late it's reported.
 - **Holding back.** A *final* is any puzzle that uses another's answer. Until it passes, it needs enough fresh volunteers for its remaining solves and 2 spare groups. A group that's testing it stands for one of those solves, until it gets a hint. It also leaves room for each related final that isn't under it. A test that would take any of those people waits, except as below, and `reserves` shows which finals are short.

@@ -454,7 +454,7 @@ spec fn Hunt.is_testing(self, person: Str) -> Bool {
 }
 
 // Lists the tests that have no result yet, and says what to do about each. Call it every minute or
-// so. It gives the same advice until you report a hint, progress or a result.
+// so. It repeats its advice until you act on it.
 export fn Hunt.running_tests(self, now: Moment) -> List<RunningTest> {
   claim every listed in result { @is_running_as(listed, now) }
   claim every name, puzzle in @puzzles {
@@ -493,7 +493,8 @@ export fn Hunt.running_tests(self, now: Moment) -> List<RunningTest> {
 
       id = TestId { puzzle: name, number }
       group = Assignment { test: id, version: test.version, members: test.members }
-      running.push(RunningTest { group, advice: puzzle.advice(test, now) })
+      has_volunteer = test.members.any(person => @volunteers.has(person))
+      running.push(RunningTest { group, advice: puzzle.advice(test, has_volunteer, now) })
     }
   }
 

@@ -68,7 +68,7 @@ pub type Advice =
   | give_hint
   // The group is stuck, and has had all its hints.
   | give_up
-  // The test can no longer count.
+  // The test can no longer count, or its group is stuck and has no volunteer left in it.
   | call_off
 
 pub type Puzzle {
@@ -326,7 +326,7 @@ fn Puzzle.is_broken(self) -> Bool {
 }
 
 // Whether a test's result could still matter.
-fn Puzzle.is_live(self, test: Test) -> Bool {
+pub fn Puzzle.is_live(self, test: Test) -> Bool {
   test.is_running()
     and test.version == @version
     and not test.is_spoiled()
@@ -335,7 +335,13 @@ fn Puzzle.is_live(self, test: Test) -> Bool {
 }
 
 // The rule for hints, written apart from the code that decides it.
-pub spec fn Puzzle.calls_for(self, advice: Advice, test: Test, has_volunteer: Bool, now: Moment) -> Bool {
+pub spec fn Puzzle.calls_for(
+  self,
+  advice: Advice,
+  test: Test,
+  has_volunteer: Bool,
+  now: Moment,
+) -> Bool {
   is_stuck = now - test.stuck_since >= 1m * @policy.stuck_minutes
   has_hints_left = test.hints.size < @policy.max_hints
   match advice {
@@ -354,14 +360,16 @@ pub spec fn Puzzle.could_count(self, test: Test) -> Bool {
     and not @has_mistake()
 }
 
-pub fn Puzzle.advice(self, test: Test, now: Moment) -> Advice {
-  claim @calls_for(result, test, true, now)
+// `has_volunteer` says whether any of the test's present members is still a volunteer.
+pub fn Puzzle.advice(self, test: Test, has_volunteer: Bool, now: Moment) -> Advice {
+  claim @calls_for(result, test, has_volunteer, now)
 
   // A stuck group is never left to sit.
   claim if now - test.stuck_since >= 1m * @policy.stuck_minutes { result is not :carry_on }
 
   if not @is_live(test) { return :call_off }
   if now - test.stuck_since < 1m * @policy.stuck_minutes { return :carry_on }
+  if not has_volunteer { return :call_off }
   if test.hints.size < @policy.max_hints { :give_hint } else { :give_up }
 }
 

@@ -139,7 +139,7 @@ test "nobody is kept on a test whose result can't matter" (events: List<Event>) 
     if puzzle.verdict() is :needs_test { _ = puzzle.start() }
     puzzle.apply(event)
     for number, test in puzzle.tests {
-      if test.is_running() and puzzle.advice(test, noon) is not :call_off {
+      if test.is_running() and puzzle.advice(test, true, noon) is not :call_off {
         expect puzzle.turns_on(number)
       }
     }

@@ -42,7 +42,7 @@ export fn Hunt.swap(edit self, id: TestId, leaver: Str, newcomer: Str, at: Momen
   puzzle = @puzzles.get(id.puzzle) else fail :unknown_test(id)
   test = puzzle.tests.get(id.number) else fail :unknown_test(id)
   if not test.is_running() { fail :already_finished(id) }
-  if puzzle.advice(test, at) is :call_off { fail :should_be_called_off(id) }
+  if not puzzle.is_live(test) { fail :should_be_called_off(id) }
   if at < test.started or test.swaps.any(swap => at < swap.at) { fail :swap_too_early(id) }
   if not test.members.has(leaver) { fail :not_a_member(leaver) }
   @check_newcomer(newcomer, id.puzzle, at)
