@@ -1,7 +1,7 @@
 // Checks that a test is judged by when things happened, and not by when the service heard of them.
 import ../fresheyes { Hunt, TestId }
 import ../src/puzzle { Advice, Outcome, Verdict }
-import ./first_test { first, hunt_under_way, minute, next, solve }
+import ./first_test { add_draft, advice, first, hunt_under_way, minute, next, solve, step_in }
 
 const second = TestId { puzzle: "f", number: 1 }
 
@@ -60,4 +60,45 @@ test "a hint that's dated after a solve doesn't undo it, but one from the same t
   expect solve(edit hunt, 1, 79) == :passed
   expect hunt.report_hint(second, minute(100)) == :passed
   expect hunt.report_hint(second, minute(79)) == :needs_test
+}
+
+test "a swap saves a test from what the leaver saw afterward, though that was reported first" {
+  var hunt = hunt_under_way(7)
+  hunt.report_spoiler("v2", "f", minute(11))
+  hunt = Hunt.restore(hunt.save())
+  expect step_in(edit hunt, "v4", "v2", 11) fails :should_be_called_off(_)
+  expect step_in(edit hunt, "v4", "v1", 10) fails :should_be_called_off(_)
+
+  expect step_in(edit hunt, "v4", "v2", 10) == "v1 v4 v3"
+  expect advice(hunt, 12) == :carry_on and hunt.verdict("f") == :being_tested
+  expect solve(edit hunt, 0, 30) == :needs_test
+  expect next(edit hunt, 30) == "f: v5 v6 v7" and solve(edit hunt, 1, 60) == :passed
+}
+
+test "a swap saves a test from a related puzzle too, and a later link doesn't spoil it again" {
+  var hunt = hunt_under_way(4)
+  for name in ["g", "h"] { add_draft(edit hunt, name) }
+  hunt.report_spoiler("v2", "g", minute(11))
+  hunt.link("f", "g")
+  expect advice(hunt, 12) == :call_off
+
+  expect step_in(edit hunt, "v4", "v2", 10) == "v1 v4 v3"
+  hunt.link("f", "h")
+  expect advice(hunt, 12) == :carry_on
+}
+
+test "no swap saves a test once a later one has started, even if that one is over" {
+  var hunt = hunt_under_way(10)
+  hunt.report_spoiler("v2", "f", minute(11))
+  expect next(edit hunt, 12) == "f: v4 v5 v6"
+  if each(false, true) { _ = hunt.report_result(second, :called_off, minute(13)) }
+  expect step_in(edit hunt, "v7", "v2", 10) fails :should_be_called_off(_)
+}
+
+test "no swap saves a test that has any other harm" {
+  var hunt = hunt_under_way(10)
+  hunt.report_spoiler("v2", "f", minute(11))
+  (person, seen_at) = each(("v1", 12), ("v2", 10))
+  hunt.report_spoiler(person, "f", minute(seen_at))
+  expect step_in(edit hunt, "v7", "v2", 10) fails :should_be_called_off(_)
 }
