@@ -58,8 +58,10 @@ fn Model.is_fresh(self, person: Int, puzzle: Int) -> Bool {
   not @sightings.any(seen => seen.person == person and @overlap(seen.puzzle, puzzle))
 }
 
-fn Model.was_fair(self, attempt: Attempt) -> Bool {
-  not @sightings.any(seen => {
+fn Model.was_fair(self, attempt: Attempt) -> Bool { @harms(attempt).is_empty() }
+
+fn Model.harms(self, attempt: Attempt) -> List<Sighting> {
+  @sightings.filter(seen => {
     (attempt.members.has(seen.person)
         or (attempt.leavers.get(seen.person) is some(left) and seen.at <= left))
       and not (seen.is_in_test and seen.puzzle == attempt.puzzle)
@@ -93,17 +95,17 @@ fn Model.verdict(self, puzzle: Int) -> Verdict {
   if attempts.any(it => it.ended is none and @was_fair(it)) { :being_tested } else { :needs_test }
 }
 
-fn Model.can_count(self, attempt: Attempt) -> Bool {
+// Whether the draft that's being tested could still pass.
+fn Model.is_wanted(self, attempt: Attempt) -> Bool {
   draft = @drafts[attempt.puzzle]
   not draft.is_withdrawn
     and attempt.group.version == draft.version
-    and @was_fair(attempt)
     and not @current(attempt.puzzle).any(it => it.outcome == :broken)
 }
 
 fn Model.advice(self, attempt: Attempt) -> Advice {
   draft = @drafts[attempt.puzzle]
-  if not @can_count(attempt) { return :call_off }
+  if not @is_wanted(attempt) or not @was_fair(attempt) { return :call_off }
   if attempt.activity.any(at => at + 1m * draft.policy.stuck_minutes > @now) { return :carry_on }
   if not attempt.members.any(person => @free_until.has(person)) { return :call_off }
   if attempt.hints.size >= draft.policy.max_hints { :give_up } else { :give_hint }
@@ -319,7 +321,10 @@ fn Model.first_in_line(self, puzzle: Int) -> List<Int>? {
 fn Model.swap_refusal(self, attempt: Attempt, leaver: Int, newcomer: Int, at: Moment) -> Problem? {
   (id, puzzle, name) = (attempt.group.test, attempt.puzzle, "{newcomer}")
   if attempt.ended is not none { return :already_finished(id) }
-  if not @can_count(attempt) { return :should_be_called_off(id) }
+
+  is_replaced = @attempts.any(it => it.puzzle == puzzle and it.group.test.number > id.number)
+  is_lost = @harms(attempt).any(seen => is_replaced or seen.person != leaver or seen.at <= at)
+  if is_lost or not @is_wanted(attempt) { return :should_be_called_off(id) }
   if at < (attempt.leavers.values().last() else attempt.started) { return :swap_too_early(id) }
   if not attempt.members.has(leaver) { return :not_a_member("{leaver}") }
 
@@ -418,6 +423,11 @@ fn report(edit hunt: Hunt, edit model: Model, edit rng: random.Rng) {
   }
 }
 
+fn report_spoiler(edit hunt: Hunt, edit model: Model, person: Int, puzzle: Int, at: Moment) {
+  hunt.report_spoiler("{person}", "{puzzle}", at)
+  model.sightings.push(Sighting { person, puzzle, at, is_in_test: false })
+}
+
 // Tries a swap, usually for a member of a running test.
 fn try_swap(edit hunt: Hunt, edit model: Model, edit rng: random.Rng) {
   if model.attempts.is_empty() { return }
@@ -436,6 +446,12 @@ fn try_swap(edit hunt: Hunt, edit model: Model, edit rng: random.Rng) {
   newcomer = rng.below(model.people_count)
   at = model.report_time(edit rng)
 
+  // A leaver often sees something just before or after they go, and either may be reported first.
+  seen = if rng.below(2) == 0 { was.puzzle } else { rng.below(puzzle_count) }
+  seen_at = at + 1m * (rng.below(4) - 1)
+  is_spoiler_first = rng.below(12) == 0
+  if is_spoiler_first { report_spoiler(edit hunt, edit model, leaver, seen, seen_at) }
+
   refusal = model.swap_refusal(was, leaver, newcomer, at)
   group = hunt.swap(was.group.test, "{leaver}", "{newcomer}", at) catch problem {
     expect refusal == problem
@@ -448,13 +464,7 @@ fn try_swap(edit hunt: Hunt, edit model: Model, edit rng: random.Rng) {
   attempt.leavers[leaver] = at
   expect refusal is none and group == attempt.group
   model.sightings.push(Sighting { person: newcomer, puzzle: was.puzzle, at, is_in_test: true })
-
-  // A leaver often sees something just before or after they go.
-  if rng.below(2) == 0 {
-    (puzzle, seen_at) = (rng.below(puzzle_count), at + 1m * (rng.below(4) - 1))
-    hunt.report_spoiler("{leaver}", "{puzzle}", seen_at)
-    model.sightings.push(Sighting { person: leaver, puzzle, at: seen_at, is_in_test: false })
-  }
+  if rng.below(2) == 0 { report_spoiler(edit hunt, edit model, leaver, seen, seen_at) }
 }
 
 fn link(edit hunt: Hunt, edit model: Model, edit rng: random.Rng) {
@@ -509,11 +519,8 @@ fn take_step(edit hunt: Hunt, edit model: Model, edit rng: random.Rng) {
       model.drafts[puzzle].is_withdrawn = false
       expect hunt.submit_draft("{puzzle}") == model.drafts[puzzle].version
     }
-    37..=39 => {
-      at = model.now - 1m * rng.below(120)
-      hunt.report_spoiler("{person}", "{puzzle}", at)
-      model.sightings.push(Sighting { person, puzzle, at, is_in_test: false })
-    }
+    37..=39 =>
+      report_spoiler(edit hunt, edit model, person, puzzle, model.now - 1m * rng.below(120))
     40..=41 => link(edit hunt, edit model, edit rng)
     42..=44 => {
       until = model.now + 30m * rng.below(10)
@@ -558,6 +565,8 @@ fn expect_agreement(hunt: Hunt, model: Model) {
 
   running = hunt.running_tests(model.now)
   expect running.size == model.attempts.count(it => it.ended is none)
+  live = running.filter(it => it.advice is not :call_off).map(it => it.group.test.puzzle)
+  expect Set.of(live).size == live.size
   for attempt in model.attempts.filter(it => it.ended is none) {
     expect running.first_where(it => it.group == attempt.group)?.advice == model.advice(attempt)
   }
