@@ -19,6 +19,7 @@ None.
 13. A swap never changes a group's size, and never puts anyone in two running tests.
 14. Whoever has been in a test, however briefly, is never fresh for that puzzle again.
 15. Once a solve or a mistake is accepted, nothing replaces it, and a draft with a mistake never passes.
+16. A puzzle never has two running tests that can still count.
 
 Rules 1, 5, 6, 8 and 10 cover a swap's newcomer too, as a group of one. So a swap never overrides a reserve or an earmark.
 
@@ -58,5 +59,5 @@ Rules 1, 5, 6, 8 and 10 cover a swap's newcomer too, as a group of one. So a swa
 - A swap that could be refused for several reasons gets the first in the ticket's order, then an active earmark for a related puzzle (the oldest), then a final that can't spare the newcomer (the first that was added).
 - A spoiler that a leaver sees at the very time of their swap harms the test.
 - A swap in a final's test may use other finals' spare groups, even if another newcomer wouldn't have to. It may also leave its own final short.
-- A swap is judged by what has been reported so far. Once a member's spoiler is in, the test should be called off, and a swap that's dated before the spoiler can't save it.
+- A swap is judged by what has been reported so far. So no swap saves a test once it has been called off, or once spoilers are in for two members, even if both left before they saw anything.
 - A save that was edited by hand isn't covered. If its checksum was mended, a spoiled solve may still count.

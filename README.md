@@ -96,18 +96,23 @@ println!("{:?}", group.members); // ["bo", "ed", "di"]
 - **The leaver** is no longer listed or busy, and needn't still be a volunteer. Their availability doesn't change, so `form_group` may pick them for another puzzle unless you set them `Away`. They're never fresh for this one again. What they see *after* the time of the swap does the test no harm, but a spoiler from that time or earlier still undoes it, however late it's reported.
 - **The test** keeps its number, version and hints, and is judged like any other. A swap isn't progress, so it doesn't put off a hint.
 
+The leaver's spoiler may be reported before the swap. If the test's only harm is what they saw after the time of the swap, the swap is accepted and the test counts again. It's too late for that once you've called the test off, or a later test of the puzzle has started.
+
 A swap that's refused changes nothing, and gives the first of these that fits:
 
 | `Problem` | When |
 |-|-|
-| `UnknownTest`, `AlreadyFinished`, `ShouldBeCalledOff` | The test is unknown, has a result, or can no longer count. |
+| `UnknownTest`, `AlreadyFinished`, `ShouldBeCalledOff` | The test is unknown, has a result, or can no longer count and isn't saved by this swap. |
 | `SwapTooEarly` | The time is before the test's start or its last swap. |
 | `NotAMember` | The leaver isn't a member now. |
 | `NotAVolunteer`, `NotFresh`, `Busy`, `NotFree` | The newcomer isn't a volunteer, isn't fresh for the puzzle, is in a running test, or isn't free for a whole session from that time. |
 | `EarmarkedElsewhere` | The newcomer has an active earmark for another puzzle that's related to this one. |
 | `HeldBackFor` | That final can't spare the newcomer. As with a new group, a final's test has to leave each other final its minimum, and any other test has to leave the spare groups too. |
 
-Older saves open with no swaps. A build from before swaps can't read a newer save that has any test in it.
+Older saves open with no swaps.
+
+## Older saves
+A save from any earlier build opens, and its hints are judged by today's rule. Earlier builds didn't record who spoiled a test, so one that such a save holds as spoiled stays so, whatever swaps it has. An earlier build can't read a newer save that has any test in it.
 
 ## What's proved
 These hold for every hunt that began with `Hunt::new`, through any calls and restarts. Here "earmarked" means by an active earmark, and a test is "running" until you report its result, whatever the dates say.

@@ -32,7 +32,7 @@ proof fn test_is_rechecked(was: Test, test: Test, name: Str, earlier: Spoilers, 
   require every person: Person {
     every at: Moment {
       if test.keeps_until(person, at) and later.saw_related_at(person, name, at) {
-        test.is_marked_by(at)
+        test.has_mark(person, at)
       }
     }
   }
@@ -44,7 +44,7 @@ spec fn keeps_mark(was: Test, test: Test) -> Bool {
   test.members == was.members
     and test.swaps == was.swaps
     and test.started == was.started
-    and if was.spoiled_at is some(at) { test.is_marked_by(at) }
+    and every person, at in was.marks { test.has_mark(person, at) }
 }
 
 proof fn spoiler_keeps_step(earlier: Hunt, later: Hunt, person: Str, seen: Str, at: Moment) {
@@ -171,7 +171,7 @@ proof fn swap_needs_no_mark(
           and earlier.first_seen(person, other) is some(time)
           and test.keeps_until(person, time)
           and (other != name or joined_after(test, person, time)) {
-        knew_too_much(was, name, earlier, time)
+        knew_too_much(was, name, earlier, person, time)
       }
     }
   }
@@ -192,7 +192,7 @@ proof fn test_allows_for(
   require later.adds_sightings(earlier, people, seen, at)
   require every person in people {
     if test.keeps_until(person, at) and earlier.share_an_answer(seen, name) {
-      test.is_marked_by(at)
+      test.has_mark(person, at)
     }
   }
 
@@ -204,7 +204,7 @@ proof fn test_allows_for(
           and earlier.first_seen(person, other) is some(time)
           and test.keeps_until(person, time)
           and (other != name or joined_after(test, person, time)) {
-        knew_too_much(was, name, earlier, time)
+        knew_too_much(was, name, earlier, person, time)
       }
     }
   }

@@ -1,11 +1,11 @@
-// Keeps each test's `spoiled_at` mark in step with who saw what, and when. A verdict reads only the
-// marks, so it never has to search the sightings.
+// Keeps each test's marks in step with who saw what, and when. A verdict reads only the marks, so
+// it never has to search the sightings.
 part of fresheyes
 
 type Puzzles = Map<PuzzleName, Puzzle>
 
-// Whether each test is marked as spoiled from when any of its members first knew too much. Only
-// known puzzles may be linked, or adding a puzzle could spoil an earlier test.
+// Whether each test has each member's mark, from when they first knew too much. Only known puzzles
+// may be linked, or adding a puzzle could spoil an earlier test.
 spec fn Hunt.is_in_step(self) -> Bool {
   @links_only_known_puzzles() and every name, puzzle in @puzzles {
     every test in puzzle.tests { has_every_mark(test, name, @spoilers) }
@@ -23,24 +23,30 @@ spec fn Hunt.links_only_known_puzzles(self) -> Bool {
 }
 
 spec fn has_every_mark(test: Test, name: Str, spoilers: Spoilers) -> Bool {
-  every time: Moment {
-    if knew_too_much(test, name, spoilers, time) { test.is_marked_by(time) }
+  every person: Person {
+    every time: Moment {
+      if knew_too_much(test, name, spoilers, person, time) { test.has_mark(person, time) }
+    }
   }
 }
 
-// Whether, by `time` and before leaving, a member of this test of the puzzle called `name` had seen
-// a related puzzle, or had seen this one before joining. Only a person's first sighting of a puzzle
+// Whether, by `time` and before leaving this test of the puzzle called `name`, `person` had seen a
+// related puzzle, or had seen this one before joining. Only a person's first sighting of a puzzle
 // is kept, so a spoiler for this one that came after they joined is known only by the mark that
 // it's proved to leave.
-spec fn knew_too_much(test: Test, name: Str, spoilers: Spoilers, time: Moment) -> Bool {
-  any person: Person {
-    any other: PuzzleName {
-      spoilers.share_an_answer(other, name)
-        and spoilers.first_seen(person, other) is some(at)
-        and at <= time
-        and test.keeps_until(person, at)
-        and (other != name or joined_after(test, person, at))
-    }
+spec fn knew_too_much(
+  test: Test,
+  name: Str,
+  spoilers: Spoilers,
+  person: Str,
+  time: Moment,
+) -> Bool {
+  any other: PuzzleName {
+    spoilers.share_an_answer(other, name)
+      and spoilers.first_seen(person, other) is some(at)
+      and at <= time
+      and test.keeps_until(person, at)
+      and (other != name or joined_after(test, person, at))
   }
 }
 
@@ -136,14 +142,14 @@ spec fn is_rechecked(puzzle: Puzzle, earlier: Puzzle, name: Str, spoilers: Spoil
     every person: Person {
       every at: Moment {
         if test.keeps_until(person, at) and spoilers.saw_related_at(person, name, at) {
-          test.is_marked_by(at)
+          test.has_mark(person, at)
         }
       }
     }
   }
 }
 
-// Whether each mark is as it was, or has moved back to when a member saw a related puzzle.
+// Whether each mark is as it was, or has moved back to when its person saw a related puzzle.
 spec fn has_only_fair_marks(
   puzzle: Puzzle,
   earlier: Puzzle,
@@ -151,11 +157,12 @@ spec fn has_only_fair_marks(
   spoilers: Spoilers,
 ) -> Bool {
   puzzle.changed_only_marks(earlier) and every i, was in earlier.tests {
-    puzzle.tests[i].spoiled_at == was.spoiled_at
-      or (puzzle.tests[i].spoiled_at is some(at)
-        and not was.is_marked_by(at)
-        and any person: Person {
-          was.keeps_until(person, at) and spoilers.saw_related_at(person, name, at)
-        })
+    every person: Person {
+      puzzle.tests[i].marks.get(person) == was.marks.get(person)
+        or (puzzle.tests[i].marks.get(person) is some(at)
+          and not was.has_mark(person, at)
+          and was.keeps_until(person, at)
+          and spoilers.saw_related_at(person, name, at))
+    }
   }
 }

@@ -50,12 +50,14 @@ pub data Test {
   stuck_since: Moment,
   // When each hint was given. A report that's sent twice is only one hint.
   hints: Set<Moment> = Set(),
-  // When a member first learned too much, apart from by taking this test or after leaving it.
+  // An older save's one mark. It doesn't say whose it is, so it stands whoever comes or goes.
   spoiled_at: Moment? = none,
   // There's none while the test is running.
   ending: Ending? = none,
   // Oldest first.
   swaps: List<Swap> = [],
+  // When each member first learned too much, apart from by taking this test or after leaving it.
+  marks: Map<Person, Moment> = Map(),
 }
 
 // Where a puzzle stands, and so what to do about it next.
@@ -92,7 +94,7 @@ pub type Puzzle {
   claim every test in @tests { test.version <= @version }
 
 // Whether every test that `earlier` had is still here, with its people, swaps, version and hints,
-// and with its result or one that may replace it.
+// with its result or one that may replace it, and with each mark from before its person left.
 pub spec fn Puzzle.includes(self, earlier: Puzzle) -> Bool {
   @tests.size >= earlier.tests.size and every i, was in earlier.tests {
     @tests[i].has_group_of(was)
@@ -100,7 +102,10 @@ pub spec fn Puzzle.includes(self, earlier: Puzzle) -> Bool {
       and (@tests[i].ending == was.ending
         or (@tests[i].ending is some(ending) and was.may_end_as(ending)))
       and (every at in was.hints { @tests[i].hints.has(at) })
-      and if was.spoiled_at is some(at) { @tests[i].spoiled_at is some(since) and since <= at }
+      and @tests[i].spoiled_at == was.spoiled_at
+      and every person, at in was.marks {
+        if @tests[i].keeps_until(person, at) { @tests[i].has_mark(person, at) }
+      }
   }
 }
 
@@ -165,12 +170,14 @@ pub fn Puzzle.note_swap(edit self, number: Size, take swap: Swap) {
   require number < @tests.size
   proved require every test in @tests { not test.has_had(swap.newcomer) }
   proved require @tests[number].members.has(swap.leaver)
+  proved require every past in @tests[number].swaps { swap.at >= past.at }
   claim @is_swapped_from(old self, number, swap)
   claim if (old @tests)[number].ending is none { @includes(old self) }
 
   edit test = @tests[number]
   test.members =
     test.members.map(member => if member == swap.leaver { swap.newcomer } else { member })
+  test.marks.retain((person, at) => person != swap.leaver or at <= swap.at)
   test.swaps.push(swap)
 }
 
@@ -188,8 +195,12 @@ pub spec fn Puzzle.is_swapped_from(self, earlier: Puzzle, number: Size, swap: Sw
 }
 
 pub spec fn Test.is_swapped_from(self, was: Test, swap: Swap) -> Bool {
-  identical(self, Test { ..was, members: @members, swaps: @swaps })
+  identical(self, Test { ..was, members: @members, swaps: @swaps, marks: @marks })
     and @swaps == was.swaps + [swap]
+    and (every person: Person {
+      has_left = person == swap.leaver and not was.has_mark(person, swap.at)
+      @marks.get(person) == if has_left { none } else { was.marks.get(person) }
+    })
     and @members.size == was.members.size
     and every place, member in was.members {
       @members[place] == if member == swap.leaver { swap.newcomer } else { member }
@@ -228,7 +239,9 @@ pub fn Puzzle.note_spoiler(edit self, person: Str, at: Moment) {
   for edit test in @tests {
     // What someone learns after leaving does the test no harm.
     left_later = test.swaps.any(swap => swap.leaver == person and at <= swap.at)
-    if test.members.has(person) or left_later { test.spoiled_at = min(test.spoiled_at else at, at) }
+    if test.members.has(person) or left_later {
+      test.marks[person] = min(test.marks.get(person) else at, at)
+    }
   }
 }
 
@@ -237,36 +250,42 @@ pub spec fn Test.keeps_until(self, person: Str, at: Moment) -> Bool {
   @members.has(person) or any swap in @swaps { swap.leaver == person and swap.at >= at }
 }
 
-// Whether each test that `person` took, and hadn't left, is marked as spoiled from `at` or earlier.
+// Whether each test that `person` took, and hadn't left, has their mark from `at` or earlier.
 pub spec fn Puzzle.is_spoiled_by(self, person: Str, at: Moment) -> Bool {
   every test in @tests {
-    if test.keeps_until(person, at) { test.is_marked_by(at) }
+    if test.keeps_until(person, at) { test.has_mark(person, at) }
   }
 }
 
-pub spec fn Test.is_marked_by(self, at: Moment) -> Bool {
-  @spoiled_at is some(since) and since <= at
+pub spec fn Test.has_mark(self, person: Str, at: Moment) -> Bool {
+  @marks.get(person) is some(since) and since <= at
 }
 
-// Whether this is `earlier`, apart from when its tests were spoiled.
+pub spec fn Test.is_marked_by(self, time: Moment) -> Bool {
+  (@spoiled_at is some(since) and since <= time) or any _, since in @marks { since <= time }
+}
+
+// Whether this is `earlier`, apart from its tests' marks.
 pub spec fn Puzzle.changed_only_marks(self, earlier: Puzzle) -> Bool {
   @policy == earlier.policy
     and @version == earlier.version
     and @is_withdrawn == earlier.is_withdrawn
     and @tests.size == earlier.tests.size
     and every i, was in earlier.tests {
-      identical(@tests[i], Test { ..was, spoiled_at: @tests[i].spoiled_at })
+      identical(@tests[i], Test { ..was, marks: @tests[i].marks })
     }
 }
 
-// Whether this is `earlier`, with just the tests that `person` took, and hadn't left, marked as
-// spoiled from `at`.
+// Whether this is `earlier`, with `person` marked from `at` in just the tests that they took, and
+// hadn't left.
 pub spec fn Puzzle.is_marked_from(self, earlier: Puzzle, person: Str, at: Moment) -> Bool {
   @changed_only_marks(earlier) and every i, was in earlier.tests {
-    if was.keeps_until(person, at) {
-      @tests[i].spoiled_at == min(was.spoiled_at else at, at)
-    } else {
-      @tests[i].spoiled_at == was.spoiled_at
+    every who: Person {
+      if who == person and was.keeps_until(person, at) {
+        @tests[i].marks.get(who) == min(was.marks.get(who) else at, at)
+      } else {
+        @tests[i].marks.get(who) == was.marks.get(who)
+      }
     }
   }
 }
@@ -308,7 +327,10 @@ fn Test.is_over_before(self, at: Moment) -> Bool { @ending is some(ending) and e
 
 fn Test.is_hinted(self) -> Bool { @hints.any(at => not @is_over_before(at)) }
 
-fn Test.is_spoiled(self) -> Bool { @spoiled_at is some(since) and not @is_over_before(since) }
+fn Test.is_spoiled(self) -> Bool {
+  (@spoiled_at is some(since) and not @is_over_before(since))
+    or @marks.any((_, since) => not @is_over_before(since))
+}
 
 fn Test.is_clean_solve(self) -> Bool {
   @ended_as(:solved) and not @is_hinted() and not @is_spoiled()
@@ -325,13 +347,24 @@ fn Puzzle.is_broken(self) -> Bool {
   @tests.any(test => test.version == @version and test.ended_as(:broken))
 }
 
+// Whether a test is running, and is of a draft that could still pass.
+fn Puzzle.is_wanted(self, test: Test) -> Bool {
+  test.is_running() and test.version == @version and not @is_withdrawn and not @is_broken()
+}
+
 // Whether a test's result could still matter.
-pub fn Puzzle.is_live(self, test: Test) -> Bool {
-  test.is_running()
-    and test.version == @version
-    and not test.is_spoiled()
-    and not @is_withdrawn
-    and not @is_broken()
+fn Puzzle.is_live(self, test: Test) -> Bool { @is_wanted(test) and not test.is_spoiled() }
+
+// Whether a test would be live, if `leaver` left it at this time. One that a later test has taken
+// over from stays as it is, or the puzzle would have two.
+pub fn Puzzle.is_live_without(self, number: Size, leaver: Str, at: Moment) -> Bool {
+  require number < @tests.size
+
+  test = @tests[number]
+  number == @tests.size - 1
+    and @is_wanted(test)
+    and test.spoiled_at is none
+    and test.marks.all((person, since) => person == leaver and since > at)
 }
 
 // The rule for hints, written apart from the code that decides it.
@@ -353,6 +386,10 @@ pub spec fn Puzzle.calls_for(
 }
 
 pub spec fn Puzzle.could_count(self, test: Test) -> Bool {
+  @could_count_if_unmarked(test) and test.marks.size == 0
+}
+
+pub spec fn Puzzle.could_count_if_unmarked(self, test: Test) -> Bool {
   test.ending is none
     and test.spoiled_at is none
     and test.version == @version
@@ -386,7 +423,7 @@ spec fn Puzzle.solve_count(self) -> Int {
       and test.ending is some(ending)
       and ending.outcome is :solved
       and not test.was_hinted_by(ending.at)
-      and if test.spoiled_at is some(since) { since > ending.at }
+      and not test.is_marked_by(ending.at)
   })
 }
 

@@ -3,8 +3,9 @@ part of fresheyes
 
 // Puts `newcomer` in `leaver`'s place in a running test, and returns the group as it now is. The
 // newcomer counts as having seen the puzzle from `at`. The leaver is no longer busy, and what they
-// learn after `at` does the test no harm. A swap isn't progress, so it doesn't put off a hint.
-// Earmarks and reserves apply to the newcomer, as they do to a new group.
+// learn after `at` does the test no harm, even if it has been reported already, unless a later test
+// of the puzzle has started. A swap isn't progress, so it doesn't put off a hint. Earmarks and
+// reserves apply to the newcomer, as they do to a new group.
 export fn Hunt.swap(edit self, id: TestId, leaver: Str, newcomer: Str, at: Moment) -> Assignment
     fails Problem {
   claim succeeds == (old self).may_swap(id, leaver, newcomer, at)
@@ -13,6 +14,9 @@ export fn Hunt.swap(edit self, id: TestId, leaver: Str, newcomer: Str, at: Momen
     test = @test_at(id)
     result.test == id and result.version == test.version and result.members == test.members
   }
+
+  // Nobody is spent on a test that can't count.
+  claim if succeeds { @puzzles[id.puzzle].could_count(@test_at(id)) }
 
   // The group is as large as it was, and neither person is fresh for its puzzle.
   claim if succeeds {
@@ -42,7 +46,7 @@ export fn Hunt.swap(edit self, id: TestId, leaver: Str, newcomer: Str, at: Momen
   puzzle = @puzzles.get(id.puzzle) else fail :unknown_test(id)
   test = puzzle.tests.get(id.number) else fail :unknown_test(id)
   if not test.is_running() { fail :already_finished(id) }
-  if not puzzle.is_live(test) { fail :should_be_called_off(id) }
+  if not puzzle.is_live_without(id.number, leaver, at) { fail :should_be_called_off(id) }
   if at < test.started or test.swaps.any(swap => at < swap.at) { fail :swap_too_early(id) }
   if not test.members.has(leaver) { fail :not_a_member(leaver) }
   @check_newcomer(newcomer, id.puzzle, at)
@@ -62,9 +66,11 @@ export fn Hunt.swap(edit self, id: TestId, leaver: Str, newcomer: Str, at: Momen
 spec fn Hunt.may_swap(self, id: TestId, leaver: Str, newcomer: Str, at: Moment) -> Bool {
   if not @has_test(id) { return false }
 
-  test = @test_at(id)
-  test.ending is none
-    and @puzzles[id.puzzle].could_count(test)
+  (puzzle, test) = (@puzzles[id.puzzle], @test_at(id))
+  is_saved = puzzle.could_count_if_unmarked(test)
+    and (every person, since in test.marks { person == leaver and since > at })
+    and id.number == puzzle.tests.size - 1
+  (puzzle.could_count(test) or is_saved)
     and at >= test.started
     and (every swap in test.swaps { at >= swap.at })
     and test.members.has(leaver)

@@ -45,12 +45,13 @@ test "the leaver may read the solution" {
   expect next(edit hunt, 30) == "f: v5 v6 v7" and solve(edit hunt, 1, 60) == :passed
 }
 
-test "a newcomer who sees the answer spoils the test, and no swap saves it" {
+test "a newcomer who sees the answer spoils the test, and no swap from then on saves it" {
   var hunt = hunt_under_way(7)
   _ = step_in(edit hunt, "v4", "v2", 10)
   hunt.report_spoiler("v4", "f", minute(11))
   expect advice(hunt, 12) == :call_off
-  expect step_in(edit hunt, "v5", "v4", each(10, 12)) fails :should_be_called_off(_)
+  expect step_in(edit hunt, "v5", "v4", each(11, 12)) fails :should_be_called_off(_)
+  expect step_in(edit hunt, "v5", "v4", 10) == "v1 v5 v3"
 }
 
 test "a newcomer has to be a fresh volunteer, in no test and free for a session" {
