@@ -120,3 +120,14 @@ test "an older save's spoiler still harms its test, from the time that it was se
   (at, verdict) = each((70, Verdict.passed), (71, Verdict.needs_test))
   expect solve(edit hunt, 0, at) == verdict
 }
+
+test "what a newcomer knew doesn't undo a solve from before they stepped in, but a tie does" {
+  (joined_at, verdict) = each((31, Verdict.passed), (30, Verdict.needs_test))
+  var hunt = hunt_under_way(7)
+  _ = step_in(edit hunt, "v4", "v1", joined_at)
+  expect solve(edit hunt, 0, 30) == :needs_test
+  expect next(edit hunt, 31) == "f: v5 v6 v7" and solve(edit hunt, 1, 60) == :passed
+
+  hunt.report_spoiler("v4", "f", minute(5))
+  expect hunt.verdict("f") == verdict
+}
