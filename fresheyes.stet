@@ -317,7 +317,10 @@ spec fn Hunt.has_fair_solves(self, name: Str) -> Bool {
       and ending.outcome is :solved
       and not test.was_hinted_by(ending.at)
       and not test.is_marked_by(ending.at)
-      and every person: Person { not knew_too_much(test, name, @spoilers, person, ending.at) }
+      and every person: Person {
+        test.steps_in_after(person, ending.at)
+          or not knew_too_much(test, name, @spoilers, person, ending.at)
+      }
   })
 
   solves >= puzzle.policy.required_solves

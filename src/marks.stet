@@ -51,7 +51,7 @@ spec fn knew_too_much(
 }
 
 spec fn joined_after(test: Test, person: Str, at: Moment) -> Bool {
-  at < test.started or any swap in test.swaps { swap.newcomer == person and at < swap.at }
+  at < test.started or test.steps_in_after(person, at)
 }
 
 // Marks the tests that `person` took of any puzzle that's related to `seen`.

@@ -261,8 +261,14 @@ pub spec fn Test.has_mark(self, person: Str, at: Moment) -> Bool {
   @marks.get(person) is some(since) and since <= at
 }
 
+pub spec fn Test.steps_in_after(self, person: Str, time: Moment) -> Bool {
+  any swap in @swaps { swap.newcomer == person and time < swap.at }
+}
+
+// Whether, by `time`, someone had known too much while they were a member.
 pub spec fn Test.is_marked_by(self, time: Moment) -> Bool {
-  (@spoiled_at is some(since) and since <= time) or any _, since in @marks { since <= time }
+  (@spoiled_at is some(since) and since <= time)
+    or any person, since in @marks { since <= time and not @steps_in_after(person, time) }
 }
 
 // Whether this is `earlier`, apart from its tests' marks.

@@ -1,6 +1,6 @@
 // Checks that a test is judged by when things happened, and not by when the service heard of them.
 import ../fresheyes { Hunt, TestId }
-import ../src/puzzle { Advice, Outcome, Verdict }
+import ../src/puzzle { Advice, Outcome, Policy, Verdict }
 import ./first_test { add_draft, advice, first, hunt_under_way, minute, next, solve, step_in }
 
 const second = TestId { puzzle: "f", number: 1 }
@@ -130,4 +130,37 @@ test "what a newcomer knew doesn't undo a solve from before they stepped in, but
 
   hunt.report_spoiler("v4", "f", minute(5))
   expect hunt.verdict("f") == verdict
+}
+
+// Each member of the group below, and the first and last minutes that they're in it.
+const stays: List<(Text, Int, Int)> = [("v2", 0, 9), ("v1", 0, 2), ("v4", 2, 4), ("v5", 4, 9)]
+
+test "a solve counts exactly when no hint or spoiled member came by its time" {
+  var start = hunt_under_way(5)
+  start.set_policy("f", Policy { required_solves: 1 })
+  start.add_puzzle("g", [], Policy {}, minute(0))
+  _ = step_in(edit start, "v4", "v1", 2)
+  _ = step_in(edit start, "v5", "v4", 4)
+
+  (seen, is_result_first) = (each("f", "g"), each(false, true))
+  if each(false, true) { _ = finish(edit start, :called_off, 9) }
+  for (person, joined, left) in stays {
+    for seen_at in -1..=6 {
+      for solved_at in 0..=6 {
+        var hunt = copy start
+        if is_result_first { _ = solve(edit hunt, 0, solved_at) }
+        hunt.report_spoiler(person, seen, minute(seen_at))
+        hunt.link("g", "f")
+        _ = hunt.report_hint(first, minute(6))
+        if not is_result_first { _ = solve(edit hunt, 0, solved_at) }
+
+        var was_helped = false
+        for now in 0..=solved_at {
+          if now == 6 or (joined <= now <= left and seen_at <= now) { was_helped = true }
+        }
+
+        expect (hunt.verdict("f") is :passed) == not was_helped
+      }
+    }
+  }
 }

@@ -14,6 +14,8 @@ data Attempt {
   group: Assignment,
   puzzle: Int,
   members: List<Int>,
+  // Who has stepped in, and when.
+  newcomers: Map<Int, Moment> = Map(),
   // Who has left, and when.
   leavers: Map<Int, Moment> = Map(),
   started: Moment,
@@ -62,10 +64,12 @@ fn Model.was_fair(self, attempt: Attempt) -> Bool { @harms(attempt).is_empty() }
 
 fn Model.harms(self, attempt: Attempt) -> List<Sighting> {
   @sightings.filter(seen => {
+    joined = attempt.newcomers.get(seen.person) else attempt.started
     (attempt.members.has(seen.person)
         or (attempt.leavers.get(seen.person) is some(left) and seen.at <= left))
       and not (seen.is_in_test and seen.puzzle == attempt.puzzle)
       and seen.at <= (attempt.ended else seen.at)
+      and joined <= (attempt.ended else joined)
       and @overlap(seen.puzzle, attempt.puzzle)
   })
 }
@@ -462,9 +466,13 @@ fn try_swap(edit hunt: Hunt, edit model: Model, edit rng: random.Rng) {
   attempt.members = was.members.map(member => if member == leaver { newcomer } else { member })
   attempt.group.members = attempt.members.map(member => "{member}")
   attempt.leavers[leaver] = at
+  attempt.newcomers[newcomer] = at
   expect refusal is none and group == attempt.group
   model.sightings.push(Sighting { person: newcomer, puzzle: was.puzzle, at, is_in_test: true })
   if rng.below(2) == 0 { report_spoiler(edit hunt, edit model, leaver, seen, seen_at) }
+
+  // Now and then a newcomer turns out to have known too much all along.
+  if rng.below(6) == 0 { report_spoiler(edit hunt, edit model, newcomer, seen, noon) }
 }
 
 fn link(edit hunt: Hunt, edit model: Model, edit rng: random.Rng) {
