@@ -20,6 +20,7 @@ None.
 14. Whoever has been in a test, however briefly, is never fresh for that puzzle again.
 15. Once a solve or a mistake is accepted, nothing replaces it, and a draft with a mistake never passes.
 16. A puzzle never has two running tests that can still count.
+17. A solve counts exactly when, by its time, the group had had no hint, and nobody had known too much while a member.
 
 Rules 1, 5, 6, 8 and 10 cover a swap's newcomer too, as a group of one. So a swap never overrides a reserve or an earmark.
 
@@ -34,9 +35,9 @@ Rules 1, 5, 6, 8 and 10 cover a swap's newcomer too, as a group of one. So a swa
 - Knowing a feeder's answer spoils someone for its final, and the reverse. Two puzzles that only feed the same final don't spoil each other.
 - A spoiler is accepted for anyone, even someone who hasn't volunteered yet.
 - A group's members count as having seen the puzzle as soon as it's formed, even if the test is then called off. They stay busy until a result is reported, or they're swapped out.
-- A spoiler undoes a member's solve unless it was seen after the test ended, or after they left it. A tie undoes it. So a pass can be taken back.
+- A spoiler undoes a member's solve unless it was seen after the test ended or after they left it, or they stepped in after the solve. A tie undoes it. So a pass can be taken back.
 - Two hints with the same time are one hint. For the reserves, a running test counts as hinted whatever the hint's date, until a solve shows that it came first.
-- A link can't be removed, and is taken to have always been there. It undoes a solve if a member had seen a puzzle that's now related by the time the test ended, or they left it if that was sooner. A tie undoes it here too, as when a service passes one `now` to `report_result` and then `form_group`. A link doesn't start a new version.
+- A link can't be removed, and is taken to have always been there. So a member's sighting of a puzzle that's now related is judged like any other spoiler. A tie undoes a solve here too, as when a service passes one `now` to `report_result` and then `form_group`. A link doesn't start a new version.
 - A mistake or a setback counts against the version that was tested, even if the group was spoiled. A mistake outweighs any number of solves, and enough solves outweigh setbacks.
 - A test that's running when its draft passes, or is sent back for setbacks, carries on. It could still find a mistake, or count under a new policy.
 - A result that's dated before the start is refused, and one that's dated before a swap is accepted. A second result that's refused always gets `AlreadyFinished`, even if it's dated before the start.

@@ -92,7 +92,7 @@ When a member drops out of a running test, name them and then whoever steps in:
 let group = hunt.swap(&group.test, "cy", "ed", now)?; // Save before Ed sees the puzzle.
 println!("{:?}", group.members); // ["bo", "ed", "di"]
 ```
-- **The newcomer** takes the leaver's place in the list, has seen the puzzle from that time, and is busy like any other member. They may leave in turn.
+- **The newcomer** takes the leaver's place in the list, has seen the puzzle from that time, and is busy like any other member. They may leave in turn. What they knew doesn't harm a solve that's dated before they stepped in, though it does harm one from that very time.
 - **The leaver** is no longer listed or busy, and needn't still be a volunteer. Their availability doesn't change, so `form_group` may pick them for another puzzle unless you set them `Away`. They're never fresh for this one again. What they see *after* the time of the swap does the test no harm, but a spoiler from that time or earlier still undoes it, however late it's reported.
 - **The test** keeps its number, version and hints, and is judged like any other. A swap isn't progress, so it doesn't put off a hint.
 

@@ -262,7 +262,8 @@ export fn Hunt.remove_volunteer(edit self, person: Str) {
 
 // Records that someone saw a puzzle or its answer, outside a test. They needn't be a volunteer yet.
 // If they have tested it or a related puzzle, that test stops counting, unless it ended or they
-// left it before `seen_at`. So a draft that had passed may need another test.
+// left it before `seen_at`, or it ended before they stepped in. So a draft that had passed may need
+// another test.
 export fn Hunt.report_spoiler(edit self, person: Str, puzzle: Str, seen_at: Moment) fails Problem {
   claim succeeds == (old @puzzles).has(puzzle)
   claim if succeeds { @spoilers.has_seen(person, puzzle) }

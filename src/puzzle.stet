@@ -335,7 +335,12 @@ fn Test.is_hinted(self) -> Bool { @hints.any(at => not @is_over_before(at)) }
 
 fn Test.is_spoiled(self) -> Bool {
   (@spoiled_at is some(since) and not @is_over_before(since))
-    or @marks.any((_, since) => not @is_over_before(since))
+    or @marks.any((person, since) => not @is_over_before(since) and not @ended_without(person))
+}
+
+// Whether `person` stepped in only after the test had ended, which can be reported later.
+fn Test.ended_without(self, person: Str) -> Bool {
+  @swaps.any(swap => swap.newcomer == person and @is_over_before(swap.at))
 }
 
 fn Test.is_clean_solve(self) -> Bool {
