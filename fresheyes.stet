@@ -286,6 +286,12 @@ export fn Hunt.report_spoiler(edit self, person: Str, puzzle: Str, seen_at: Mome
   if not @puzzles.has(puzzle) { fail :unknown_puzzle(puzzle) }
   @spoilers.expose(person, puzzle, seen_at)
   mark_related_tests(edit @puzzles, @spoilers, person, puzzle, seen_at)
+  prove every name, was in old @puzzles {
+    @puzzles.get(name) is some(now) and now.includes(was)
+  } by {
+    marking_forgets_nothing(was, @puzzles[name], person, seen_at)
+  }
+
   proof spoiler_keeps_step(old self, self, person, puzzle, seen_at)
 }
 

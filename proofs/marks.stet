@@ -47,6 +47,11 @@ spec fn keeps_mark(was: Test, test: Test) -> Bool {
     and every person, at in was.marks { test.has_mark(person, at) }
 }
 
+proof fn marking_forgets_nothing(was: Puzzle, now: Puzzle, person: Str, at: Moment) {
+  require identical(now, was) or now.is_marked_from(was, person, at)
+  claim now.includes(was)
+}
+
 proof fn spoiler_keeps_step(earlier: Hunt, later: Hunt, person: Str, seen: Str, at: Moment) {
   require later.spoilers.adds_sightings(earlier.spoilers, [person], seen, at)
   require are_marked(later.puzzles, earlier.puzzles, later.spoilers, person, seen, at)

@@ -20,8 +20,13 @@ proof fn copy_keeps_step(earlier: Hunt, later: Hunt) {
     copy_has_same_spoilers(earlier.spoilers, later.spoilers)
     prove later.links_only_known_puzzles()
     prove every name, puzzle in later.puzzles {
+      earlier.puzzles.get(name) is some(was) and bytes.is_copy<Puzzle>(puzzle, was)
+    }
+
+    prove every name, puzzle in later.puzzles {
       every i, test in puzzle.tests { has_every_mark(test, name, later.spoilers) }
     } by {
+      copy_has_same_marks(earlier.puzzles[name], puzzle)
       test_is_copied(earlier.puzzles[name].tests[i], test, name, earlier.spoilers, later.spoilers)
     }
   }
@@ -39,6 +44,12 @@ spec fn are_alike(earlier: Spoilers, later: Spoilers) -> Bool {
 proof fn copy_has_same_spoilers(earlier: Spoilers, later: Spoilers) {
   require bytes.is_copy<Spoilers>(later, earlier)
   claim are_alike(earlier, later)
+}
+
+proof fn copy_has_same_marks(earlier: Puzzle, later: Puzzle) {
+  require bytes.is_copy<Puzzle>(later, earlier)
+  claim later.tests.size == earlier.tests.size
+  claim every i, test in later.tests { keeps_mark(earlier.tests[i], test) }
 }
 
 proof fn test_is_copied(was: Test, test: Test, name: Str, earlier: Spoilers, later: Spoilers) {

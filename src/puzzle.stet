@@ -92,6 +92,9 @@ pub type Puzzle {
   }
   // No test is of a draft that's yet to come.
   claim every test in @tests { test.version <= @version }
+  // Only the latest test can still count, so there are never two.
+  // allow(slow-guard): there are few tests, as above.
+  claim every i, test in @tests { i == @tests.size - 1 or not @could_count(test) }
 
 // Whether every test that `earlier` had is still here, with its people, swaps, version and hints,
 // with its result or one that may replace it, and with each mark from before its person left.
@@ -160,7 +163,7 @@ pub fn Puzzle.withdraw(edit self) { @is_withdrawn = true }
 
 pub fn Puzzle.start_test(edit self, take members: List<Person>, now: Moment) {
   proved require every test in @tests {
-    every person in members { not test.has_had(person) }
+    not @could_count(test) and every person in members { not test.has_had(person) }
   }
 
   @tests.push(Test { version: @version, members, started: now, stuck_since: now })
@@ -168,11 +171,13 @@ pub fn Puzzle.start_test(edit self, take members: List<Person>, now: Moment) {
 
 pub fn Puzzle.note_swap(edit self, number: Size, take swap: Swap) {
   require number < @tests.size
+  proved require number == @tests.size - 1
   proved require every test in @tests { not test.has_had(swap.newcomer) }
   proved require @tests[number].members.has(swap.leaver)
   proved require every past in @tests[number].swaps { swap.at >= past.at }
   claim @is_swapped_from(old self, number, swap)
   claim if (old @tests)[number].ending is none { @includes(old self) }
+  claim if (old self).is_live_without(number, swap.leaver, swap.at) { @could_count(@tests[number]) }
 
   edit test = @tests[number]
   test.members =
@@ -209,6 +214,7 @@ pub spec fn Test.is_swapped_from(self, was: Test, swap: Swap) -> Bool {
 
 pub fn Puzzle.finish_test(edit self, number: Size, ending: Ending) {
   require number < @tests.size
+  proved require @tests[number].may_end_as(ending)
 
   @tests[number].ending = ending
 }
@@ -225,9 +231,35 @@ pub fn Puzzle.note_progress(edit self, number: Size, at: Moment) {
 pub fn Puzzle.note_hint(edit self, number: Size, at: Moment) {
   require number < @tests.size
   claim @tests[number].hints.has(at)
+  claim if @tests[number].ending is some(ending) and at > ending.at {
+    @verdict() == (old self).verdict()
+  }
 
   @tests[number].hints.add(at)
   @note_progress(number, at)
+  proof if @tests[number].ending is some(ending) and at > ending.at {
+    verdicts_agree(old self, self)
+  }
+}
+
+// A verdict goes only by the hints that came before each test ended.
+proof fn verdicts_agree(earlier: Puzzle, later: Puzzle) {
+  require later.is_made_of(earlier.policy, earlier.version, earlier.is_withdrawn, later.tests)
+  require later.tests.size == earlier.tests.size
+  require every i, was in earlier.tests {
+    test = later.tests[i]
+    identical(test, Test { ..was, hints: test.hints, stuck_since: test.stuck_since })
+      and if was.ending is some(ending) {
+        test.was_hinted_by(ending.at) == was.was_hinted_by(ending.at)
+      }
+  }
+
+  claim later.verdict() == earlier.verdict()
+
+  prove later.has_mistake() == earlier.has_mistake()
+  prove later.solve_count() == earlier.solve_count()
+  prove later.is_sent_back() == earlier.is_sent_back()
+  prove later.has_test_under_way() == earlier.has_test_under_way()
 }
 
 // Records that `person` has known too much about this puzzle since `at`.
@@ -331,9 +363,20 @@ pub fn Test.gives_way_to(self, late: Ending) -> Bool {
 // A hint or a spoiler that comes once the test is over does it no harm.
 fn Test.is_over_before(self, at: Moment) -> Bool { @ending is some(ending) and ending.at < at }
 
-fn Test.is_hinted(self) -> Bool { @hints.any(at => not @is_over_before(at)) }
+fn Test.is_hinted(self) -> Bool {
+  claim result == if @ending is some(ending) { @was_hinted_by(ending.at) } else { @hints.size > 0 }
+
+  @hints.any(at => not @is_over_before(at))
+}
 
 fn Test.is_spoiled(self) -> Bool {
+  claim result
+    == if @ending is some(ending) {
+      @is_marked_by(ending.at)
+    } else {
+      @spoiled_at is not none or @marks.size > 0
+    }
+
   (@spoiled_at is some(since) and not @is_over_before(since))
     or @marks.any((person, since) => not @is_over_before(since) and not @ended_without(person))
 }
@@ -370,6 +413,7 @@ fn Puzzle.is_live(self, test: Test) -> Bool { @is_wanted(test) and not test.is_s
 // over from stays as it is, or the puzzle would have two.
 pub fn Puzzle.is_live_without(self, number: Size, leaver: Str, at: Moment) -> Bool {
   require number < @tests.size
+  claim result == (@could_count(@tests[number]) or @is_saved_by_swap(number, leaver, at))
 
   test = @tests[number]
   number == @tests.size - 1
@@ -400,7 +444,15 @@ pub spec fn Puzzle.could_count(self, test: Test) -> Bool {
   @could_count_if_unmarked(test) and test.marks.size == 0
 }
 
-pub spec fn Puzzle.could_count_if_unmarked(self, test: Test) -> Bool {
+// Whether a test's only harm is what `leaver` saw after this time, and no later test has started.
+pub spec fn Puzzle.is_saved_by_swap(self, number: Size, leaver: Str, at: Moment) -> Bool {
+  test = @tests.get(number) else return false
+  @could_count_if_unmarked(test)
+    and (every person, since in test.marks { person == leaver and since > at })
+    and number == @tests.size - 1
+}
+
+spec fn Puzzle.could_count_if_unmarked(self, test: Test) -> Bool {
   test.ending is none
     and test.spoiled_at is none
     and test.version == @version

@@ -67,10 +67,7 @@ spec fn Hunt.may_swap(self, id: TestId, leaver: Str, newcomer: Str, at: Moment) 
   if not @has_test(id) { return false }
 
   (puzzle, test) = (@puzzles[id.puzzle], @test_at(id))
-  is_saved = puzzle.could_count_if_unmarked(test)
-    and (every person, since in test.marks { person == leaver and since > at })
-    and id.number == puzzle.tests.size - 1
-  (puzzle.could_count(test) or is_saved)
+  (puzzle.could_count(test) or puzzle.is_saved_by_swap(id.number, leaver, at))
     and at >= test.started
     and (every swap in test.swaps { at >= swap.at })
     and test.members.has(leaver)
