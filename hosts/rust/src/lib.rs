@@ -88,12 +88,13 @@ pub fn roster(hunt: &Hunt, puzzle: &str) -> Result<String> {
     Ok(format!("{puzzle}: earmarked are {}", people.join(", ")))
 }
 
-/// Reports how a test ended, and returns the message that announces it.
+/// Reports how a test ended and when, and returns the message that announces it. A solve or a
+/// mistake can still be reported if `tick` has ended the test since.
 pub fn finish(
     hunt: &mut Hunt,
     test: &TestId,
     outcome: Outcome,
-    now: SystemTime,
+    at: SystemTime,
 ) -> std::result::Result<String, stet::Error<Problem>> {
     let what_happened = match outcome {
         Outcome::Solved => "solved",
@@ -101,7 +102,7 @@ pub fn finish(
         Outcome::Broken => "the group found a mistake",
         Outcome::CalledOff => "the test is called off",
     };
-    let what_next = match hunt.report_result(test, outcome, now)? {
+    let what_next = match hunt.report_result(test, outcome, at)? {
         Verdict::NeedsDraft => "needs a draft",
         Verdict::NeedsTest => "needs another test",
         Verdict::BeingTested => "is with another group",

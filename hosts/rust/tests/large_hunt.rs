@@ -156,6 +156,27 @@ fn one_place_can_pass_to_everyone_whom_the_finals_can_spare() -> Result<()> {
     Ok(())
 }
 
+#[test]
+fn every_leaver_can_be_heard_to_read_the_solution_before_their_swap() -> Result<()> {
+    let now = SystemTime::now();
+    let later = now + Duration::from_secs(60);
+    let (mut hunt, _) = large_hunt(now, &Policy::with_defaults())?;
+    let mut group = hunt.form_group(now)?.ok_or("no group")?;
+
+    let started = Instant::now();
+    for person in 3..VOLUNTEERS - 6 {
+        let (leaver, newcomer) = (&group.members[0], format!("solver {person}"));
+        hunt.report_spoiler(leaver, "/0/", later)?;
+        assert_eq!(hunt.verdict("/0/")?, Verdict::NeedsTest);
+        group = hunt.swap(&group.test, leaver, &newcomer, now)?;
+    }
+    println!("saving a test each time took {:?}", started.elapsed());
+
+    hunt = Hunt::restore(&hunt.save()?)?;
+    assert_eq!(hunt.verdict("/0/")?, Verdict::BeingTested);
+    Ok(())
+}
+
 /// This is the most work that one call can do: every puzzle has candidates, and all are held back.
 #[test]
 fn nobody_is_taken_from_a_final_that_needs_everyone() -> Result<()> {
