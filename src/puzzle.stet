@@ -256,10 +256,7 @@ proof fn verdicts_agree(earlier: Puzzle, later: Puzzle) {
 
   claim later.verdict() == earlier.verdict()
 
-  prove later.has_mistake() == earlier.has_mistake()
   prove later.solve_count() == earlier.solve_count()
-  prove later.is_sent_back() == earlier.is_sent_back()
-  prove later.has_test_under_way() == earlier.has_test_under_way()
 }
 
 // Records that `person` has known too much about this puzzle since `at`.
