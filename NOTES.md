@@ -57,7 +57,7 @@ Rules 1, 5, 6, 8 and 10 cover a swap's newcomer too, as a group of one. So a swa
 - An earmark that could be refused for several reasons gets the first of these: an unknown puzzle, not a volunteer, not fresh, an active earmark for a related puzzle. The last names the oldest such earmark.
 - Repeating an earmark keeps its age, whatever its state. One that's released and made again is the newest.
 - An earmark that wakes makes the person's newer earmarks for related puzzles wait. It doesn't stop a test that they're already in.
-- A swap that could be refused for several reasons gets the first in the ticket's order, then an active earmark for a related puzzle (the oldest), then a final that can't spare the newcomer (the first that was added).
+- A swap that could be refused for several reasons gets the first in README.md's table. It names the oldest earmark that's in the way, or the first final that was added.
 - A spoiler that a leaver sees at the very time of their swap harms the test.
 - A swap in a final's test may use other finals' spare groups, even if another newcomer wouldn't have to. It may also leave its own final short.
 - A swap is judged by what has been reported so far. So no swap saves a test once it has been called off, or once spoilers are in for two members, even if both left before they saw anything.

@@ -47,8 +47,8 @@ hosts/rust is a small caller, which turns the library's decisions into chat. To 
 
 ## How it decides
 - **Fresh eyes.** Seeing a puzzle gives away its answer, and every answer that it uses, through any chain of links. Two puzzles are *related* if they give away an answer in common, and whoever has seen one isn't fresh for the other.
-- **Passing.** A puzzle has one group at a time, of 3 people who are free for 60 minutes. A draft passes after 2 solves with no hint and no spoiler. It needs a revision after 2 setbacks (giving up, or solving with a hint), or once a group finds a mistake.
-- **Hints.** A group is due a hint after 20 minutes without progress or a hint. If it's still stuck after 2 hints, it should give up. A test can no longer count, and should be called off, once a member is spoiled, or its draft is replaced, withdrawn or found to have a mistake.
+- **Passing.** A puzzle has one group at a time, of 3 people who are free for 60 minutes. A draft passes after 2 solves that came before any hint or spoiler. It needs a revision after 2 setbacks (giving up, or solving after a hint), or once a group finds a mistake.
+- **Hints.** A group is due a hint after 20 minutes without progress or a hint. If it's still stuck after 2 hints, it should give up. A test can no longer count, and should be called off, once a member is spoiled (unless a swap saves it), or its draft is replaced, withdrawn or found to have a mistake.
 - **Absent groups.** A stuck group should be called off too, if none of its present members is a volunteer. Someone who's `Away` is still one. It's only advice: until you report a result, the test can count and someone may step in. Otherwise **the library can't tell a silent group from a stuck one,** and will advise hints and then giving up, which is a setback. So if a group never turns up, report `CalledOff` by hand.
 - **Late results.** If a test was called off or given up, a solve or a mistake replaces that result, so long as it's dated no later and not before the start. Every other second result is refused. So date a result when it happened, and not when you heard of it.
 - **Late hints.** Date a hint when it was given, too. One that's dated after a solve neither undoes it nor makes it a setback. One from that very time or earlier does both, however late it's reported.
@@ -115,17 +115,19 @@ Older saves open with no swaps.
 A save from any earlier build opens, and its hints are judged by today's rule. Earlier builds didn't record who spoiled a test, so one that such a save holds as spoiled stays so, whatever swaps it has. An earlier build can't read a newer save that has any test in it.
 
 ## What's proved
-These hold for every hunt that began with `Hunt::new`, through any calls and restarts. Here "earmarked" means by an active earmark, and a test is "running" until you report its result, whatever the dates say.
+These hold for every hunt that began with this build's `Hunt::new`, through any calls and restarts. Here "earmarked" means by an active earmark, and a test is "running" until you report its result, whatever the dates say.
 
 - **Fresh eyes.** Nobody is put in a group who has been recorded as seeing that puzzle or a related one. Authors, people who are reported as spoiled, group members and newcomers are all recorded, each with their earliest time, and nobody else is. Whoever has been in a test, however briefly, is never fresh for that puzzle again.
-- **Passing.** A draft has passed only if its current version has the required number of solves with no hint and no spoiler. A solve is spoiled exactly when a member knew too much by the time the test ended, or by the time they left if that was sooner. That holds however late a hint, a spoiler or a link is reported. No two groups on a puzzle have a member in common, counting those who left. The other verdicts, such as the call for a revision, follow the rules above too.
+- **Passing.** A draft has passed only if its current version has the required number of solves that count, and no mistake. A solve counts exactly when, by its time, the group had had no hint, and nobody had known too much while a member. That holds however late a hint, a spoiler, a link or the solve is reported. No two groups on a puzzle have a member in common, counting those who left. The other verdicts, such as the call for a revision, follow the rules above too.
+- **Results.** A second result is accepted exactly when it's a solve or a mistake that replaces a call-off or a giving up, and is dated from the start to that result. Nothing replaces a solve or a mistake. A hint that's dated after a test's end doesn't change the verdict when it's reported.
+- **One test at a time.** A puzzle never has two running tests that can still count.
 - **Groups.** A group is formed only for a draft that needs a test, and has the size that was asked for. Its members are free for a session, in no other running test and not earmarked for another related puzzle. `form_group` never returns `None` while such a draft has enough fresh people like that, and each related final could spare a whole group.
 - **Earmarks.** No group or swap spoils anyone for another puzzle that they're earmarked for, and that earmark stays active. `form_group` never returns `None` while a draft needs a test and a whole group of its own earmarked people are free for a session and in no running test. Earmarks are accepted, refused and listed as above, oldest first and with the right states. Only `earmark`, `release_earmark` and `remove_volunteer` add or delete one.
 - **Holding back.** A group or swap for a puzzle that isn't a final leaves every final the people that it needs, spare groups included, and its room for related finals. One for a final leaves every *other* final its minimum, and its room for the minimums of related finals besides the one being tested. A final that was already below that keeps all that it had.
-- **Reserves.** `reserves` lists just the finals that still need people, with the counts that are described above. A final's solve never raises its own need. The room that a final leaves for others, which `needed` includes, can still grow after a solve.
-- **Swaps.** A swap is accepted exactly when none of the reasons above fits. It puts the newcomer in the leaver's place, records that they've seen the puzzle, and changes nothing else. The group keeps its size, and the newcomer is in no other running test.
-- **Hints.** `running_tests` lists each running test once. It says to give a hint exactly when the test can still count, is stuck and has hints left, and its other advice follows the rules too. Being stuck is timed from the latest of the test's start, progress and hints, in whatever order they're reported.
-- **Reports.** A call that's refused changes nothing, and one that's accepted changes only what it's about. No call forgets a sighting, a link, a test, a swap, a hint or a result.
+- **Reserves.** `reserves` lists just the finals that still need people, with the counts that are described above. A final's solve never raises its own need, unless it's a hinted solve that replaces a call-off. The room that a final leaves for others, which `needed` includes, can still grow after a solve.
+- **Swaps.** A swap is accepted exactly when none of the reasons above fits. It puts the newcomer in the leaver's place, records that they've seen the puzzle, stops counting what the leaver saw afterward, and changes nothing else. The test can then count, the group keeps its size, and the newcomer is in no other running test.
+- **Hints.** `running_tests` lists each running test once. It says to give a hint exactly when the test can still count, is stuck, has hints left and has a member who's a volunteer. Its other advice follows the rules too, so a group with no volunteer is never told to give up. Being stuck is timed from the latest of the test's start, progress and hints, in whatever order they're reported.
+- **Reports.** A call that's refused changes nothing, and one that's accepted changes only what it's about. No call forgets a sighting, a link, a test, a swap, a hint, a solve or a mistake.
 - **Restarts.** `restore` accepts what the same build's `save` returned, and gives back the same puzzles, tests, swaps, volunteers, sightings, links and earmarks, in the same order.
 
 **A final can still run out of people.** Holding back protects it only from other puzzles' tests, and only while it's in `reserves`. Swaps in its own test, spoilers, earmarks or a pass that's taken back can all leave it short.
@@ -143,6 +145,6 @@ The proofs stop at the library's edge. They know only what your service reports,
 - An earlier build's save is read, and a damaged save is refused.
 - The Rust caller.
 
-**Checked at run time:** the numbers in a `Policy` that Rust passes in, and on each `restore`, the checksum and the rules that testers and leavers have seen their puzzles, that groups share nobody and that chains of links are complete. A restore doesn't judge the tests against the sightings again, so don't edit a save.
+**Checked at run time:** the numbers in a `Policy` that Rust passes in, and on each `restore`, the checksum and the rules that testers and leavers have seen their puzzles, that groups share nobody, that only a puzzle's latest test can still count and that chains of links are complete. A restore doesn't judge the tests against the sightings again, so don't edit a save.
 
-The tests in hosts/rust include a hunt of 1,000 volunteers and 481 puzzles. Its 1,166 tests are scheduled in under half a second, and a call that finds everyone held back takes about 30 ms. With 2,940 earmarks, the hunt takes under a second. Passing one place along 991 people takes about 25 ms.
+The tests in hosts/rust include a hunt of 1,000 volunteers and 481 puzzles. Its 1,166 tests are scheduled in under half a second, and a call that finds everyone held back takes about 30 ms. With 2,940 earmarks, the hunt takes under a second. Passing one place along 991 people takes about 30 ms.

@@ -378,7 +378,7 @@ fn Test.is_spoiled(self) -> Bool {
     or @marks.any((person, since) => not @is_over_before(since) and not @ended_without(person))
 }
 
-// Whether `person` stepped in only after the test had ended, which can be reported later.
+// Whether `person` stepped in after the test had ended, as they can if its result is reported late.
 fn Test.ended_without(self, person: Str) -> Bool {
   @swaps.any(swap => swap.newcomer == person and @is_over_before(swap.at))
 }
