@@ -1,53 +1,28 @@
-const noon = Moment.from_seconds(1_800_000_000)
-const pairs = Policy { group_size: 2 }
+import ./tests/helpers {
+  add_draft, add_final, advice, finish, hunt_with, next, noon, one_pair, pairs,
+}
+
 const first_maze = TestId { puzzle: "maze", number: 0 }
-
-// Returns a hunt whose volunteers are free for the next ten hours.
-fn hunt_with(people: Str) -> Hunt {
-  var hunt = Hunt.new()
-  for person in people.words() { hunt.set_availability(person, :free_until(noon + 10h)) }
-  hunt
-}
-
-fn Hunt.add_draft(edit self, name: Str, policy: Policy = pairs) {
-  @add_puzzle(name, [], policy, noon)
-  _ = @submit_draft(name)
-}
-
-// Forms a group at noon, and returns it as in "maze: ann bo".
-fn Hunt.next(edit self) -> Text {
-  group = @form_group(noon) else return "nobody"
-  "{group.test.puzzle}: {group.members.join(" ")}"
-}
-
-// Ends a test at one o'clock.
-fn Hunt.finish(edit self, puzzle: Str, number: Size, outcome: Outcome = :solved) -> Verdict {
-  @report_result(TestId { puzzle, number }, outcome, noon + 1h)
-}
-
-fn Hunt.advice_at(self, now: Moment) -> List<Advice> {
-  @running_tests(now).map(test => test.advice)
-}
 
 test "a draft goes to one new group after another, until it passes" {
   var hunt = hunt_with("ann bo cy di ed flo")
   hunt.add_puzzle("maze", [], pairs, noon)
-  expect hunt.next() == "nobody"
+  expect next(edit hunt) == "nobody"
 
   expect hunt.submit_draft("maze") == 1
-  expect hunt.next() == "maze: ann bo" and hunt.next() == "nobody"
-  expect hunt.finish("maze", 0) == :needs_test
-  expect hunt.next() == "maze: cy di"
-  expect hunt.finish("maze", 1) == :passed
-  expect hunt.next() == "nobody"
+  expect next(edit hunt) == "maze: ann bo" and next(edit hunt) == "nobody"
+  expect finish(edit hunt, "maze", 0) == :needs_test
+  expect next(edit hunt) == "maze: cy di"
+  expect finish(edit hunt, "maze", 1) == :passed
+  expect next(edit hunt) == "nobody"
 }
 
 test "a revision goes to people who saw no earlier version" {
   var hunt = hunt_with("ann bo cy di")
-  hunt.add_draft("maze")
-  expect hunt.next() == "maze: ann bo"
-  expect hunt.finish("maze", 0, :broken) == :needs_revision
-  expect hunt.next() == "nobody"
+  add_draft(edit hunt, "maze", pairs)
+  expect next(edit hunt) == "maze: ann bo"
+  expect finish(edit hunt, "maze", 0, :broken) == :needs_revision
+  expect next(edit hunt) == "nobody"
 
   expect hunt.submit_draft("maze") == 2
   expect hunt.form_group(noon)
@@ -63,50 +38,50 @@ test "authors and spoiled people are left out, even if they volunteer later or l
   hunt.remove_volunteer("ann")
 
   for person in "ann bo cy di ed".words() { hunt.set_availability(person, :free_until(noon + 2h)) }
-  expect hunt.next() == "maze: di ed"
+  expect next(edit hunt) == "maze: di ed"
 }
 
 test "whoever wrote a final isn't asked to test its feeder" {
   var hunt = hunt_with("ann bo cy di ed flo gus hal ivy jo kit")
-  hunt.add_draft("maze")
+  add_draft(edit hunt, "maze", pairs)
   hunt.add_puzzle("final", ["ann"], pairs, noon)
   hunt.link("final", "maze")
   expect not hunt.is_fresh("ann", "maze")
-  expect hunt.next() == "maze: bo cy"
+  expect next(edit hunt) == "maze: bo cy"
   expect not hunt.is_fresh("bo", "final") and hunt.is_fresh("di", "final")
 }
 
 test "a group needs enough people who are free for a whole session" {
   var hunt = hunt_with("ann bo cy di")
-  hunt.add_draft("maze")
+  add_draft(edit hunt, "maze", pairs)
   hunt.set_availability("ann", :away)
   hunt.set_availability("bo", :free_until(noon + 59m))
   hunt.remove_volunteer("cy")
-  expect hunt.next() == "nobody"
+  expect next(edit hunt) == "nobody"
 
   hunt.set_availability("bo", :free_until(noon + 60m))
-  expect hunt.next() == "maze: bo di"
+  expect next(edit hunt) == "maze: bo di"
 }
 
 test "nobody is in two groups at once, and those who have seen least go first" {
   var hunt = hunt_with("ann bo cy")
-  hunt.add_draft("maze", Policy { ..pairs, required_solves: 1 })
-  hunt.add_draft("riddle")
-  expect hunt.next() == "maze: ann bo" and hunt.next() == "nobody"
-  expect hunt.finish("maze", 0) == :passed
-  expect hunt.next() == "riddle: cy ann"
+  add_draft(edit hunt, "maze", Policy { ..pairs, required_solves: 1 })
+  add_draft(edit hunt, "riddle", pairs)
+  expect next(edit hunt) == "maze: ann bo" and next(edit hunt) == "nobody"
+  expect finish(edit hunt, "maze", 0) == :passed
+  expect next(edit hunt) == "riddle: cy ann"
 }
 
 test "a puzzle that can't be staffed doesn't hold up the next" {
   var hunt = hunt_with("ann bo")
-  hunt.add_draft("maze", Policy { group_size: 3 })
-  hunt.add_draft("riddle")
-  expect hunt.next() == "riddle: ann bo"
+  add_draft(edit hunt, "maze", Policy { group_size: 3 })
+  add_draft(edit hunt, "riddle", pairs)
+  expect next(edit hunt) == "riddle: ann bo"
 }
 
 test "a report that makes no sense is refused" {
   var hunt = hunt_with("ann bo")
-  hunt.add_draft("maze")
+  add_draft(edit hunt, "maze", pairs)
   expect hunt.add_puzzle("maze", [], pairs, noon) fails :duplicate_puzzle("maze")
   expect hunt.link("maze", "mace") fails :unknown_puzzle("mace")
   expect hunt.link("mace", "maze") fails :unknown_puzzle("mace")
@@ -124,7 +99,7 @@ test "a report that makes no sense is refused" {
     expect hunt.report_progress(unknown, noon) fails :unknown_test(_)
   }
 
-  expect hunt.next() == "maze: ann bo"
+  expect next(edit hunt) == "maze: ann bo"
   expect hunt.report_result(id, :solved, noon - 1s) fails :ends_before_start(_)
   expect hunt.report_result(id, :solved, noon) == :needs_test
   expect hunt.report_result(id, :solved, noon) fails :already_finished(_)
@@ -132,73 +107,73 @@ test "a report that makes no sense is refused" {
 
 test "a stuck group gets its hints one at a time, and is then told to give up" {
   var hunt = hunt_with("ann bo")
-  hunt.add_draft("maze")
+  add_draft(edit hunt, "maze", pairs)
   group = hunt.form_group(noon) else panic("two people are free")
   expect hunt.running_tests(noon + 20m - 1s) == [RunningTest { group, advice: :carry_on }]
-  expect hunt.advice_at(noon + 20m) == [:give_hint]
+  expect advice(hunt, 20) == [:give_hint]
 
   // The same report arrives twice.
   for _ in 0..2 { _ = hunt.report_hint(first_maze, noon + 25m) }
-  expect hunt.advice_at(noon + 44m) == [:carry_on] and hunt.advice_at(noon + 45m) == [:give_hint]
+  expect advice(hunt, 44) == [:carry_on] and advice(hunt, 45) == [:give_hint]
 
   _ = hunt.report_hint(first_maze, noon + 45m)
-  expect hunt.advice_at(noon + 64m) == [:carry_on] and hunt.advice_at(noon + 65m) == [:give_up]
-  expect hunt.finish("maze", 0, :gave_up) == :needs_test
-  expect hunt.advice_at(noon + 65m).is_empty()
+  expect advice(hunt, 64) == [:carry_on] and advice(hunt, 65) == [:give_up]
+  expect finish(edit hunt, "maze", 0, :gave_up) == :needs_test
+  expect advice(hunt, 65).is_empty()
 }
 
 test "progress puts off a hint, in whatever order it's reported" {
   var hunt = hunt_with("ann bo")
-  hunt.add_draft("maze")
-  expect hunt.next() == "maze: ann bo"
+  add_draft(edit hunt, "maze", pairs)
+  expect next(edit hunt) == "maze: ann bo"
   hunt.report_progress(first_maze, noon + 15m)
   hunt.report_progress(first_maze, noon + 5m)
-  expect hunt.advice_at(noon + 34m) == [:carry_on] and hunt.advice_at(noon + 35m) == [:give_hint]
-  expect hunt.advice_at(noon - 1h) == [:carry_on]
+  expect advice(hunt, 34) == [:carry_on] and advice(hunt, 35) == [:give_hint]
+  expect advice(hunt, -60) == [:carry_on]
 }
 
 test "a hint that's reported after the solve takes the pass back" {
   var hunt = hunt_with("ann bo")
-  hunt.add_draft("maze", Policy { ..pairs, required_solves: 1 })
-  expect hunt.next() == "maze: ann bo"
-  expect hunt.finish("maze", 0) == :passed
+  add_draft(edit hunt, "maze", Policy { ..pairs, required_solves: 1 })
+  expect next(edit hunt) == "maze: ann bo"
+  expect finish(edit hunt, "maze", 0) == :passed
   expect hunt.report_hint(first_maze, noon + 30m) == :needs_test
 }
 
 test "a test of a draft that has been replaced should be called off" {
   var hunt = hunt_with("ann bo cy di")
-  hunt.add_draft("maze")
-  expect hunt.next() == "maze: ann bo"
+  add_draft(edit hunt, "maze", pairs)
+  expect next(edit hunt) == "maze: ann bo"
   _ = hunt.submit_draft("maze")
-  expect hunt.next() == "maze: cy di"
-  expect hunt.advice_at(noon) == [:call_off, :carry_on]
+  expect next(edit hunt) == "maze: cy di"
+  expect advice(hunt, 0) == [:call_off, :carry_on]
 }
 
 test "a group with a member who is spoiled partway is replaced, and its solve doesn't count" {
   var hunt = hunt_with("ann bo cy di")
-  hunt.add_draft("maze", Policy { ..pairs, required_solves: 1 })
-  expect hunt.next() == "maze: ann bo"
+  add_draft(edit hunt, "maze", Policy { ..pairs, required_solves: 1 })
+  expect next(edit hunt) == "maze: ann bo"
   hunt.report_spoiler("bo", "maze", noon + 5m)
-  expect hunt.advice_at(noon + 5m) == [:call_off]
-  expect hunt.finish("maze", 0) == :needs_test
-  expect hunt.next() == "maze: cy di"
+  expect advice(hunt, 5) == [:call_off]
+  expect finish(edit hunt, "maze", 0) == :needs_test
+  expect next(edit hunt) == "maze: cy di"
 }
 
 test "a test is called off once another group has found a mistake in its draft" {
   var hunt = hunt_with("ann bo cy di")
-  hunt.add_draft("maze")
-  expect hunt.next() == "maze: ann bo"
+  add_draft(edit hunt, "maze", pairs)
+  expect next(edit hunt) == "maze: ann bo"
   hunt.report_spoiler("bo", "maze", noon)
-  expect hunt.next() == "maze: cy di"
+  expect next(edit hunt) == "maze: cy di"
 
-  expect hunt.finish("maze", 0, :broken) == :needs_revision
-  expect hunt.advice_at(noon + 1h) == [:call_off]
+  expect finish(edit hunt, "maze", 0, :broken) == :needs_revision
+  expect advice(hunt, 60) == [:call_off]
 }
 
 test "a spoiler undoes a solve unless it came afterward, whichever is reported first" {
   var hunt = hunt_with("ann bo")
-  hunt.add_draft("maze", Policy { ..pairs, required_solves: 1 })
-  expect hunt.next() == "maze: ann bo"
+  add_draft(edit hunt, "maze", Policy { ..pairs, required_solves: 1 })
+  expect next(edit hunt) == "maze: ann bo"
   hunt.add_puzzle("final", [], pairs, noon)
   hunt.link("final", "maze")
 
@@ -209,17 +184,20 @@ test "a spoiler undoes a solve unless it came afterward, whichever is reported f
   )
 
   is_result_first = each(true, false)
-  if is_result_first { expect hunt.finish("maze", 0) == :passed }
+  if is_result_first { expect finish(edit hunt, "maze", 0) == :passed }
   hunt.report_spoiler("ann", each("maze", "final"), seen_at)
   hunt.report_spoiler("ann", "maze", noon + 5h)
-  if not is_result_first { _ = hunt.finish("maze", 0) }
+  if not is_result_first { _ = finish(edit hunt, "maze", 0) }
   expect hunt.verdict("maze") == verdict
 }
 
 test "a late link undoes the solve of whichever puzzle its testers saw second" {
   var hunt = hunt_with("ann bo")
-  for name in ["maze", "final"] { hunt.add_draft(name, Policy { ..pairs, required_solves: 1 }) }
-  expect hunt.next() == "maze: ann bo" and hunt.finish("maze", 0) == :passed
+  for name in ["maze", "final"] {
+    add_draft(edit hunt, name, Policy { ..pairs, required_solves: 1 })
+  }
+
+  expect next(edit hunt) == "maze: ann bo" and finish(edit hunt, "maze", 0) == :passed
   second = hunt.form_group(noon + 2h) else panic("both people are free")
   expect hunt.report_result(second.test, :solved, noon + 3h) == :passed
 
@@ -229,8 +207,11 @@ test "a late link undoes the solve of whichever puzzle its testers saw second" {
 
 test "a late link undoes a solve that ended just as its testers began the related puzzle" {
   var hunt = hunt_with("ann bo")
-  for name in ["maze", "final"] { hunt.add_draft(name, Policy { ..pairs, required_solves: 1 }) }
-  expect hunt.next() == "maze: ann bo" and hunt.finish("maze", 0) == :passed
+  for name in ["maze", "final"] {
+    add_draft(edit hunt, name, Policy { ..pairs, required_solves: 1 })
+  }
+
+  expect next(edit hunt) == "maze: ann bo" and finish(edit hunt, "maze", 0) == :passed
   expect hunt.form_group(noon + 1h)?.members == ["ann", "bo"]
 
   hunt.link("final", "maze")
@@ -239,145 +220,147 @@ test "a late link undoes a solve that ended just as its testers began the relate
 
 test "a withdrawn puzzle isn't tested until it has a new draft" {
   var hunt = hunt_with("ann bo cy di")
-  hunt.add_draft("maze")
-  expect hunt.next() == "maze: ann bo"
+  add_draft(edit hunt, "maze", pairs)
+  expect next(edit hunt) == "maze: ann bo"
   hunt.withdraw("maze")
-  expect hunt.advice_at(noon) == [:call_off]
-  expect hunt.finish("maze", 0, :called_off) == :withdrawn and hunt.next() == "nobody"
+  expect advice(hunt, 0) == [:call_off]
+  expect finish(edit hunt, "maze", 0, :called_off) == :withdrawn and next(edit hunt) == "nobody"
 
   _ = hunt.submit_draft("maze")
-  expect hunt.next() == "maze: cy di"
-}
-
-// A puzzle with this policy needs two people, and no more.
-const one_pair = Policy { group_size: 2, required_solves: 1, spare_groups: 0 }
-
-fn Hunt.add_final(edit self, name: Str, feeders: Str, policy: Policy = one_pair) {
-  @add_puzzle(name, [], policy, noon)
-  for feeder in feeders.words() { @link(name, feeder) }
+  expect next(edit hunt) == "maze: cy di"
 }
 
 test "feeders share the same testers, and leave a final its reserve until it passes" {
   var hunt = hunt_with("ann bo cy di")
-  hunt.add_draft("maze")
-  hunt.add_draft("riddle")
-  hunt.add_final("final", "maze riddle")
-  expect hunt.next() == "maze: ann bo" and hunt.next() == "nobody"
-  expect hunt.finish("maze", 0) == :needs_test
-  expect hunt.next() == "riddle: ann bo" and hunt.next() == "nobody"
+  add_draft(edit hunt, "maze", pairs)
+  add_draft(edit hunt, "riddle", pairs)
+  add_final(edit hunt, "final", "maze riddle", one_pair)
+  expect next(edit hunt) == "maze: ann bo" and next(edit hunt) == "nobody"
+  expect finish(edit hunt, "maze", 0) == :needs_test
+  expect next(edit hunt) == "riddle: ann bo" and next(edit hunt) == "nobody"
   expect hunt.reserves() == [Reserve { puzzle: "final", fresh: 2, needed: 2 }]
 
   _ = hunt.submit_draft("final")
-  expect hunt.next() == "final: cy di" and hunt.finish("final", 0) == :passed
+  expect next(edit hunt) == "final: cy di" and finish(edit hunt, "final", 0) == :passed
   expect hunt.reserves().is_empty()
 }
 
 test "people who are spoiled for a final go first, even when there are plenty" {
   var hunt = hunt_with("ann bo cy di ed flo gus hal")
-  hunt.add_draft("maze", one_pair)
-  hunt.add_draft("riddle", one_pair)
-  hunt.add_final("final", "maze riddle")
+  add_draft(edit hunt, "maze", one_pair)
+  add_draft(edit hunt, "riddle", one_pair)
+  add_final(edit hunt, "final", "maze riddle", one_pair)
   hunt.report_spoiler("hal", "riddle", noon)
-  expect hunt.next() == "maze: hal ann"
+  expect next(edit hunt) == "maze: hal ann"
 }
 
 test "people who are held back may test unrelated puzzles" {
   var hunt = hunt_with("ann bo")
-  hunt.add_draft("maze")
-  hunt.add_draft("other")
-  hunt.add_final("final", "maze")
-  expect hunt.next() == "other: ann bo"
+  add_draft(edit hunt, "maze", pairs)
+  add_draft(edit hunt, "other", pairs)
+  add_final(edit hunt, "final", "maze", one_pair)
+  expect next(edit hunt) == "other: ann bo"
 }
 
 test "people who are away fill a reserve, but those who have left don't" {
   var hunt = hunt_with("ann bo")
-  hunt.add_draft("maze")
-  hunt.add_final("final", "maze")
+  add_draft(edit hunt, "maze", pairs)
+  add_final(edit hunt, "final", "maze", one_pair)
   for person in ["cy", "di"] { hunt.set_availability(person, :away) }
   hunt.remove_volunteer("di")
-  expect hunt.next() == "nobody"
+  expect next(edit hunt) == "nobody"
 
   hunt.set_availability("di", :away)
-  expect hunt.next() == "maze: ann bo"
+  expect next(edit hunt) == "maze: ann bo"
 }
 
 test "a reserve covers the solves to come and the spare groups" {
   var hunt = hunt_with("ann bo cy di ed flo")
   hunt.add_puzzle("maze", [], pairs, noon)
-  hunt.add_final("final", "maze", Policy { group_size: 2, required_solves: 2, spare_groups: 1 })
+  add_final(edit hunt, "final", "maze", Policy {
+    group_size: 2,
+    required_solves: 2,
+    spare_groups: 1,
+  })
+
   expect hunt.reserves()[0].needed == 6
 
   _ = hunt.submit_draft("final")
-  expect hunt.next() == "final: ann bo" and hunt.reserves()[0].needed == 4
-  expect hunt.finish("final", 0) == :needs_test and hunt.reserves()[0].needed == 4
-  expect hunt.next() == "final: cy di" and hunt.reserves()[0].needed == 2
-  expect hunt.finish("final", 1, :broken) == :needs_revision
+  expect next(edit hunt) == "final: ann bo" and hunt.reserves()[0].needed == 4
+  expect finish(edit hunt, "final", 0) == :needs_test and hunt.reserves()[0].needed == 4
+  expect next(edit hunt) == "final: cy di" and hunt.reserves()[0].needed == 2
+  expect finish(edit hunt, "final", 1, :broken) == :needs_revision
   expect hunt.reserves() == [Reserve { puzzle: "final", fresh: 2, needed: 6 }]
 }
 
 test "a final keeps people for the solve that a hinted group can no longer make" {
   var hunt = hunt_with("ann bo cy di")
-  hunt.add_draft("maze")
-  hunt.add_final("final", "maze")
+  add_draft(edit hunt, "maze", pairs)
+  add_final(edit hunt, "final", "maze", one_pair)
   _ = hunt.submit_draft("final")
-  expect hunt.next() == "final: ann bo"
+  expect next(edit hunt) == "final: ann bo"
 
   _ = hunt.report_hint(TestId { puzzle: "final", number: 0 }, noon)
-  expect hunt.next() == "nobody"
-  expect hunt.finish("final", 0) == :needs_test and hunt.next() == "final: cy di"
+  expect next(edit hunt) == "nobody"
+  expect finish(edit hunt, "final", 0) == :needs_test and next(edit hunt) == "final: cy di"
 }
 
 test "a final keeps people for the revision that a hinted group will lead to" {
   var hunt = hunt_with("ann bo cy di ed flo gus hal")
-  hunt.add_draft("maze")
-  hunt.add_final("final", "maze", Policy { ..pairs, spare_groups: 0, setbacks_before_revision: 1 })
+  add_draft(edit hunt, "maze", pairs)
+  add_final(edit hunt, "final", "maze", Policy {
+    ..pairs,
+    spare_groups: 0,
+    setbacks_before_revision: 1,
+  })
+
   _ = hunt.submit_draft("final")
-  expect hunt.next() == "final: ann bo" and hunt.finish("final", 0) == :needs_test
-  expect hunt.next() == "final: cy di"
+  expect next(edit hunt) == "final: ann bo" and finish(edit hunt, "final", 0) == :needs_test
+  expect next(edit hunt) == "final: cy di"
 
   _ = hunt.report_hint(TestId { puzzle: "final", number: 1 }, noon)
-  expect hunt.next() == "nobody"
-  expect hunt.finish("final", 1) == :needs_revision
+  expect next(edit hunt) == "nobody"
+  expect finish(edit hunt, "final", 1) == :needs_revision
   expect hunt.reserves() == [Reserve { puzzle: "final", fresh: 4, needed: 4 }]
 }
 
 test "a final that's short holds up its feeders, until the editors act" {
   var hunt = hunt_with("ann bo cy di")
-  hunt.add_draft("maze")
-  hunt.add_final("final", "maze", pairs)
+  add_draft(edit hunt, "maze", pairs)
+  add_final(edit hunt, "final", "maze", pairs)
   expect hunt.reserves() == [Reserve { puzzle: "final", fresh: 4, needed: 8 }]
-  expect hunt.next() == "nobody"
+  expect next(edit hunt) == "nobody"
 
   if each(true, false) { hunt.set_policy("final", one_pair) } else { hunt.withdraw("final") }
-  expect hunt.next() == "maze: ann bo"
+  expect next(edit hunt) == "maze: ann bo"
 }
 
 test "finals that spoil each other don't count on the same people" {
   var hunt = hunt_with("ann bo cy di")
-  hunt.add_draft("maze", one_pair)
-  hunt.add_final("east", "maze")
-  hunt.add_final("last", each("east", "maze"))
-  expect hunt.next() == "nobody"
+  add_draft(edit hunt, "maze", one_pair)
+  add_final(edit hunt, "east", "maze", one_pair)
+  add_final(edit hunt, "last", each("east", "maze"), one_pair)
+  expect next(edit hunt) == "nobody"
 
   for name in ["east", "last"] { _ = hunt.submit_draft(name) }
-  expect hunt.next() == "east: ann bo" and hunt.next() == "last: cy di"
+  expect next(edit hunt) == "east: ann bo" and next(edit hunt) == "last: cy di"
 }
 
 test "a final is staffed before other puzzles" {
   var hunt = hunt_with("ann bo")
-  hunt.add_draft("other")
+  add_draft(edit hunt, "other", pairs)
   hunt.add_puzzle("maze", [], pairs, noon)
-  hunt.add_final("final", "maze")
+  add_final(edit hunt, "final", "maze", one_pair)
   _ = hunt.submit_draft("final")
-  expect hunt.next() == "final: ann bo"
+  expect next(edit hunt) == "final: ann bo"
 }
 
 fn hunt_in_progress() -> Hunt {
   var hunt = hunt_with("ann bo cy di ed flo gus")
-  hunt.add_draft("maze")
-  hunt.add_final("final", "maze")
+  add_draft(edit hunt, "maze", pairs)
+  add_final(edit hunt, "final", "maze", one_pair)
   hunt.report_spoiler("cy", "final", noon)
-  expect hunt.next() == "maze: ann bo"
+  expect next(edit hunt) == "maze: ann bo"
   _ = hunt.report_hint(first_maze, noon + 20m)
   hunt
 }
@@ -386,15 +369,15 @@ test "a restored hunt carries on where it left off" {
   hunt = hunt_in_progress()
   var restored = Hunt.restore(hunt.save())
   expect restored == hunt
-  expect restored.finish("maze", 0) == :needs_test
-  expect restored.next() == "maze: di ed"
+  expect finish(edit restored, "maze", 0) == :needs_test
+  expect next(edit restored) == "maze: di ed"
 }
 
 test "a save that's cut short or has any bit changed is refused" {
   var hunt = hunt_with("ann bo")
-  hunt.add_draft("maze")
+  add_draft(edit hunt, "maze", pairs)
   hunt.report_spoiler("cy", "maze", noon)
-  expect hunt.next() == "maze: ann bo"
+  expect next(edit hunt) == "maze: ann bo"
 
   saved = hunt.save()
   for at in 0..saved.size {

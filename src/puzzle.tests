@@ -1,4 +1,4 @@
-const noon = Moment.from_seconds(1_800_000_000)
+import ../tests/helpers { noon }
 
 fn drafted(policy: Policy = Policy {}) -> Puzzle {
   var puzzle = Puzzle.new(policy)

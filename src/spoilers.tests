@@ -1,4 +1,4 @@
-const noon = Moment.from_seconds(1_800_000_000)
+import ../tests/helpers { noon }
 
 // Returns those of `puzzles` that someone who has seen `seen` could still test.
 fn Spoilers.left_after(self, seen: Str, puzzles: [Str]) -> List<Str> {

@@ -1,33 +1,15 @@
 // Checks earmarks, and what they do to groups and reserves.
 import ../fresheyes { Earmark, Hunt, TestId }
-import ./hunts { grid_hunt, hunt_of, noon, submit_drafts }
+import ./helpers { grid_hunt, hunt_of, noon, play, play_out, reserves, submit_drafts }
 
 // Returns a puzzle's earmarks, as in "v1 active, v2 spent".
 fn listed(hunt: Hunt, puzzle: Str) -> Text {
   hunt.list_earmarks(puzzle).map(it => "{it.person} {it.state.name}").join(", ")
 }
 
-// Returns each final's fresh and needed people, as in "a 15/24, b 4/13".
-fn reserves(hunt: Hunt) -> Text {
-  hunt.reserves().map(it => "{it.puzzle} {it.fresh}/{it.needed}").join(", ")
-}
-
 // Earmarks the volunteers from v`first` to v`last`.
 fn earmark_range(edit hunt: Hunt, puzzle: Str, first: Int, last: Int) {
   for person in first..=last { hunt.earmark("v{person}", puzzle) }
-}
-
-// Forms a group and has it solve its puzzle. Returns the group, as in "f: v1 v2 v3".
-fn play(edit hunt: Hunt) -> Text? {
-  group = try hunt.form_group(noon)
-  _ = hunt.report_result(group.test, :solved, noon)
-  "{group.test.puzzle}: {group.members.join(" ")}"
-}
-
-fn play_out(edit hunt: Hunt) -> List<Text> {
-  var groups = List<Text>()
-  while play(edit hunt) is some(group) { groups.push(group) }
-  groups
 }
 
 test "an earmark's state follows links, withdrawals and spoilers" {
@@ -166,7 +148,7 @@ test "a final leaves less room for one above it that has earmarked people" {
   submit_drafts(edit hunt, "f")
   earmark_range(edit hunt, "top", 1, last)
   expect reserves(hunt) == reserve
-  expect (play(edit hunt) else "nobody") == group
+  expect play(edit hunt) == group
 }
 
 test "a final whose earmarked people cover its need holds nobody else back" {
@@ -176,7 +158,7 @@ test "a final whose earmarked people cover its need holds nobody else back" {
   submit_drafts(edit hunt, "f")
   earmark_range(edit hunt, "a", 1, last)
   expect reserves(hunt) == reserve
-  expect (play(edit hunt) else "nobody") == group
+  expect play(edit hunt) == group
 }
 
 test "a final that looks again leaves another its earmarked people and its minimum" {
@@ -192,7 +174,7 @@ test "a final whose earmarked people cover its minimum doesn't hold back one tha
   var hunt = hunt_of("x: f, a: f g, b: g", 9)
   submit_drafts(edit hunt, "x")
   earmark_range(edit hunt, "a", 1, last)
-  expect (play(edit hunt) else "nobody") == group
+  expect play(edit hunt) == group
 }
 
 test "someone who's earmarked for one feeder is lost to the final, and so goes first on another" {

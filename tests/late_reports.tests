@@ -1,31 +1,27 @@
 // Checks that a test is judged by when things happened, and not by when the service heard of them.
-import ../fresheyes { Hunt, TestId }
-import ../src/puzzle { Advice, Outcome, Policy, Verdict }
-import ./first_test { add_draft, advice, first, hunt_under_way, minute, next, solve, step_in }
-
-const second = TestId { puzzle: "f", number: 1 }
-
-fn finish(edit hunt: Hunt, outcome: Outcome, at: Int) -> Verdict {
-  hunt.report_result(first, outcome, minute(at))
+import ../fresheyes { Hunt }
+import ../src/puzzle { Advice, Policy, Verdict }
+import ./helpers {
+  add_draft, advice, finish, first, hunt_under_way, minute, next, replace_member, second, solve,
 }
 
 // Returns a hunt whose first test was called off at 12, since v1 saw the answer at 11.
-fn hunt_called_off(people: Int) -> Hunt {
+fn hunt_called_off(people: Size) -> Hunt {
   var hunt = hunt_under_way(people)
   hunt.report_spoiler("v1", "f", minute(11))
-  expect finish(edit hunt, :called_off, 12) == :needs_test
+  expect finish(edit hunt, "f", 0, :called_off, 12) == :needs_test
   hunt
 }
 
 test "a mistake that was found before the test was called off still calls for a revision" {
   var hunt = hunt_called_off(9)
   expect next(edit hunt, 12) == "f: v4 v5 v6"
-  expect finish(edit hunt, :broken, 13) fails :already_finished(_)
+  expect finish(edit hunt, "f", 0, :broken, 13) fails :already_finished(_)
 
-  expect finish(edit hunt, :broken, 10) == :needs_revision
+  expect finish(edit hunt, "f", 0, :broken, 10) == :needs_revision
   expect hunt.running_tests(minute(13)).map(it => (it.group.test, it.advice))
     == [(second, Advice.call_off)]
-  expect finish(edit hunt, :solved, 9) fails :already_finished(_)
+  expect finish(edit hunt, "f", 0, :solved, 9) fails :already_finished(_)
   expect solve(edit hunt, 1, 30) == :needs_revision
 }
 
@@ -41,7 +37,7 @@ test "a solve from before the test was called off counts, if it came before the 
 
 test "a solve takes the place of giving up, which is then no setback" {
   var hunt = hunt_under_way(6)
-  expect finish(edit hunt, :gave_up, 60) == :needs_test
+  expect finish(edit hunt, "f", 0, :gave_up, 60) == :needs_test
   expect next(edit hunt, 60) == "f: v4 v5 v6"
   expect hunt.report_result(second, :gave_up, minute(120)) == :needs_revision
 
@@ -52,7 +48,7 @@ test "a solve takes the place of giving up, which is then no setback" {
 test "a hint that's dated after a solve doesn't undo it, but one from the same time does" {
   var hunt = hunt_under_way(6)
   for at in [20, 40] { _ = hunt.report_hint(first, minute(at)) }
-  expect finish(edit hunt, :gave_up, 60) == :needs_test
+  expect finish(edit hunt, "f", 0, :gave_up, 60) == :needs_test
   expect solve(edit hunt, 0, 19) == :needs_test
 
   expect next(edit hunt, 60) == "f: v4 v5 v6"
@@ -66,11 +62,11 @@ test "a swap saves a test from what the leaver saw afterward, though that was re
   var hunt = hunt_under_way(7)
   hunt.report_spoiler("v2", "f", minute(11))
   hunt = Hunt.restore(hunt.save())
-  expect step_in(edit hunt, "v4", "v2", 11) fails :should_be_called_off(_)
-  expect step_in(edit hunt, "v4", "v1", 10) fails :should_be_called_off(_)
+  expect replace_member(edit hunt, "v2", "v4", 11) fails :should_be_called_off(_)
+  expect replace_member(edit hunt, "v1", "v4", 10) fails :should_be_called_off(_)
 
-  expect step_in(edit hunt, "v4", "v2", 10) == "v1 v4 v3"
-  expect advice(hunt, 12) == :carry_on and hunt.verdict("f") == :being_tested
+  expect replace_member(edit hunt, "v2", "v4", 10) == "v1 v4 v3"
+  expect advice(hunt, 12) == [:carry_on] and hunt.verdict("f") == :being_tested
   expect solve(edit hunt, 0, 30) == :needs_test
   expect next(edit hunt, 30) == "f: v5 v6 v7" and solve(edit hunt, 1, 60) == :passed
 }
@@ -80,11 +76,11 @@ test "a swap saves a test from a related puzzle too, and a later link doesn't sp
   for name in ["g", "h"] { add_draft(edit hunt, name) }
   hunt.report_spoiler("v2", "g", minute(11))
   hunt.link("f", "g")
-  expect advice(hunt, 12) == :call_off
+  expect advice(hunt, 12) == [:call_off]
 
-  expect step_in(edit hunt, "v4", "v2", 10) == "v1 v4 v3"
+  expect replace_member(edit hunt, "v2", "v4", 10) == "v1 v4 v3"
   hunt.link("f", "h")
-  expect advice(hunt, 12) == :carry_on
+  expect advice(hunt, 12) == [:carry_on]
 }
 
 test "no swap saves a test once a later one has started, even if that one is over" {
@@ -92,7 +88,7 @@ test "no swap saves a test once a later one has started, even if that one is ove
   hunt.report_spoiler("v2", "f", minute(11))
   expect next(edit hunt, 12) == "f: v4 v5 v6"
   if each(false, true) { _ = hunt.report_result(second, :called_off, minute(13)) }
-  expect step_in(edit hunt, "v7", "v2", 10) fails :should_be_called_off(_)
+  expect replace_member(edit hunt, "v2", "v7", 10) fails :should_be_called_off(_)
 }
 
 test "no swap saves a test that has any other harm" {
@@ -100,7 +96,7 @@ test "no swap saves a test that has any other harm" {
   hunt.report_spoiler("v2", "f", minute(11))
   (person, seen_at) = each(("v1", 12), ("v2", 10))
   hunt.report_spoiler(person, "f", minute(seen_at))
-  expect step_in(edit hunt, "v7", "v2", 10) fails :should_be_called_off(_)
+  expect replace_member(edit hunt, "v2", "v7", 10) fails :should_be_called_off(_)
 }
 
 // An earlier build wrote this. Don't write it again, since editors have saves like it. In it, g was
@@ -114,8 +110,8 @@ test "an older save's hints are judged by their dates" {
 
 test "an older save's spoiler still harms its test, from the time that it was seen" {
   var hunt = Hunt.restore(Hunt.restore(unnamed_marks).save())
-  expect advice(hunt, 72) == :call_off
-  expect step_in(edit hunt, "v3", each("v1", "v2"), 70) fails :should_be_called_off(_)
+  expect advice(hunt, 72) == [:call_off]
+  expect replace_member(edit hunt, each("v1", "v2"), "v3", 70) fails :should_be_called_off(_)
 
   (at, verdict) = each((70, Verdict.passed), (71, Verdict.needs_test))
   expect solve(edit hunt, 0, at) == verdict
@@ -124,7 +120,7 @@ test "an older save's spoiler still harms its test, from the time that it was se
 test "what a newcomer knew doesn't undo a solve from before they stepped in, but a tie does" {
   (joined_at, verdict) = each((31, Verdict.passed), (30, Verdict.needs_test))
   var hunt = hunt_under_way(7)
-  _ = step_in(edit hunt, "v4", "v1", joined_at)
+  _ = replace_member(edit hunt, "v1", "v4", joined_at)
   expect solve(edit hunt, 0, 30) == :needs_test
   expect next(edit hunt, 31) == "f: v5 v6 v7" and solve(edit hunt, 1, 60) == :passed
 
@@ -139,11 +135,11 @@ test "a solve counts exactly when no hint or spoiled member came by its time" {
   var start = hunt_under_way(5)
   start.set_policy("f", Policy { required_solves: 1 })
   start.add_puzzle("g", [], Policy {}, minute(0))
-  _ = step_in(edit start, "v4", "v1", 2)
-  _ = step_in(edit start, "v5", "v4", 4)
+  _ = replace_member(edit start, "v1", "v4", 2)
+  _ = replace_member(edit start, "v4", "v5", 4)
 
   (seen, is_result_first) = (each("f", "g"), each(false, true))
-  if each(false, true) { _ = finish(edit start, :called_off, 9) }
+  if each(false, true) { _ = finish(edit start, "f", 0, :called_off, 9) }
   for (person, joined, left) in stays {
     for seen_at in -1..=6 {
       for solved_at in 0..=6 {

@@ -3,8 +3,8 @@
 import random
 import ../fresheyes { Assignment, Earmark, EarmarkState, Hunt, ListedEarmark, Problem, Reserve }
 import ../src/puzzle { Advice, Outcome, Policy, Verdict }
+import ./helpers { noon }
 
-const noon = Moment.from_seconds(1_800_000_000)
 const puzzle_count = 5
 
 // People and puzzles are numbers here, and their names are those numbers written out.

@@ -1,64 +1,50 @@
 // Checks who may use a final's spare groups.
 import random
-import ../fresheyes { Hunt, TestId }
+import ../fresheyes { Hunt }
 import ../src/puzzle { Outcome, Policy }
-import ./hunts { grid_hunt, hunt_of, noon, submit_drafts }
-
-// Forms a group, and returns its puzzle.
-fn next(edit hunt: Hunt) -> Text { hunt.form_group(noon)?.test.puzzle else "nobody" }
-
-// Has each group solve its puzzle before the next is formed, and returns those puzzles.
-fn play_out(edit hunt: Hunt) -> List<Text> {
-  var tested = List<Text>()
-  while hunt.form_group(noon) is some(group) {
-    _ = hunt.report_result(group.test, :solved, noon)
-    tested.push(group.test.puzzle)
-  }
-
-  tested
-}
+import ./helpers { finish, grid_hunt, hunt_of, next, noon, play_out, submit_drafts }
 
 test "finals that share a feeder both pass, if there are people for their required solves" {
   var hunt = hunt_of("a: f, b: f", each(12, 14))
   submit_drafts(edit hunt, "a b f")
   expect hunt.reserves().map(reserve => reserve.needed) == [24, 24]
-  expect play_out(edit hunt) == ["a", "a", "b", "b"]
+  expect play_out(edit hunt) == ["a: v1 v2 v3", "a: v4 v5 v6", "b: v7 v8 v9", "b: v10 v11 v12"]
   expect hunt.verdict("a") == :passed and hunt.verdict("b") == :passed
 }
 
 test "a final never takes people from another's minimum" {
-  (people, tested) = each((8, ""), (9, "a b"))
+  (people, groups) = each((8, ""), (9, "a: v1 v2 v3, b: v4 v5 v6"))
   var hunt = hunt_of("a: f, b: f", people)
   submit_drafts(edit hunt, "a b f")
-  expect play_out(edit hunt).join(" ") == tested
+  expect play_out(edit hunt).join(", ") == groups
 }
 
 test "two finals are tested at once, if each still has its minimum" {
   var hunt = hunt_of("a: f, b: f", 12)
   submit_drafts(edit hunt, "a b f")
-  expect next(edit hunt) == "a" and next(edit hunt) == "b"
+  expect next(edit hunt) == "a: v1 v2 v3" and next(edit hunt) == "b: v4 v5 v6"
 }
 
 test "a running test doesn't lower a minimum until it's solved" {
   var hunt = hunt_of("a: f, b: f", 11)
   submit_drafts(edit hunt, "a b f")
-  expect next(edit hunt) == "a" and next(edit hunt) == "nobody"
+  expect next(edit hunt) == "a: v1 v2 v3" and next(edit hunt) == "nobody"
 
-  _ = hunt.report_result(TestId { puzzle: "a", number: 0 }, :solved, noon)
-  expect next(edit hunt) == "b"
+  _ = finish(edit hunt, "a", 0, :solved, 0)
+  expect next(edit hunt) == "b: v4 v5 v6"
 }
 
 test "a puzzle that isn't a final never uses a spare group" {
-  (people, tested) = each((14, "nobody"), (26, "nobody"), (27, "f"))
+  (people, group) = each((14, "nobody"), (26, "nobody"), (27, "f: v1 v2 v3"))
   var hunt = hunt_of("a: f, b: f", people)
   submit_drafts(edit hunt, "f")
-  expect next(edit hunt) == tested
+  expect next(edit hunt) == group
 }
 
 test "a final may use the spare groups of one that's under it" {
   var hunt = hunt_of("top: m, m: f", 14)
   submit_drafts(edit hunt, "top m f")
-  expect play_out(edit hunt) == ["top", "top", "m", "m"]
+  expect play_out(edit hunt) == ["top: v1 v2 v3", "top: v4 v5 v6", "m: v7 v8 v9", "m: v10 v11 v12"]
   expect hunt.verdict("top") == :passed and hunt.verdict("m") == :passed
 }
 
@@ -74,8 +60,7 @@ test "a final uses a spare group only if it finds no other" {
     }
   }
 
-  group = hunt.form_group(noon) else panic("x should get a group")
-  expect group.test.puzzle == "x" and group.members.join(" ") == members
+  expect next(edit hunt) == "x: {members}"
 }
 
 test "a grid with a final for each row and column takes 33 people" {
@@ -119,7 +104,7 @@ fn random_hunt(policies: [Policy], edit rng: random.Rng) -> Hunt {
 
 // Returns the number of the final that's staffed next, if it's a final.
 fn next_final(take hunt: Hunt) -> Int? {
-  puzzle = try next(edit hunt).to_int()
+  puzzle = try hunt.form_group(noon)?.test.puzzle.to_int()
   if puzzle < final_count { puzzle } else { none }
 }
 

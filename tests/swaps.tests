@@ -1,8 +1,10 @@
 // Checks that someone can step in for a member who drops out.
 import ../fresheyes { Assignment, Earmark, Hunt, TestId }
 import ../src/puzzle { Policy, Verdict }
-import ./first_test { add_draft, advice, first, hunt_under_way, minute, next, solve, step_in }
-import ./hunts { hunt_of, noon, submit_drafts }
+import ./helpers {
+  add_draft, advice, first, hunt_of, hunt_under_way, minute, next, noon, replace_member, solve,
+  submit_drafts,
+}
 
 test "a newcomer takes the leaver's place, and neither is fresh again" {
   var hunt = hunt_under_way(7)
@@ -18,7 +20,7 @@ test "a newcomer takes the leaver's place, and neither is fresh again" {
 
 test "the leaver may test another puzzle, while the newcomer is busy" {
   var hunt = hunt_under_way(6)
-  expect step_in(edit hunt, "v4", "v1", 10) == "v4 v2 v3"
+  expect replace_member(edit hunt, "v1", "v4", 10) == "v4 v2 v3"
   add_draft(edit hunt, "g")
   expect next(edit hunt, 10) == "g: v5 v6 v1"
   expect hunt.verdict("f") == :being_tested
@@ -26,10 +28,10 @@ test "the leaver may test another puzzle, while the newcomer is busy" {
 
 test "a swap neither puts off a hint nor forgets one, and a newcomer may leave in turn" {
   var hunt = hunt_under_way(11)
-  expect step_in(edit hunt, "v4", "v1", 15) == "v4 v2 v3"
-  expect advice(hunt, 19) == :carry_on and advice(hunt, 20) == :give_hint
+  expect replace_member(edit hunt, "v1", "v4", 15) == "v4 v2 v3"
+  expect advice(hunt, 19) == [:carry_on] and advice(hunt, 20) == [:give_hint]
   _ = hunt.report_hint(first, minute(20))
-  expect step_in(edit hunt, "v5", "v4", 25) == "v5 v2 v3"
+  expect replace_member(edit hunt, "v4", "v5", 25) == "v5 v2 v3"
 
   expect solve(edit hunt, 0, 30) == :needs_test
   expect next(edit hunt, 30) == "f: v6 v7 v8" and solve(edit hunt, 1, 40) == :needs_test
@@ -38,20 +40,20 @@ test "a swap neither puts off a hint nor forgets one, and a newcomer may leave i
 
 test "the leaver may read the solution" {
   var hunt = hunt_under_way(7)
-  _ = step_in(edit hunt, "v4", "v2", 10)
+  _ = replace_member(edit hunt, "v2", "v4", 10)
   hunt.report_spoiler("v2", "f", minute(11))
-  expect advice(hunt, 12) == :carry_on
+  expect advice(hunt, 12) == [:carry_on]
   expect solve(edit hunt, 0, 30) == :needs_test
   expect next(edit hunt, 30) == "f: v5 v6 v7" and solve(edit hunt, 1, 60) == :passed
 }
 
 test "a newcomer who sees the answer spoils the test, and no swap from then on saves it" {
   var hunt = hunt_under_way(7)
-  _ = step_in(edit hunt, "v4", "v2", 10)
+  _ = replace_member(edit hunt, "v2", "v4", 10)
   hunt.report_spoiler("v4", "f", minute(11))
-  expect advice(hunt, 12) == :call_off
-  expect step_in(edit hunt, "v5", "v4", each(11, 12)) fails :should_be_called_off(_)
-  expect step_in(edit hunt, "v5", "v4", 10) == "v1 v5 v3"
+  expect advice(hunt, 12) == [:call_off]
+  expect replace_member(edit hunt, "v4", "v5", each(11, 12)) fails :should_be_called_off(_)
+  expect replace_member(edit hunt, "v4", "v5", 10) == "v1 v5 v3"
 }
 
 test "a newcomer has to be a fresh volunteer, in no test and free for a session" {
@@ -64,47 +66,47 @@ test "a newcomer has to be a fresh volunteer, in no test and free for a session"
 
   before = copy hunt
   for person in ["v1", "v2", "v7"] {
-    expect step_in(edit hunt, person, "v1", 10) fails :not_fresh(Earmark { puzzle: "f", .. })
+    expect replace_member(edit hunt, "v1", person, 10) fails :not_fresh(Earmark { puzzle: "f", .. })
   }
 
-  expect step_in(edit hunt, "v4", "v1", 10) fails :busy("v4")
-  expect step_in(edit hunt, "v8", "v1", 10) fails :not_free("v8")
-  expect step_in(edit hunt, "v9", "v1", 10) fails :not_free("v9")
-  expect step_in(edit hunt, "v10", "v1", 10) fails :not_a_volunteer("v10")
+  expect replace_member(edit hunt, "v1", "v4", 10) fails :busy("v4")
+  expect replace_member(edit hunt, "v1", "v8", 10) fails :not_free("v8")
+  expect replace_member(edit hunt, "v1", "v9", 10) fails :not_free("v9")
+  expect replace_member(edit hunt, "v1", "v10", 10) fails :not_a_volunteer("v10")
   expect hunt == before
-  expect step_in(edit hunt, "v9", "v1", 9) == "v9 v2 v3"
+  expect replace_member(edit hunt, "v1", "v9", 9) == "v9 v2 v3"
 }
 
 test "swaps survive a restart, and the leaver needn't be a volunteer" {
   var hunt = hunt_under_way(6)
   hunt.remove_volunteer("v3")
-  _ = step_in(edit hunt, "v4", "v3", 10)
+  _ = replace_member(edit hunt, "v3", "v4", 10)
   hunt = Hunt.restore(hunt.save())
   expect hunt.running_tests(minute(10))[0].group.members == ["v1", "v2", "v4"]
 
-  expect step_in(edit hunt, "v5", "v3", 11) fails :not_a_member("v3")
-  expect step_in(edit hunt, "v5", "v1", 9) fails :swap_too_early(_)
-  expect step_in(edit hunt, "v5", "v1", 10) == "v5 v2 v4"
-  expect step_in(edit hunt, "v1", "v2", 12) fails :not_fresh(_)
+  expect replace_member(edit hunt, "v3", "v5", 11) fails :not_a_member("v3")
+  expect replace_member(edit hunt, "v1", "v5", 9) fails :swap_too_early(_)
+  expect replace_member(edit hunt, "v1", "v5", 10) == "v5 v2 v4"
+  expect replace_member(edit hunt, "v2", "v1", 12) fails :not_fresh(_)
   _ = solve(edit hunt, 0, 30)
-  expect step_in(edit hunt, "v6", "v2", 30) fails :already_finished(_)
+  expect replace_member(edit hunt, "v2", "v6", 30) fails :already_finished(_)
 }
 
 test "a swap needs a test that has started, and can still count" {
   var hunt = hunt_under_way(4)
   unknown = each(TestId { puzzle: "f", number: 1 }, TestId { puzzle: "g", number: 0 })
   expect hunt.swap(unknown, "v1", "v4", noon) fails :unknown_test(_)
-  expect step_in(edit hunt, "v4", "v1", -1) fails :swap_too_early(_)
+  expect replace_member(edit hunt, "v1", "v4", -1) fails :swap_too_early(_)
 
   if each(true, false) { hunt.withdraw("f") } else { _ = hunt.submit_draft("f") }
-  expect step_in(edit hunt, "v4", "v1", 0) fails :should_be_called_off(_)
+  expect replace_member(edit hunt, "v1", "v4", 0) fails :should_be_called_off(_)
 }
 
 test "a late spoiler or link undoes a solve if the leaver knew too much by the time they left" {
   var hunt = hunt_under_way(4)
   hunt.set_policy("f", Policy { required_solves: 1 })
   hunt.add_puzzle("g", [], Policy {}, noon)
-  _ = step_in(edit hunt, "v4", "v2", 10)
+  _ = replace_member(edit hunt, "v2", "v4", 10)
   expect solve(edit hunt, 0, 30) == :passed
   hunt = Hunt.restore(hunt.save())
 
@@ -116,8 +118,8 @@ test "a late spoiler or link undoes a solve if the leaver knew too much by the t
   expect hunt.verdict("f") == verdict
 }
 
-// Starts the first test of f, in a hunt whose volunteers are free for just one session from noon.
-fn hunt_with_finals(finals: Str, people: Int) -> Hunt {
+// Starts the first test of f, in a hunt that has these finals.
+fn hunt_with_finals(finals: Str, people: Size) -> Hunt {
   var hunt = hunt_of(finals, people)
   submit_drafts(edit hunt, "f")
   expect next(edit hunt, 0) == "f: v1 v2 v3"
@@ -127,33 +129,33 @@ fn hunt_with_finals(finals: Str, people: Int) -> Hunt {
 test "nobody steps in who's earmarked for a related puzzle, until they're released" {
   var hunt = hunt_with_finals("m: f, other: g", 20)
   for puzzle in ["m", "other"] { hunt.earmark("v4", puzzle) }
-  expect step_in(edit hunt, "v4", "v1", 0) fails :earmarked_elsewhere(Earmark {
+  expect replace_member(edit hunt, "v1", "v4", 0) fails :earmarked_elsewhere(Earmark {
     person: "v4",
     puzzle: "m",
   })
 
   hunt.release_earmark("v4", "m")
-  expect step_in(edit hunt, "v4", "v1", 0) == "v4 v2 v3"
+  expect replace_member(edit hunt, "v1", "v4", 0) == "v4 v2 v3"
 }
 
 test "a swap in a feeder's test leaves a final all that it needs" {
   var hunt = hunt_with_finals("m: f g", 16)
-  expect step_in(edit hunt, "v4", "v1", 0) == "v4 v2 v3"
-  expect step_in(edit hunt, "v5", "v2", 0) fails :held_back_for("m")
+  expect replace_member(edit hunt, "v1", "v4", 0) == "v4 v2 v3"
+  expect replace_member(edit hunt, "v2", "v5", 0) fails :held_back_for("m")
 
   // Someone whom the final has already lost costs it nothing, even though it's then short.
   if each(true, false) { hunt.earmark("v5", "f") } else { hunt.report_spoiler("v5", "g", noon) }
-  expect step_in(edit hunt, "v5", "v2", 0) == "v4 v5 v3"
+  expect replace_member(edit hunt, "v2", "v5", 0) == "v4 v5 v3"
   expect hunt.reserves()[0].fresh == 11
 }
 
 test "a swap in a final's test may use another's spare groups, but not its minimum" {
   var hunt = hunt_with_finals("f: g, m: g", 10)
-  expect step_in(edit hunt, "v4", "v1", 0) == "v4 v2 v3"
-  expect step_in(edit hunt, "v5", "v2", 0) fails :held_back_for("m")
+  expect replace_member(edit hunt, "v1", "v4", 0) == "v4 v2 v3"
+  expect replace_member(edit hunt, "v2", "v5", 0) fails :held_back_for("m")
 }
 
 test "a swap in a final's test may use that final's last fresh person" {
   var hunt = hunt_with_finals("f: g", 4)
-  expect step_in(edit hunt, "v4", "v1", 0) == "v4 v2 v3"
+  expect replace_member(edit hunt, "v1", "v4", 0) == "v4 v2 v3"
 }

@@ -4,8 +4,8 @@
 import random
 import ../fresheyes { Hunt }
 import ../src/puzzle { Policy }
+import ./helpers { noon }
 
-const noon = Moment.from_seconds(1_800_000_000)
 const puzzle_count = 12
 
 // Starts all the tests that can start, and has about half of those that are running solved.
