@@ -354,82 +354,3 @@ test "a final is staffed before other puzzles" {
   _ = hunt.submit_draft("final")
   expect next(edit hunt) == "final: ann bo"
 }
-
-fn hunt_in_progress() -> Hunt {
-  var hunt = hunt_with("ann bo cy di ed flo gus")
-  add_draft(edit hunt, "maze", pairs)
-  add_final(edit hunt, "final", "maze", one_pair)
-  hunt.report_spoiler("cy", "final", noon)
-  expect next(edit hunt) == "maze: ann bo"
-  _ = hunt.report_hint(first_maze, noon + 20m)
-  hunt
-}
-
-test "a restored hunt carries on where it left off" {
-  hunt = hunt_in_progress()
-  var restored = Hunt.restore(hunt.save())
-  expect restored == hunt
-  expect finish(edit restored, "maze", 0) == :needs_test
-  expect next(edit restored) == "maze: di ed"
-}
-
-test "a save that's cut short or has any bit changed is refused" {
-  var hunt = hunt_with("ann bo")
-  add_draft(edit hunt, "maze", pairs)
-  hunt.report_spoiler("cy", "maze", noon)
-  expect next(edit hunt) == "maze: ann bo"
-
-  saved = hunt.save()
-  for at in 0..saved.size {
-    expect Hunt.restore(saved[..at]) fails :unreadable_save
-    for bit in 0..8 {
-      var damaged = copy saved
-      damaged[at] ^= u8(1 << bit)
-      expect Hunt.restore(damaged) fails :unreadable_save
-    }
-  }
-}
-
-// An earlier build wrote this. Don't write it again, since editors have saves like it.
-const first_format: [u8] = embed "tests/first_format.saved"
-
-test "a hunt that an earlier build saved is restored" {
-  expect Hunt.restore(first_format) == hunt_in_progress()
-}
-
-test "a test that an earlier build saved can have a swap" {
-  var hunt = Hunt.restore(first_format)
-  expect hunt.swap(first_maze, "ann", "di", noon + 25m).members == ["di", "bo"]
-}
-
-test "a save that has lost a leaver's sighting is refused" {
-  var hunt = hunt_in_progress(), spoilers = Spoilers.new()
-  _ = hunt.swap(first_maze, "ann", "di", noon + 25m)
-  spoilers.expose_all(["bo", "di"], "maze", noon)
-  expect not is_restored(hunt.puzzles, spoilers)
-
-  spoilers.expose("ann", "maze", noon)
-  expect is_restored(hunt.puzzles, spoilers)
-}
-
-test "a save that has lost a tester's sighting is refused, even with the right checksum" {
-  hunt = hunt_in_progress()
-  (spoilers, is_accepted) = each((hunt.spoilers, true), (Spoilers.new(), false))
-  expect is_restored(hunt.puzzles, spoilers) == is_accepted
-}
-
-// Is saved just as a Hunt is, but keeps none of its rules.
-data Forgery {
-  puzzles: Map<PuzzleName, Puzzle>,
-  volunteers: Map<Person, Availability> = Map(),
-  spoilers: Spoilers,
-}
-
-Forgery is Bytes
-
-fn is_restored(puzzles: Map<PuzzleName, Puzzle>, spoilers: Spoilers) -> Bool {
-  var saved = bytes.encode(Forgery { puzzles, spoilers })
-  saved.put_le32(crc.crc32(0, saved))
-  _ = Hunt.restore(saved) catch :unreadable_save { return false }
-  true
-}

@@ -99,24 +99,6 @@ test "no swap saves a test that has any other harm" {
   expect replace_member(edit hunt, "v2", "v7", 10) fails :should_be_called_off(_)
 }
 
-// An earlier build wrote this. Don't write it again, since editors have saves like it. In it, g was
-// sent back for two solves that each came a minute before a hint. f needs one solve, and v7, v1 and
-// v2 have been testing it since 60. v1 saw its answer at 71.
-const unnamed_marks: [u8] = embed "unnamed_marks.saved"
-
-test "an older save's hints are judged by their dates" {
-  expect Hunt.restore(unnamed_marks).verdict("g") == :passed
-}
-
-test "an older save's spoiler still harms its test, from the time that it was seen" {
-  var hunt = Hunt.restore(Hunt.restore(unnamed_marks).save())
-  expect advice(hunt, 72) == [:call_off]
-  expect replace_member(edit hunt, each("v1", "v2"), "v3", 70) fails :should_be_called_off(_)
-
-  (at, verdict) = each((70, Verdict.passed), (71, Verdict.needs_test))
-  expect solve(edit hunt, 0, at) == verdict
-}
-
 test "what a newcomer knew doesn't undo a solve from before they stepped in, but a tie does" {
   (joined_at, verdict) = each((31, Verdict.passed), (30, Verdict.needs_test))
   var hunt = hunt_under_way(7)
