@@ -1,28 +1,19 @@
 //! Checks that values, refusals and bad arguments cross between Rust and the library.
-use std::error::Error;
-use std::time::{Duration, SystemTime};
+mod common;
+
+use common::{add_draft, hunt_with, minute};
+use editors::Result;
 use stet_fresheyes::{stet, Availability, Hunt, Outcome, Policy, Problem, Verdict};
 
-type TestResult = Result<(), Box<dyn Error>>;
-
-/// The time that's this many minutes into the test.
-fn minute(minutes: u64) -> SystemTime {
-    SystemTime::UNIX_EPOCH + Duration::from_secs(1_800_000_000 + 60 * minutes)
-}
-
 /// A hunt with one draft, whose author is a volunteer, and enough others for two groups.
-fn hunt_with_maze() -> Result<Hunt, Box<dyn Error>> {
-    let mut hunt = Hunt::new()?;
-    for person in ["zoë", "ann", "bo", "cy", "di", "ed", "flo"] {
-        hunt.set_availability(person, &Availability::FreeUntil(minute(600)))?;
-    }
-    hunt.add_puzzle("maze", &["zoë".into()], &Policy::with_defaults(), minute(0))?;
-    hunt.submit_draft("maze")?;
+fn hunt_with_maze() -> Result<Hunt> {
+    let mut hunt = hunt_with("zoë ann bo cy di ed flo")?;
+    add_draft(&mut hunt, "maze", &["zoë".into()])?;
     Ok(hunt)
 }
 
 #[test]
-fn two_separate_groups_pass_a_draft() -> TestResult {
+fn two_separate_groups_pass_a_draft() -> Result<()> {
     let mut hunt = hunt_with_maze()?;
     let first = hunt.form_group(minute(0))?.ok_or("no group")?;
     assert_eq!(first.members, ["ann", "bo", "cy"]);
@@ -37,7 +28,7 @@ fn two_separate_groups_pass_a_draft() -> TestResult {
 }
 
 #[test]
-fn a_refusal_arrives_as_a_problem_with_a_message() -> TestResult {
+fn a_refusal_arrives_as_a_problem_with_a_message() -> Result<()> {
     let Err(stet::Error::Failed(problem)) = hunt_with_maze()?.submit_draft("mace") else {
         panic!("an unknown puzzle got a draft");
     };
@@ -47,7 +38,7 @@ fn a_refusal_arrives_as_a_problem_with_a_message() -> TestResult {
 }
 
 #[test]
-fn a_policy_that_needs_no_solves_is_rejected_and_the_hunt_survives() -> TestResult {
+fn a_policy_that_needs_no_solves_is_rejected_and_the_hunt_survives() -> Result<()> {
     let mut hunt = hunt_with_maze()?;
     let policy = Policy {
         required_solves: 0,
@@ -60,11 +51,10 @@ fn a_policy_that_needs_no_solves_is_rejected_and_the_hunt_survives() -> TestResu
 }
 
 #[test]
-fn threads_that_share_a_hunt_never_get_the_same_person() -> TestResult {
+fn threads_that_share_a_hunt_never_get_the_same_person() -> Result<()> {
     let mut hunt = hunt_with_maze()?;
     for name in ["riddle", "cipher", "acrostic"] {
-        hunt.add_puzzle(name, &["zoë".into()], &Policy::with_defaults(), minute(0))?;
-        hunt.submit_draft(name)?;
+        add_draft(&mut hunt, name, &["zoë".into()])?;
     }
 
     let hunt = std::sync::Mutex::new(hunt);
@@ -80,15 +70,9 @@ fn threads_that_share_a_hunt_never_get_the_same_person() -> TestResult {
 }
 
 #[test]
-fn threads_that_share_a_hunt_never_swap_one_person_into_two_tests() -> TestResult {
+fn threads_that_share_a_hunt_never_swap_one_person_into_two_tests() -> Result<()> {
     let mut hunt = hunt_with_maze()?;
-    hunt.add_puzzle(
-        "riddle",
-        &["zoë".into()],
-        &Policy::with_defaults(),
-        minute(0),
-    )?;
-    hunt.submit_draft("riddle")?;
+    add_draft(&mut hunt, "riddle", &["zoë".into()])?;
     hunt.set_availability("gus", &Availability::FreeUntil(minute(600)))?;
     while hunt.form_group(minute(0))?.is_some() {}
     let running = hunt.running_tests(minute(0))?;
@@ -115,7 +99,7 @@ fn threads_that_share_a_hunt_never_swap_one_person_into_two_tests() -> TestResul
 }
 
 #[test]
-fn a_restart_forgets_nobody() -> TestResult {
+fn a_restart_forgets_nobody() -> Result<()> {
     let mut hunt = hunt_with_maze()?;
     let group = hunt.form_group(minute(0))?.ok_or("no group")?;
 

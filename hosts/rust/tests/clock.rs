@@ -1,20 +1,14 @@
 //! Checks that `tick` keeps working when the service's clock is set back.
+mod common;
+
+use common::{hunt_with, minute, numbered};
 use editors::{tick, Result};
-use std::time::{Duration, SystemTime};
-use stet_fresheyes::{Availability, Hunt, Policy};
+use stet_fresheyes::{Hunt, Policy};
 
 const PUZZLES: [&str; 3] = ["maze", "riddle", "cipher"];
 
-/// The time that's this many minutes into the test.
-fn minute(minutes: u64) -> SystemTime {
-    SystemTime::UNIX_EPOCH + Duration::from_secs(1_800_000_000 + 60 * minutes)
-}
-
 fn hunt_without_drafts() -> Result<Hunt> {
-    let mut hunt = Hunt::new()?;
-    for person in 0..60 {
-        hunt.set_availability(&format!("{person}"), &Availability::FreeUntil(minute(600)))?;
-    }
+    let mut hunt = hunt_with(&numbered(60))?;
     for puzzle in PUZZLES {
         hunt.add_puzzle(puzzle, &[], &Policy::with_defaults(), minute(0))?;
     }
@@ -55,7 +49,7 @@ fn a_tick_changes_the_hunt_only_when_it_tells_the_chat() -> Result<()> {
             match below(4) {
                 0 => _ = hunt.submit_draft(puzzle)?,
                 1 => hunt.withdraw(puzzle)?,
-                2 => hunt.report_spoiler(&format!("{}", below(60)), puzzle, now)?,
+                2 => hunt.report_spoiler(&format!("v{}", 1 + below(60)), puzzle, now)?,
                 _ => {}
             }
 

@@ -1,30 +1,15 @@
 //! Checks that a `tick` doesn't shut out what a group had already done.
+mod common;
+
+use common::{hunt_under_way, minute};
 use editors::{finish, tick, Result};
 use std::sync::Mutex;
-use std::time::{Duration, SystemTime};
-use stet_fresheyes::{Availability, Hunt, Outcome, Policy, TestId, Verdict};
-
-/// The time that's this many minutes into the test.
-fn minute(minutes: u64) -> SystemTime {
-    SystemTime::UNIX_EPOCH + Duration::from_secs(1_800_000_000 + 60 * minutes)
-}
-
-/// A hunt in which v1, v2 and v3 began testing the maze at minute 0.
-fn hunt_under_way() -> Result<(Hunt, TestId)> {
-    let mut hunt = Hunt::new()?;
-    for person in 1..=9 {
-        hunt.set_availability(&format!("v{person}"), &Availability::FreeUntil(minute(600)))?;
-    }
-    hunt.add_puzzle("maze", &[], &Policy::with_defaults(), minute(0))?;
-    hunt.submit_draft("maze")?;
-    let group = hunt.form_group(minute(0))?.ok_or("no group")?;
-    Ok((hunt, group.test))
-}
+use stet_fresheyes::{Outcome, Verdict};
 
 #[test]
 fn a_mistake_stands_whichever_thread_gets_there_first() -> Result<()> {
     for _ in 0..100 {
-        let (hunt, test) = hunt_under_way()?;
+        let (hunt, test) = hunt_under_way(9)?;
         let hunt = Mutex::new(hunt);
         let lock = || hunt.lock().unwrap();
         std::thread::scope(|scope| {
@@ -39,7 +24,7 @@ fn a_mistake_stands_whichever_thread_gets_there_first() -> Result<()> {
 
 #[test]
 fn a_solve_counts_though_the_ticks_have_given_up_on_it() -> Result<()> {
-    let (mut hunt, first) = hunt_under_way()?;
+    let (mut hunt, first) = hunt_under_way(9)?;
     for at in 0..=60 {
         tick(&mut hunt, minute(at))?;
     }
@@ -54,7 +39,7 @@ fn a_solve_counts_though_the_ticks_have_given_up_on_it() -> Result<()> {
 
 #[test]
 fn groups_that_are_removed_get_no_draft_sent_back() -> Result<()> {
-    let (mut hunt, _) = hunt_under_way()?;
+    let (mut hunt, _) = hunt_under_way(9)?;
     for at in [20, 40] {
         for person in &hunt.running_tests(minute(at))?[0].group.members {
             hunt.remove_volunteer(person)?;
