@@ -1,8 +1,9 @@
 // Checks that a test is judged by when things happened, and not by when the service heard of them.
-import ../fresheyes { Hunt }
+import ../fresheyes { Hunt, TestId }
 import ../src/puzzle { Advice, Policy, Verdict }
 import ./helpers {
-  add_draft, advice, finish, first, hunt_under_way, minute, next, replace_member, second, solve,
+  add_draft, advice, finish, first, hunt_of, hunt_under_way, minute, next, replace_member, reserves,
+  second, solve, submit_drafts,
 }
 
 // Returns a hunt whose first test was called off at 12, since v1 saw the answer at 11.
@@ -43,6 +44,45 @@ test "a solve takes the place of giving up, which is then no setback" {
 
   expect solve(edit hunt, 0, -1) fails :already_finished(_)
   expect solve(edit hunt, 0, each(0, 60)) == :needs_test
+}
+
+test "a test carries on when a late solve passes its draft, and may still find a mistake" {
+  var hunt = hunt_under_way(9)
+  expect solve(edit hunt, 0, 10) == :needs_test and next(edit hunt, 10) == "f: v4 v5 v6"
+  expect finish(edit hunt, "f", 1, :called_off, 30) == :needs_test
+  expect next(edit hunt, 30) == "f: v7 v8 v9"
+
+  expect solve(edit hunt, 1, 25) == :passed
+  expect advice(hunt, 31) == [:carry_on] and advice(hunt, 50) == [:give_hint]
+  expect finish(edit hunt, "f", 2, :broken, 55) == :needs_revision
+}
+
+test "a hinted solve that replaces a call-off is a setback, and can raise a final's need" {
+  var hunt = hunt_of("f: g", 21)
+  submit_drafts(edit hunt, "f")
+  expect next(edit hunt, 0) == "f: v1 v2 v3"
+  expect finish(edit hunt, "f", 0, :gave_up, 10) == :needs_test
+  expect next(edit hunt, 10) == "f: v4 v5 v6" and solve(edit hunt, 1, 20) == :needs_test
+  expect next(edit hunt, 20) == "f: v7 v8 v9"
+
+  _ = hunt.report_hint(TestId { puzzle: "f", number: 2 }, minute(25))
+  expect reserves(hunt) == "f 12/12"
+  expect finish(edit hunt, "f", 2, :called_off, 40) == :needs_test and reserves(hunt) == "f 12/9"
+  expect solve(edit hunt, 2, 30) == :needs_revision and reserves(hunt) == "f 12/12"
+}
+
+test "progress that's dated in the future puts off a hint until then" {
+  var hunt = hunt_under_way(6)
+  hunt.report_progress(first, minute(100))
+  expect advice(hunt, each(20, 119)) == [:carry_on] and advice(hunt, 120) == [:give_hint]
+}
+
+test "a spoiler that's dated in the future has a test called off, but an earlier solve counts" {
+  var hunt = hunt_under_way(6)
+  hunt.report_spoiler("v1", "f", minute(100))
+  expect advice(hunt, 5) == [:call_off]
+  expect solve(edit hunt, 0, 30) == :needs_test
+  expect next(edit hunt, 30) == "f: v4 v5 v6" and solve(edit hunt, 1, 40) == :passed
 }
 
 test "a hint that's dated after a solve doesn't undo it, but one from the same time does" {

@@ -77,6 +77,25 @@ test "a newcomer has to be a fresh volunteer, in no test and free for a session"
   expect replace_member(edit hunt, "v1", "v9", 9) == "v9 v2 v3"
 }
 
+test "a refused swap gives the first reason that fits, in words" {
+  var hunt = hunt_under_way(8)
+  hunt.set_availability("v7", :away)
+  add_draft(edit hunt, "g")
+  expect next(edit hunt) == "g: v4 v5 v6"
+
+  (leaver, newcomer, at, message) = each(
+    ("v1", "v8", -1, "test 0 of f can't have a swap before its start or its last swap"),
+    ("v8", "v7", 5, "v8 isn't a member of the group"),
+    ("v1", "v9", 5, "v9 isn't a volunteer"),
+    ("v1", "v2", 5, "v2 isn't fresh for f"),
+    ("v1", "v4", 5, "v4 is in a running test"),
+    ("v1", "v7", 5, "v7 isn't free for a whole session"),
+  )
+
+  answer = replace_member(edit hunt, leaver, newcomer, at) catch problem { "{problem}" }
+  expect answer == message
+}
+
 test "swaps survive a restart, and the leaver needn't be a volunteer" {
   var hunt = hunt_under_way(6)
   hunt.remove_volunteer("v3")

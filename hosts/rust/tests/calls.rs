@@ -1,8 +1,9 @@
 //! Checks that values, refusals and bad arguments cross between Rust and the library.
 mod common;
 
-use common::{add_draft, hunt_with, minute};
+use common::{add_draft, hunt_under_way, hunt_with, minute};
 use editors::Result;
+use std::time::Duration;
 use stet_fresheyes::{stet, Availability, Hunt, Outcome, Policy, Problem, Verdict};
 
 /// A hunt with one draft, whose author is a volunteer, and enough others for two groups.
@@ -24,6 +25,21 @@ fn two_separate_groups_pass_a_draft() -> Result<()> {
     assert_eq!(second.members, ["di", "ed", "flo"]);
     let verdict = hunt.report_result(&second.test, Outcome::Solved, minute(60))?;
     assert_eq!(verdict, Verdict::Passed);
+    Ok(())
+}
+
+#[test]
+fn times_are_cut_to_whole_microseconds() -> Result<()> {
+    let (mut hunt, first) = hunt_under_way(6)?;
+    hunt.report_result(&first, Outcome::Solved, minute(10))?;
+    let second = hunt.form_group(minute(10))?.ok_or("no group")?.test;
+    let verdict = hunt.report_result(&second, Outcome::Solved, minute(20))?;
+    assert_eq!(verdict, Verdict::Passed);
+
+    for (nanoseconds, verdict) in [(1000, Verdict::Passed), (999, Verdict::NeedsTest)] {
+        let at = minute(20) + Duration::from_nanos(nanoseconds);
+        assert_eq!(hunt.report_hint(&second, at)?, verdict);
+    }
     Ok(())
 }
 
