@@ -14,8 +14,10 @@ part proofs/restarts
 
 import bytes { Bytes }
 import crc
-import ./src/puzzle { Advice, Ending, Outcome, Policy, Puzzle, Swap, Test, Verdict }
+import ./src/policy { Policy }
+import ./src/puzzle { Advice, Puzzle, Verdict }
 import ./src/spoilers { Person, PuzzleName, Spoilers }
+import ./src/test_record { Ending, Outcome, Swap, Test }
 
 // A panic would cost the caller its hunt.
 must only panic explicitly

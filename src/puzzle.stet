@@ -1,64 +1,8 @@
 // One puzzle's drafts and tests, and what should happen to it next.
 import bytes { Bytes }
+import ./policy { Policy }
 import ./spoilers { Person }
-
-pub type Positive = u16 where it >= 1, "must be at least 1"
-
-// How a puzzle is to be tested.
-pub data Policy {
-  // How many people test it together.
-  group_size: Positive = 3,
-  // How many clean solves a draft needs in order to pass.
-  required_solves: Positive = 2,
-  // A draft is sent back for revision after this many setbacks.
-  setbacks_before_revision: Positive = 2,
-  // For a puzzle that uses other answers, how many groups to hold back for setbacks and revisions,
-  // on top of those that its required solves will take. Another such puzzle may use them, if it
-  // finds no other group.
-  spare_groups: u16 = 2,
-  // How long every member has to be free for a group to start.
-  session_minutes: Positive = 60,
-  // A group is stuck after this long without progress or a hint.
-  stuck_minutes: Positive = 20,
-  // A group that's still stuck after this many hints should give up.
-  max_hints: u16 = 2,
-}
-
-// How a test ended.
-pub type Outcome =
-  // The group found the answer.
-  | solved
-  // The group tried, and didn't find it.
-  | gave_up
-  // The group found a mistake that has to be fixed.
-  | broken
-  // The test stopped for a reason that says nothing about the puzzle.
-  | called_off
-
-pub data Ending { outcome: Outcome, at: Moment }
-
-// One person taking another's place in a test.
-pub data Swap { leaver: Person, newcomer: Person, at: Moment }
-
-// One group's attempt at one version of a puzzle.
-pub data Test {
-  version: Size,
-  // The group as it is after its swaps.
-  members: List<Person>,
-  started: Moment,
-  // The latest of its start, its progress and its hints.
-  stuck_since: Moment,
-  // When each hint was given. A report that's sent twice is only one hint.
-  hints: Set<Moment> = Set(),
-  // An older save's one mark. It doesn't say whose it is, so it stands whoever comes or goes.
-  spoiled_at: Moment? = none,
-  // There's none while the test is running.
-  ending: Ending? = none,
-  // Oldest first.
-  swaps: List<Swap> = [],
-  // When each member first learned too much, apart from by taking this test or after leaving it.
-  marks: Map<Person, Moment> = Map(),
-}
+import ./test_record { Ending, Swap, Test }
 
 // Where a puzzle stands, and so what to do about it next.
 pub type Verdict = needs_draft | needs_test | being_tested | needs_revision | passed | withdrawn
@@ -110,25 +54,6 @@ pub spec fn Puzzle.includes(self, earlier: Puzzle) -> Bool {
         if @tests[i].keeps_until(person, at) { @tests[i].has_mark(person, at) }
       }
   }
-}
-
-// The rule for which result stands. Nothing replaces a solve or a mistake.
-pub spec fn Test.may_end_as(self, ending: Ending) -> Bool {
-  was = @ending else return true
-  was.outcome is :called_off | :gave_up
-    and ending.outcome is :solved | :broken
-    and ending.at <= was.at
-}
-
-// Whether this test's group is that of `earlier`, apart from swaps that it has had since.
-spec fn Test.has_group_of(self, earlier: Test) -> Bool {
-  if @swaps == earlier.swaps { return @members == earlier.members }
-
-  earlier.ending is none
-    and @swaps.size > earlier.swaps.size
-    and @swaps[..earlier.swaps.size] == earlier.swaps
-    and @members.size == earlier.members.size
-    and every person in earlier.members { @has_had(person) }
 }
 
 // Whether the puzzle is made of just these parts.
@@ -199,19 +124,6 @@ pub spec fn Puzzle.is_swapped_from(self, earlier: Puzzle, number: Size, swap: Sw
     )
 }
 
-pub spec fn Test.is_swapped_from(self, was: Test, swap: Swap) -> Bool {
-  identical(self, Test { ..was, members: @members, swaps: @swaps, marks: @marks })
-    and @swaps == was.swaps + [swap]
-    and (every person: Person {
-      has_left = person == swap.leaver and not was.has_mark(person, swap.at)
-      @marks.get(person) == if has_left { none } else { was.marks.get(person) }
-    })
-    and @members.size == was.members.size
-    and every place, member in was.members {
-      @members[place] == if member == swap.leaver { swap.newcomer } else { member }
-    }
-}
-
 pub fn Puzzle.finish_test(edit self, number: Size, ending: Ending) {
   require number < @tests.size
   proved require @tests[number].may_end_as(ending)
@@ -274,30 +186,11 @@ pub fn Puzzle.note_spoiler(edit self, person: Str, at: Moment) {
   }
 }
 
-// Whether `person` is or was a member, and hadn't left before `at`.
-pub spec fn Test.keeps_until(self, person: Str, at: Moment) -> Bool {
-  @members.has(person) or any swap in @swaps { swap.leaver == person and swap.at >= at }
-}
-
 // Whether each test that `person` took, and hadn't left, has their mark from `at` or earlier.
 pub spec fn Puzzle.is_spoiled_by(self, person: Str, at: Moment) -> Bool {
   every test in @tests {
     if test.keeps_until(person, at) { test.has_mark(person, at) }
   }
-}
-
-pub spec fn Test.has_mark(self, person: Str, at: Moment) -> Bool {
-  @marks.get(person) is some(since) and since <= at
-}
-
-pub spec fn Test.steps_in_after(self, person: Str, time: Moment) -> Bool {
-  any swap in @swaps { swap.newcomer == person and time < swap.at }
-}
-
-// Whether, by `time`, someone had known too much while they were a member.
-pub spec fn Test.is_marked_by(self, time: Moment) -> Bool {
-  (@spoiled_at is some(since) and since <= time)
-    or any person, since in @marks { since <= time and not @steps_in_after(person, time) }
 }
 
 // Whether this is `earlier`, apart from its tests' marks.
@@ -337,61 +230,6 @@ pub fn Puzzle.add_current_testers(self, edit people: Set<Person>) {
     if test.is_running() { people.extend(test.members) }
   }
 }
-
-// Whether `person` has been a member, however briefly.
-pub fn Test.has_had(self, person: Str) -> Bool {
-  @members.has(person) or @swaps.any(swap => swap.leaver == person)
-}
-
-pub fn Test.is_running(self) -> Bool { @ending is none }
-
-fn Test.ended_as(self, outcome: Outcome) -> Bool {
-  @ending is some(ending) and ending.outcome == outcome
-}
-
-// Whether the group had already solved the puzzle or found a mistake, when its test was stopped.
-pub fn Test.gives_way_to(self, late: Ending) -> Bool {
-  ending = @ending else return false
-  ending.outcome is :called_off | :gave_up
-    and late.outcome is :solved | :broken
-    and @started <= late.at <= ending.at
-}
-
-// A hint or a spoiler that comes once the test is over does it no harm.
-fn Test.is_over_before(self, at: Moment) -> Bool { @ending is some(ending) and ending.at < at }
-
-fn Test.is_hinted(self) -> Bool {
-  claim result == if @ending is some(ending) { @was_hinted_by(ending.at) } else { @hints.size > 0 }
-
-  @hints.any(at => not @is_over_before(at))
-}
-
-fn Test.is_spoiled(self) -> Bool {
-  claim result
-    == if @ending is some(ending) {
-      @is_marked_by(ending.at)
-    } else {
-      @spoiled_at is not none or @marks.size > 0
-    }
-
-  (@spoiled_at is some(since) and not @is_over_before(since))
-    or @marks.any((person, since) => not @is_over_before(since) and not @ended_without(person))
-}
-
-// Whether `person` stepped in after the test had ended, as they can if its result is reported late.
-fn Test.ended_without(self, person: Str) -> Bool {
-  @swaps.any(swap => swap.newcomer == person and @is_over_before(swap.at))
-}
-
-fn Test.is_clean_solve(self) -> Bool {
-  @ended_as(:solved) and not @is_hinted() and not @is_spoiled()
-}
-
-// A setback suggests that the draft is too hard.
-fn Test.is_setback(self) -> Bool { @ended_as(:gave_up) or (@ended_as(:solved) and @is_hinted()) }
-
-// A hinted group is in for a setback, whether it goes on to solve the puzzle or gives up.
-fn Test.is_setback_to_come(self) -> Bool { @is_running() and @is_hinted() }
 
 // Whether a group has found a mistake in the current draft, which can then never pass.
 fn Puzzle.is_broken(self) -> Bool {
@@ -485,10 +323,6 @@ spec fn Puzzle.solve_count(self) -> Int {
       and not test.was_hinted_by(ending.at)
       and not test.is_marked_by(ending.at)
   })
-}
-
-pub spec fn Test.was_hinted_by(self, time: Moment) -> Bool {
-  any at in @hints { at <= time }
 }
 
 spec fn Puzzle.has_mistake(self) -> Bool {

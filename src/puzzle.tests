@@ -1,4 +1,5 @@
 import ../tests/helpers { noon }
+import ./test_record { Outcome }
 
 fn drafted(policy: Policy = Policy {}) -> Puzzle {
   var puzzle = Puzzle.new(policy)

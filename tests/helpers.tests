@@ -1,7 +1,9 @@
 // Sets up hunts and reports on them, for all the other tests. A time that's a number is in minutes
 // from noon.
 import ../fresheyes { Assignment, Hunt, TestId }
-import ../src/puzzle { Advice, Outcome, Policy, Verdict }
+import ../src/policy { Policy }
+import ../src/puzzle { Advice, Verdict }
+import ../src/test_record { Outcome }
 
 pub const noon = Moment.from_seconds(1_800_000_000)
 

@@ -1,6 +1,7 @@
 // Checks that a test is judged by when things happened, and not by when the service heard of them.
 import ../fresheyes { Hunt, TestId }
-import ../src/puzzle { Advice, Policy, Verdict }
+import ../src/policy { Policy }
+import ../src/puzzle { Advice, Verdict }
 import ./helpers {
   add_draft, advice, finish, first, hunt_of, hunt_under_way, minute, next, replace_member, reserves,
   second, solve, submit_drafts,

@@ -2,7 +2,9 @@
 // out each answer afresh from the rules in SPEC.md and README.md.
 import random
 import ../fresheyes { Assignment, Earmark, EarmarkState, Hunt, ListedEarmark, Problem, Reserve }
-import ../src/puzzle { Advice, Outcome, Policy, Verdict }
+import ../src/policy { Policy }
+import ../src/puzzle { Advice, Verdict }
+import ../src/test_record { Outcome }
 import ./helpers { noon }
 
 const puzzle_count = 5

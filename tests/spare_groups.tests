@@ -1,7 +1,8 @@
 // Checks who may use a final's spare groups.
 import random
 import ../fresheyes { Hunt }
-import ../src/puzzle { Outcome, Policy }
+import ../src/policy { Policy }
+import ../src/test_record { Outcome }
 import ./helpers { finish, grid_hunt, hunt_of, next, noon, play_out, submit_drafts }
 
 test "finals that share a feeder both pass, if there are people for their required solves" {

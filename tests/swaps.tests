@@ -1,6 +1,7 @@
 // Checks that someone can step in for a member who drops out.
 import ../fresheyes { Assignment, Earmark, Hunt, TestId }
-import ../src/puzzle { Policy, Verdict }
+import ../src/policy { Policy }
+import ../src/puzzle { Verdict }
 import ./helpers {
   add_draft, advice, first, hunt_of, hunt_under_way, minute, next, noon, replace_member, solve,
   submit_drafts,

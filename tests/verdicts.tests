@@ -1,5 +1,5 @@
 // Checks what a new policy or a withdrawal does to a draft that has passed.
-import ../src/puzzle { Policy }
+import ../src/policy { Policy }
 import ./helpers { add_draft, hunt_under_way, hunt_with, next, numbered, solve }
 
 test "a new group size applies only to later groups" {

@@ -3,7 +3,7 @@
 // arrive. That's only so if no puzzle feeds two finals (README.md).
 import random
 import ../fresheyes { Hunt }
-import ../src/puzzle { Policy }
+import ../src/policy { Policy }
 import ./helpers { noon }
 
 const puzzle_count = 12
