@@ -275,7 +275,7 @@ export fn Hunt.report_spoiler(edit self, person: Str, puzzle: Str, seen_at: Mome
 
   claim if succeeds {
     every name, tested in @puzzles {
-      if @spoilers.share_an_answer(puzzle, name) { tested.is_spoiled_by(person, seen_at) }
+      if @spoilers.share_an_answer(puzzle, name) { tested.marks_each_test_of(person, seen_at) }
     }
   }
 

@@ -127,7 +127,7 @@ fn recheck_testers(edit puzzle: Puzzle, name: Str, spoilers: Spoilers) {
     invariant has_only_fair_marks(puzzle, old puzzle, name, spoilers)
     invariant every tester in testers[..done] {
       every at: Moment {
-        if spoilers.saw_related_at(tester, name, at) { puzzle.is_spoiled_by(tester, at) }
+        if spoilers.saw_related_at(tester, name, at) { puzzle.marks_each_test_of(tester, at) }
       }
     }
 

@@ -91,17 +91,11 @@ pub fn Puzzle.note_hint(edit self, number: Size, at: Moment) {
 
 // Records that `person` has known too much about this puzzle since `at`.
 pub fn Puzzle.note_spoiler(edit self, person: Str, at: Moment) {
-  claim @is_spoiled_by(person, at)
+  claim @marks_each_test_of(person, at)
   claim @tests.size == (old @tests).size and @includes(old self)
   claim @is_marked_from(old self, person, at)
 
-  for edit test in @tests {
-    // What someone learns after leaving does the test no harm.
-    left_later = test.swaps.any(swap => swap.leaver == person and at <= swap.at)
-    if test.members.has(person) or left_later {
-      test.marks[person] = min(test.marks.get(person) else at, at)
-    }
-  }
+  for edit test in @tests { test.mark(person, at) }
 }
 
 // Adds the members of this puzzle's running tests to `people`.

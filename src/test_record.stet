@@ -2,6 +2,7 @@
 
 part test_record/marks
 
+import bytes { Bytes }
 import ./spoilers { Person }
 
 // How a test ended.
@@ -30,15 +31,17 @@ pub data Test {
   stuck_since: Moment,
   // When each hint was given. A report that's sent twice is only one hint.
   hints: Set<Moment> = Set(),
-  // An older save's one mark. It doesn't say whose it is, so it stands whoever comes or goes.
-  spoiled_at: Moment? = none,
   // There's none while the test is running.
   ending: Ending? = none,
   // Oldest first.
   swaps: List<Swap> = [],
   // When each member first learned too much, apart from by taking this test or after leaving it.
   marks: Map<Person, Moment> = Map(),
+  // Only an older save fills this. It doesn't say whose it is, so it stands whoever comes or goes.
+  unnamed_mark: Moment? = none,
 }
+
+pub Test is Bytes { unnamed_mark as "spoiled_at" }
 
 // Whether `person` has been a member, however briefly.
 pub fn Test.has_had(self, person: Str) -> Bool {

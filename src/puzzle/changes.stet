@@ -24,10 +24,7 @@ pub spec fn Puzzle.includes(self, earlier: Puzzle) -> Bool {
       and (@tests[i].ending == was.ending
         or (@tests[i].ending is some(ending) and was.may_end_as(ending)))
       and (every at in was.hints { @tests[i].hints.has(at) })
-      and @tests[i].spoiled_at == was.spoiled_at
-      and every person, at in was.marks {
-        if @tests[i].keeps_until(person, at) { @tests[i].has_mark(person, at) }
-      }
+      and @tests[i].keeps_marks_of(was)
   }
 }
 
@@ -45,19 +42,12 @@ pub spec fn Puzzle.changed_only_marks(self, earlier: Puzzle) -> Bool {
 // Whether this is `earlier`, with `person` marked from `at` in just the tests that they took, and
 // hadn't left.
 pub spec fn Puzzle.is_marked_from(self, earlier: Puzzle, person: Str, at: Moment) -> Bool {
-  @changed_only_marks(earlier) and every i, was in earlier.tests {
-    every who: Person {
-      if who == person and was.keeps_until(person, at) {
-        @tests[i].marks.get(who) == min(was.marks.get(who) else at, at)
-      } else {
-        @tests[i].marks.get(who) == was.marks.get(who)
-      }
-    }
-  }
+  @changed_only_marks(earlier)
+    and every i, was in earlier.tests { @tests[i].is_marked_from(was, person, at) }
 }
 
 // Whether each test that `person` took, and hadn't left, has their mark from `at` or earlier.
-pub spec fn Puzzle.is_spoiled_by(self, person: Str, at: Moment) -> Bool {
+pub spec fn Puzzle.marks_each_test_of(self, person: Str, at: Moment) -> Bool {
   every test in @tests {
     if test.keeps_until(person, at) { test.has_mark(person, at) }
   }

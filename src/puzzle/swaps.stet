@@ -25,10 +25,7 @@ pub fn Puzzle.is_live_without(self, number: Size, leaver: Str, at: Moment) -> Bo
   claim result == (@could_count(@tests[number]) or @is_saved_by_swap(number, leaver, at))
 
   test = @tests[number]
-  number == @tests.size - 1
-    and @is_wanted(test)
-    and test.spoiled_at is none
-    and test.marks.all((person, since) => person == leaver and since > at)
+  number == @tests.size - 1 and @is_wanted(test) and not test.is_spoiled_without(leaver, at)
 }
 
 // The rest of this file is rules for the claims. They're written apart from the code above.
@@ -50,6 +47,6 @@ pub spec fn Puzzle.is_swapped_from(self, earlier: Puzzle, number: Size, swap: Sw
 pub spec fn Puzzle.is_saved_by_swap(self, number: Size, leaver: Str, at: Moment) -> Bool {
   test = @tests.get(number) else return false
   @could_count_if_unmarked(test)
-    and (every person, since in test.marks { person == leaver and since > at })
+    and not test.has_mark_that_outlasts(leaver, at)
     and number == @tests.size - 1
 }

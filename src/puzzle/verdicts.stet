@@ -81,13 +81,9 @@ spec fn Puzzle.has_test_under_way(self) -> Bool {
 }
 
 pub spec fn Puzzle.could_count(self, test: Test) -> Bool {
-  @could_count_if_unmarked(test) and test.marks.size == 0
+  @could_count_if_unmarked(test) and not test.is_marked()
 }
 
 spec fn Puzzle.could_count_if_unmarked(self, test: Test) -> Bool {
-  test.ending is none
-    and test.spoiled_at is none
-    and test.version == @version
-    and not @is_withdrawn
-    and not @has_mistake()
+  test.ending is none and test.version == @version and not @is_withdrawn and not @has_mistake()
 }
