@@ -49,10 +49,6 @@ export fn Hunt.earmark(edit self, person: Str, puzzle: Str) fails Problem {
   @earmarks.push(earmark)
 }
 
-spec fn Hunt.may_earmark(self, person: Str, puzzle: Str) -> Bool {
-  @puzzles.has(puzzle) and @volunteers.has(person) and not @has_lost(person, puzzle)
-}
-
 // Deletes an earmark, if there is one.
 export fn Hunt.release_earmark(edit self, person: Str, puzzle: Str) fails Problem {
   claim succeeds == (old @puzzles).has(puzzle)
@@ -82,56 +78,6 @@ export fn Hunt.list_earmarks(self, puzzle: Str) -> List<ListedEarmark> fails Pro
   }
 
   listed
-}
-
-// Whether `listed` has just those of `earmarks` that are for `puzzle`, in order, with their states.
-spec fn Hunt.are_listed(self, listed: [ListedEarmark], puzzle: Str, earmarks: [Earmark]) -> Bool {
-  newest = earmarks.last() else return listed.size == 0
-  older = earmarks[..earmarks.size - 1]
-  if newest.puzzle != puzzle { return @are_listed(listed, puzzle, older) }
-
-  listed.last() is some(last)
-    and last.person == newest.person
-    and last.state == @state_after(newest, @active_among(older))
-    and @are_listed(listed[..listed.size - 1], puzzle, older)
-}
-
-// The rule for an earmark's state, given the older ones that are active. It and the rules below are
-// written apart from the code that decides.
-spec fn Hunt.state_after(self, earmark: Earmark, older: [Earmark]) -> EarmarkState {
-  if @spoilers.knows_too_much(earmark.person, earmark.puzzle) { return :spent }
-  if @is_done_with(earmark.puzzle) { return :resting }
-  if @is_kept_from(earmark.person, earmark.puzzle, older) { :waiting } else { :active }
-}
-
-spec fn Hunt.is_done_with(self, name: Str) -> Bool {
-  @puzzles.get(name) is some(puzzle) and puzzle.verdict() is :passed | :withdrawn
-}
-
-// Whether `earmarks` keep `person` for another puzzle that's related to the one called `name`.
-spec fn Hunt.is_kept_from(self, person: Str, name: Str, earmarks: [Earmark]) -> Bool {
-  any earmark in earmarks {
-    earmark.person == person
-      and earmark.puzzle != name
-      and @spoilers.share_an_answer(earmark.puzzle, name)
-  }
-}
-
-spec fn Hunt.active_among(self, earmarks: [Earmark]) -> [Earmark] {
-  newest = earmarks.last() else return []
-  older = @active_among(earmarks[..earmarks.size - 1])
-  if @state_after(newest, older) is :active { older + [newest] } else { older }
-}
-
-spec fn Hunt.active_earmarks(self) -> [Earmark] { @active_among(@earmarks) }
-
-spec fn Hunt.is_earmarked(self, person: Str, puzzle: Str) -> Bool {
-  @active_earmarks().has(Earmark { person, puzzle })
-}
-
-// Whether the puzzle called `name` has lost `person`, to a spoiler or to another puzzle's earmark.
-spec fn Hunt.has_lost(self, person: Str, name: Str) -> Bool {
-  @spoilers.knows_too_much(person, name) or @is_kept_from(person, name, @active_earmarks())
 }
 
 // Some active earmarks, oldest first, with an index by person.
@@ -188,4 +134,59 @@ fn Hunt.is_usable(self, person: Str, name: Str, active: ActiveEarmarks) -> Bool 
   // This is asked of every volunteer many times over, so a hunt with no earmarks skips the lookup.
   @spoilers.is_fresh(person, name)
     and (active.all.is_empty() or not @is_kept_elsewhere(person, name, active))
+}
+
+// The rest of this file is rules for the claims. They're written apart from the code above.
+
+// The rule for an earmark's state, given the older ones that are active.
+spec fn Hunt.state_after(self, earmark: Earmark, older: [Earmark]) -> EarmarkState {
+  if @spoilers.knows_too_much(earmark.person, earmark.puzzle) { return :spent }
+  if @is_done_with(earmark.puzzle) { return :resting }
+  if @is_kept_from(earmark.person, earmark.puzzle, older) { :waiting } else { :active }
+}
+
+spec fn Hunt.is_done_with(self, name: Str) -> Bool {
+  @puzzles.get(name) is some(puzzle) and puzzle.verdict() is :passed | :withdrawn
+}
+
+// Whether `earmarks` keep `person` for another puzzle that's related to the one called `name`.
+spec fn Hunt.is_kept_from(self, person: Str, name: Str, earmarks: [Earmark]) -> Bool {
+  any earmark in earmarks {
+    earmark.person == person
+      and earmark.puzzle != name
+      and @spoilers.share_an_answer(earmark.puzzle, name)
+  }
+}
+
+spec fn Hunt.active_among(self, earmarks: [Earmark]) -> [Earmark] {
+  newest = earmarks.last() else return []
+  older = @active_among(earmarks[..earmarks.size - 1])
+  if @state_after(newest, older) is :active { older + [newest] } else { older }
+}
+
+spec fn Hunt.active_earmarks(self) -> [Earmark] { @active_among(@earmarks) }
+
+spec fn Hunt.is_earmarked(self, person: Str, puzzle: Str) -> Bool {
+  @active_earmarks().has(Earmark { person, puzzle })
+}
+
+// Whether the puzzle called `name` has lost `person`, to a spoiler or to another puzzle's earmark.
+spec fn Hunt.has_lost(self, person: Str, name: Str) -> Bool {
+  @spoilers.knows_too_much(person, name) or @is_kept_from(person, name, @active_earmarks())
+}
+
+spec fn Hunt.may_earmark(self, person: Str, puzzle: Str) -> Bool {
+  @puzzles.has(puzzle) and @volunteers.has(person) and not @has_lost(person, puzzle)
+}
+
+// Whether `listed` has just those of `earmarks` that are for `puzzle`, in order, with their states.
+spec fn Hunt.are_listed(self, listed: [ListedEarmark], puzzle: Str, earmarks: [Earmark]) -> Bool {
+  newest = earmarks.last() else return listed.size == 0
+  older = earmarks[..earmarks.size - 1]
+  if newest.puzzle != puzzle { return @are_listed(listed, puzzle, older) }
+
+  listed.last() is some(last)
+    and last.person == newest.person
+    and last.state == @state_after(newest, @active_among(older))
+    and @are_listed(listed[..listed.size - 1], puzzle, older)
 }

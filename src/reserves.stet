@@ -31,67 +31,8 @@ export fn Hunt.reserves(self) -> List<Reserve> {
   })
 }
 
-spec fn Hunt.need_of(self, name: Str) -> Int {
-  if @puzzles.get(name) is some(puzzle) and @spoilers.is_final(name) { puzzle.need() } else { 0 }
-}
-
 // How much is held back for each final: all that it needs, with its spare groups, or its minimum.
 type Hold = in_full | minimum
-
-spec fn Hunt.share_of(self, name: Str, hold: Hold) -> Int {
-  match hold {
-    :in_full => @need_of(name)
-    :minimum => if @need_of(name) > 0 { @puzzles[name].minimum() } else { 0 }
-  }
-}
-
-// What a test of the puzzle called `name` has to leave the finals. Only a final may use spare
-// groups.
-spec fn Hunt.hold_against(self, name: Str) -> Hold {
-  if @spoilers.is_final(name) { :minimum } else { :in_full }
-}
-
-spec fn Hunt.unfinished_finals(self) -> [PuzzleName] {
-  @puzzles.keys().filter(name => @need_of(name) > 0)
-}
-
-// A final leaves room for each related final that isn't under it, which includes itself.
-spec fn Hunt.leaves_room_for(self, final: Str, other: Str) -> Bool {
-  @spoilers.share_an_answer(other, final)
-    and (@spoilers.shows(other, final) or not @spoilers.shows(final, other))
-}
-
-// How many people are held back for `final`, and for those of `finals` that it leaves room for.
-spec fn Hunt.held_for(self, final: Str, finals: [PuzzleName], hold: Hold) -> Int {
-  finals.sum(other => if @leaves_room_for(final, other) {
-    @room_for(other, final, hold)
-  } else {
-    0
-  })
-}
-
-// How many of the people who are held back for `final` are there for `other`, which may be itself.
-spec fn Hunt.room_for(self, other: Str, final: Str, hold: Hold) -> Int {
-  if other == final { return @share_of(final, hold) }
-  if @earmarked_count(final) >= @share_of(final, hold) { return 0 }
-  max(@share_of(other, hold) - @earmarked_count(other), 0)
-}
-
-spec fn Hunt.earmarked_count(self, name: Str) -> Int {
-  @active_earmarks().count(earmark => earmark.puzzle == name)
-}
-
-// How many volunteers the puzzle called `name` can still count on, including its earmarked people.
-spec fn Hunt.head_count(self, name: Str) -> Int {
-  @volunteers.keys().count(person => not @has_lost(person, name))
-}
-
-// The finals that a test of the puzzle called `name` mustn't take people from.
-spec fn Hunt.finals_besides(self, name: Str) -> [PuzzleName] {
-  claim every final in result { final.size <= Size.max_items() }
-
-  @unfinished_finals().filter(final => final != name)
-}
 
 // How many more people a final will take, with its spare groups and without, and how many people
 // are earmarked for it.
@@ -134,16 +75,6 @@ fn Hunt.needs(self, active: ActiveEarmarks) -> List<Need> {
   needs
 }
 
-spec fn Hunt.are_needs_of(self, needs: [Need], finals: [PuzzleName]) -> Bool {
-  needs.map(need => need.final) == finals and every need in needs { @is_right(need) }
-}
-
-spec fn Hunt.is_right(self, need: Need) -> Bool {
-  need.in_full == @share_of(need.final, :in_full)
-    and need.minimum == @share_of(need.final, :minimum)
-    and need.earmarked == @earmarked_count(need.final)
-}
-
 // Returns the quotas on a group for the puzzle called `name`. Its own need isn't held against it.
 fn Hunt.quotas(self, name: Str, active: ActiveEarmarks, needs: [Need], hold: Hold) -> List<Quota> {
   proved require active.all == @active_earmarks()
@@ -176,12 +107,6 @@ fn Hunt.is_within(self, group: [Person], quotas: [Quota], active: ActiveEarmarks
   claim result == @fits(group, quotas)
 
   quotas.all(quota => group.count(person => @is_usable(person, quota.final, active)) <= quota.spare)
-}
-
-spec fn Hunt.fits(self, group: [Person], quotas: [Quota]) -> Bool {
-  every quota in quotas {
-    group.count(person => not @has_lost(person, quota.final)) <= quota.spare
-  }
 }
 
 fn Hunt.usable_count(self, name: Str, active: ActiveEarmarks) -> Size {
@@ -220,6 +145,67 @@ fn Hunt.demand(self, own: Need, needs: [Need], hold: Hold) -> Size {
   total
 }
 
+// The rest of this file is rules for the claims. They're written apart from the code above.
+
+spec fn Hunt.need_of(self, name: Str) -> Int {
+  if @puzzles.get(name) is some(puzzle) and @spoilers.is_final(name) { puzzle.need() } else { 0 }
+}
+
+spec fn Hunt.share_of(self, name: Str, hold: Hold) -> Int {
+  match hold {
+    :in_full => @need_of(name)
+    :minimum => if @need_of(name) > 0 { @puzzles[name].minimum() } else { 0 }
+  }
+}
+
+// What a test of the puzzle called `name` has to leave the finals. Only a final may use spare
+// groups.
+spec fn Hunt.hold_against(self, name: Str) -> Hold {
+  if @spoilers.is_final(name) { :minimum } else { :in_full }
+}
+
+spec fn Hunt.unfinished_finals(self) -> [PuzzleName] {
+  @puzzles.keys().filter(name => @need_of(name) > 0)
+}
+
+// The finals that a test of the puzzle called `name` mustn't take people from.
+spec fn Hunt.finals_besides(self, name: Str) -> [PuzzleName] {
+  claim every final in result { final.size <= Size.max_items() }
+
+  @unfinished_finals().filter(final => final != name)
+}
+
+spec fn Hunt.earmarked_count(self, name: Str) -> Int {
+  @active_earmarks().count(earmark => earmark.puzzle == name)
+}
+
+// How many volunteers the puzzle called `name` can still count on, including its earmarked people.
+spec fn Hunt.head_count(self, name: Str) -> Int {
+  @volunteers.keys().count(person => not @has_lost(person, name))
+}
+
+// A final leaves room for each related final that isn't under it, which includes itself.
+spec fn Hunt.leaves_room_for(self, final: Str, other: Str) -> Bool {
+  @spoilers.share_an_answer(other, final)
+    and (@spoilers.shows(other, final) or not @spoilers.shows(final, other))
+}
+
+// How many people are held back for `final`, and for those of `finals` that it leaves room for.
+spec fn Hunt.held_for(self, final: Str, finals: [PuzzleName], hold: Hold) -> Int {
+  finals.sum(other => if @leaves_room_for(final, other) {
+    @room_for(other, final, hold)
+  } else {
+    0
+  })
+}
+
+// How many of the people who are held back for `final` are there for `other`, which may be itself.
+spec fn Hunt.room_for(self, other: Str, final: Str, hold: Hold) -> Int {
+  if other == final { return @share_of(final, hold) }
+  if @earmarked_count(final) >= @share_of(final, hold) { return 0 }
+  max(@share_of(other, hold) - @earmarked_count(other), 0)
+}
+
 // How many of the people whom `final` counts on a test of the puzzle called `name` may take.
 spec fn Hunt.spare_of(self, final: Str, name: Str, hold: Hold) -> Int {
   max(@head_count(final) - @held_for(final, @finals_besides(name), hold), 0)
@@ -231,5 +217,21 @@ spec fn Hunt.can_spare(self, members: [Person], name: Str, hold: Hold) -> Bool {
     if @spoilers.share_an_answer(name, final) {
       members.count(person => not @has_lost(person, final)) <= @spare_of(final, name, hold)
     }
+  }
+}
+
+spec fn Hunt.are_needs_of(self, needs: [Need], finals: [PuzzleName]) -> Bool {
+  needs.map(need => need.final) == finals and every need in needs { @is_right(need) }
+}
+
+spec fn Hunt.is_right(self, need: Need) -> Bool {
+  need.in_full == @share_of(need.final, :in_full)
+    and need.minimum == @share_of(need.final, :minimum)
+    and need.earmarked == @earmarked_count(need.final)
+}
+
+spec fn Hunt.fits(self, group: [Person], quotas: [Quota]) -> Bool {
+  every quota in quotas {
+    group.count(person => not @has_lost(person, quota.final)) <= quota.spare
   }
 }

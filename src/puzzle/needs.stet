@@ -48,6 +48,8 @@ fn Puzzle.solves_to_count_on(self) -> Int {
 
 // Whether the draft will have had too many setbacks, once its hinted groups have finished.
 fn Puzzle.is_going_back(self) -> Bool {
+  claim result == (@setbacks_in_sight() >= @policy.setbacks_before_revision)
+
   setbacks = @tests.count(test => {
     test.version == @version and (test.is_setback() or test.is_setback_to_come())
   })

@@ -28,19 +28,29 @@ pub fn Puzzle.verdict(self) -> Verdict {
 }
 
 pub fn Puzzle.clean_solves(self) -> Int {
+  claim result == @solve_count()
+
   @tests.count(test => test.version == @version and test.is_clean_solve())
 }
 
 // Whether a group has found a mistake in the current draft, which can then never pass.
 fn Puzzle.is_broken(self) -> Bool {
+  claim result == @has_mistake()
+
   @tests.any(test => test.version == @version and test.ended_as(:broken))
 }
 
 // Whether a test's result could still matter.
-fn Puzzle.is_live(self, test: Test) -> Bool { @is_wanted(test) and not test.is_spoiled() }
+fn Puzzle.is_live(self, test: Test) -> Bool {
+  claim result == @could_count(test)
+
+  @is_wanted(test) and not test.is_spoiled()
+}
 
 // Whether a test is running, and is of a draft that could still pass.
 fn Puzzle.is_wanted(self, test: Test) -> Bool {
+  claim result == @could_count_if_unmarked(test)
+
   test.is_running() and test.version == @version and not @is_withdrawn and not @is_broken()
 }
 
@@ -49,6 +59,7 @@ fn Puzzle.is_wanted(self, test: Test) -> Bool {
 // The spec's rule for passing.
 pub spec fn Puzzle.has_required_solves(self) -> Bool { @solve_count() >= @policy.required_solves }
 
+// The rule for `clean_solves`.
 pub spec fn Puzzle.solve_count(self) -> Int {
   @tests.count(test => {
     test.version == @version
@@ -59,12 +70,14 @@ pub spec fn Puzzle.solve_count(self) -> Int {
   })
 }
 
+// The rule for `is_broken`.
 spec fn Puzzle.has_mistake(self) -> Bool {
   any test in @tests {
     test.version == @version and test.ending is some(ending) and ending.outcome is :broken
   }
 }
 
+// Whether the current draft has a mistake, or too many setbacks and too few solves.
 spec fn Puzzle.is_sent_back(self) -> Bool {
   setbacks = @tests.count(test => {
     test.version == @version
@@ -80,10 +93,12 @@ spec fn Puzzle.has_test_under_way(self) -> Bool {
   any test in @tests { @could_count(test) }
 }
 
+// The rule for `is_live`.
 pub spec fn Puzzle.could_count(self, test: Test) -> Bool {
   @could_count_if_unmarked(test) and not test.is_marked()
 }
 
+// The rule for `is_wanted`.
 spec fn Puzzle.could_count_if_unmarked(self, test: Test) -> Bool {
   test.ending is none and test.version == @version and not @is_withdrawn and not @has_mistake()
 }
