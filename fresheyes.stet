@@ -60,7 +60,7 @@ pub type Problem =
   // The person is in a running test.
   | busy(Person)
   | not_free(Person)
-  // This final can't spare the newcomer.
+  // This final can't do without the newcomer.
   | held_back_for(PuzzleName)
 
 TestId is Shown {
@@ -328,7 +328,7 @@ spec fn Hunt.has_fair_solves(self, name: Str) -> Bool {
       and not test.is_marked_by(ending.at)
       and every person: Person {
         test.steps_in_after(person, ending.at)
-          or not knew_too_much(test, name, @spoilers, person, ending.at)
+          or not saw_outside_test(test, name, @spoilers, person, ending.at)
       }
   })
 
@@ -436,15 +436,15 @@ spec fn Hunt.is_free(self, person: Str, policy: Policy, now: Moment) -> Bool {
     and until - now >= 1m * policy.session_minutes
 }
 
-// Whether a puzzle needs a test, has the people for one, and each related final could spare it a
-// whole group.
+// Whether a puzzle needs a test, has the people for one, and each related final has a surplus of
+// a whole group.
 spec fn Hunt.is_ready(self, name: Str, now: Moment) -> Bool {
   puzzle = @puzzles.get(name) else return false
   puzzle.verdict() is :needs_test
     and @volunteers.keys().count(person => @may_join(person, name, now)) >= puzzle.policy.group_size
     and every final in @finals_besides(name) {
       if @spoilers.share_an_answer(name, final) {
-        @spare_of(final, name, @hold_against(name)) >= puzzle.policy.group_size
+        @surplus_of(final, name, @hold_against(name)) >= puzzle.policy.group_size
       }
     }
 }
@@ -580,7 +580,7 @@ export fn Hunt.report_result(edit self, id: TestId, outcome: Outcome, at: Moment
   // unless it turns a call-off into a setback.
   claim if succeeds and outcome is :solved {
     was = (old self).test_at(id)
-    @need_of(id.puzzle) <= (old self).need_of(id.puzzle)
+    @need_of(id.puzzle, :in_full) <= (old self).need_of(id.puzzle, :in_full)
       or (was.ending is some(ending) and ending.outcome is :called_off and was.was_hinted_by(at))
   }
 

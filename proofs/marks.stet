@@ -176,7 +176,7 @@ proof fn swap_needs_no_mark(
           and earlier.first_seen(person, other) is some(time)
           and test.keeps_until(person, time)
           and (other != name or joined_after(test, person, time)) {
-        knew_too_much(was, name, earlier, person, time)
+        saw_outside_test(was, name, earlier, person, time)
       }
     }
   }
@@ -209,7 +209,7 @@ proof fn test_allows_for(
           and earlier.first_seen(person, other) is some(time)
           and test.keeps_until(person, time)
           and (other != name or joined_after(test, person, time)) {
-        knew_too_much(was, name, earlier, person, time)
+        saw_outside_test(was, name, earlier, person, time)
       }
     }
   }

@@ -1,8 +1,9 @@
-// Why a group that the finals can spare leaves each of them enough people.
+// Why a group that takes only the finals' surplus leaves each of them enough people.
 part of fresheyes
 
 proof fn reserves_are_kept(earlier: Hunt, later: Hunt, members: [Person], name: Str, hold: Hold) {
-  require earlier.can_spare(members, name, hold), identical(later.volunteers, earlier.volunteers)
+  require earlier.takes_only_surplus(members, name, hold),
+    identical(later.volunteers, earlier.volunteers)
   require every who: Person {
     every what: PuzzleName {
       later.has_lost(who, what)
@@ -20,7 +21,7 @@ proof fn reserves_are_kept(earlier: Hunt, later: Hunt, members: [Person], name: 
 
   claim every final, other in earlier.puzzles {
     if final != name and earlier.spoilers.is_final(final) {
-      later.head_count(final) >= min(earlier.head_count(final), earlier.share_of(final, hold))
+      later.head_count(final) >= min(earlier.head_count(final), earlier.need_of(final, hold))
     }
   } by {
     holds_own_need(earlier, final, earlier.finals_besides(name), hold)
@@ -31,10 +32,10 @@ proof fn reserves_are_kept(earlier: Hunt, later: Hunt, members: [Person], name: 
 }
 
 proof fn holds_own_need(hunt: Hunt, final: Str, finals: [PuzzleName], hold: Hold) {
-  require every other in finals { hunt.need_of(other) > 0 }
+  require every other in finals { hunt.need_of(other, :in_full) > 0 }
   claim hunt.held_for(final, finals, hold) >= 0
   claim if finals.has(final) {
-    hunt.held_for(final, finals, hold) >= hunt.share_of(final, hold)
+    hunt.held_for(final, finals, hold) >= hunt.need_of(final, hold)
   }
 
   if finals.size > 0 { holds_own_need(hunt, final, finals[..finals.size - 1], hold) }
@@ -43,14 +44,14 @@ proof fn holds_own_need(hunt: Hunt, final: Str, finals: [PuzzleName], hold: Hold
 // A group that leaves the finals all that they need leaves them their minimums too.
 proof fn minimums_are_within_needs(hunt: Hunt, name: Str) {
   claim every final in hunt.finals_besides(name) {
-    hunt.spare_of(final, name, :in_full) <= hunt.spare_of(final, name, :minimum)
+    hunt.surplus_of(final, name, :in_full) <= hunt.surplus_of(final, name, :minimum)
   } by {
     minimum_holds_less(hunt, final, hunt.finals_besides(name))
   }
 }
 
 proof fn minimum_holds_less(hunt: Hunt, final: Str, finals: [PuzzleName]) {
-  require every other in finals { hunt.need_of(other) > 0 }
+  require every other in finals { hunt.need_of(other, :in_full) > 0 }
   claim hunt.held_for(final, finals, :minimum) <= hunt.held_for(final, finals, :in_full)
 
   if finals.size > 0 { minimum_holds_less(hunt, final, finals[..finals.size - 1]) }

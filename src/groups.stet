@@ -4,7 +4,7 @@ part of fresheyes
 fn Hunt.next_group(self, now: Moment) -> (PuzzleName, List<Person>)? {
   claim if result is some((name, members)) {
     @may_test(members, name, now)
-      and @can_spare(members, name, @hold_against(name))
+      and @takes_only_surplus(members, name, @hold_against(name))
       and @puzzles[name].verdict() is :needs_test
   }
 
@@ -36,7 +36,7 @@ fn Hunt.group_for(
   proved require active.all == @active_earmarks()
   proved require @are_needs_of(needs, @unfinished_finals())
   claim if result is some(members) { @may_test(members, name, now) }
-  claim if result is some(members) { @can_spare(members, name, @hold_against(name)) }
+  claim if result is some(members) { @takes_only_surplus(members, name, @hold_against(name)) }
   claim if result is not none { @puzzles[name].verdict() is :needs_test }
   claim if @is_ready(name, now) or @has_own_group(name, now) { result is not none }
 
@@ -69,17 +69,17 @@ fn Hunt.group_for(
 
   prove are_distinct(candidates)
   proof own_people_cost_nothing(self, name, candidates, quotas)
-  group = @first_spare(candidates, puzzle.policy.group_size, quotas, active)
+  group = @first_within_quotas(candidates, puzzle.policy.group_size, quotas, active)
   proof minimums_are_within_needs(self, name)
   if group is not none or not @spoilers.is_final(name) { return group }
 
   // A test that a final needs now matters more than a spare group that another may never need.
   minimums = @quotas(name, active, needs, :minimum)
-  @first_spare(candidates, puzzle.policy.group_size, minimums, active)
+  @first_within_quotas(candidates, puzzle.policy.group_size, minimums, active)
 }
 
-// Takes the first `size` people whom the finals can spare, or returns none if there aren't enough.
-fn Hunt.first_spare(
+// Takes the first `size` people who fit within the quotas, or returns none if there aren't enough.
+fn Hunt.first_within_quotas(
   self,
   candidates: [Person],
   size: Size,
@@ -129,7 +129,7 @@ spec fn Hunt.costs_nothing(self, person: Str, quotas: [Quota]) -> Bool {
 }
 
 spec fn fit_any_group(quotas: [Quota], size: Int) -> Bool {
-  every quota in quotas { quota.spare >= size }
+  every quota in quotas { quota.surplus >= size }
 }
 
 spec fn are_distinct(people: [Person]) -> Bool {

@@ -25,7 +25,7 @@ spec fn Hunt.links_only_known_puzzles(self) -> Bool {
 spec fn has_every_mark(test: Test, name: Str, spoilers: Spoilers) -> Bool {
   every person: Person {
     every time: Moment {
-      if knew_too_much(test, name, spoilers, person, time) { test.has_mark(person, time) }
+      if saw_outside_test(test, name, spoilers, person, time) { test.has_mark(person, time) }
     }
   }
 }
@@ -34,7 +34,7 @@ spec fn has_every_mark(test: Test, name: Str, spoilers: Spoilers) -> Bool {
 // related puzzle, or had seen this one before joining. Only a person's first sighting of a puzzle
 // is kept, so a spoiler for this one that came after they joined is known only by the mark that
 // it's proved to leave.
-spec fn knew_too_much(
+spec fn saw_outside_test(
   test: Test,
   name: Str,
   spoilers: Spoilers,

@@ -38,7 +38,7 @@ type Hold = in_full | minimum
 // are earmarked for it.
 data Need { final: PuzzleName, in_full: Size, minimum: Size, earmarked: Size }
 
-fn Need.people(self, hold: Hold) -> Size {
+fn Need.size(self, hold: Hold) -> Size {
   match hold {
     :in_full => @in_full
     :minimum => @minimum
@@ -46,10 +46,10 @@ fn Need.people(self, hold: Hold) -> Size {
 }
 
 // How many people it takes besides its earmarked ones.
-fn Need.unnamed(self, hold: Hold) -> Size { max(@people(hold) - @earmarked, 0) }
+fn Need.unnamed(self, hold: Hold) -> Size { max(@size(hold) - @earmarked, 0) }
 
-// A group may take no more than `spare` of the people whom `final` could still use.
-data Quota { final: PuzzleName, spare: Size }
+// A group may take no more than `surplus` of the people whom `final` could still use.
+data Quota { final: PuzzleName, surplus: Size }
 
 // Returns the need of each unfinished final.
 fn Hunt.needs(self, active: ActiveEarmarks) -> List<Need> {
@@ -60,15 +60,15 @@ fn Hunt.needs(self, active: ActiveEarmarks) -> List<Need> {
   for name, puzzle in @puzzles {
     invariant @are_needs_of(
       needs,
-      @puzzles.keys()[..@puzzles.size - _rest.size()].filter(done => @need_of(done) > 0),
+      @puzzles.keys()[..@puzzles.size - _rest.size()].filter(done => @need_of(done, :in_full) > 0),
     )
 
     if not @spoilers.is_final(name) { continue }
 
-    in_full = puzzle.people_needed()
+    in_full = puzzle.count_need()
     if in_full > 0 {
       earmarked = active.all.count(earmark => earmark.puzzle == name)
-      needs.push(Need { final: name, in_full, minimum: puzzle.minimum_people(), earmarked })
+      needs.push(Need { final: name, in_full, minimum: puzzle.count_minimum(), earmarked })
     }
   }
 
@@ -82,7 +82,7 @@ fn Hunt.quotas(self, name: Str, active: ActiveEarmarks, needs: [Need], hold: Hol
   claim every final in @finals_besides(name) {
     if @spoilers.share_an_answer(name, final) {
       any quota in result {
-        quota.final == final and quota.spare == @spare_of(final, name, hold)
+        quota.final == final and quota.surplus == @surplus_of(final, name, hold)
       }
     }
   }
@@ -90,7 +90,7 @@ fn Hunt.quotas(self, name: Str, active: ActiveEarmarks, needs: [Need], hold: Hol
   claim every quota in result {
     @finals_besides(name).has(quota.final)
       and @spoilers.share_an_answer(name, quota.final)
-      and quota.spare == @spare_of(quota.final, name, hold)
+      and quota.surplus == @surplus_of(quota.final, name, hold)
   }
 
   others = needs.filter(need => need.final != name)
@@ -98,7 +98,7 @@ fn Hunt.quotas(self, name: Str, active: ActiveEarmarks, needs: [Need], hold: Hol
   related = others.filter(need => @spoilers.are_related(name, need.final))
   related.map(need => Quota {
     final: need.final,
-    spare: max(@usable_count(need.final, active) - @demand(need, others, hold), 0),
+    surplus: max(@usable_count(need.final, active) - @demand(need, others, hold), 0),
   })
 }
 
@@ -106,7 +106,9 @@ fn Hunt.is_within(self, group: [Person], quotas: [Quota], active: ActiveEarmarks
   proved require active.all == @active_earmarks()
   claim result == @fits(group, quotas)
 
-  quotas.all(quota => group.count(person => @is_usable(person, quota.final, active)) <= quota.spare)
+  quotas.all(
+    quota => group.count(person => @is_usable(person, quota.final, active)) <= quota.surplus
+  )
 }
 
 fn Hunt.usable_count(self, name: Str, active: ActiveEarmarks) -> Size {
@@ -119,7 +121,7 @@ fn Hunt.usable_count(self, name: Str, active: ActiveEarmarks) -> Size {
 // Adds up those of `needs` that would use up the people held for a final, including its `own`. A
 // final that's under it is left out, since that one's reserve already leaves room for this one's.
 fn Hunt.demand(self, own: Need, needs: [Need], hold: Hold) -> Size {
-  proved require @is_right(own) and every need in needs { @is_right(need) }
+  proved require @is_current_need(own) and every need in needs { @is_current_need(need) }
   claim result == @held_for(own.final, needs.map(need => need.final), hold)
 
   // No other final can take its earmarked people, so if they're enough, it leaves no room.
@@ -132,7 +134,7 @@ fn Hunt.demand(self, own: Need, needs: [Need], hold: Hold) -> Size {
     if is_under or not @spoilers.are_related(other, final) { continue }
 
     room = if other == final {
-      need.people(hold)
+      need.size(hold)
     } else if is_covered {
       0
     } else {
@@ -147,14 +149,14 @@ fn Hunt.demand(self, own: Need, needs: [Need], hold: Hold) -> Size {
 
 // The rest of this file is rules for the claims. They're written apart from the code above.
 
-spec fn Hunt.need_of(self, name: Str) -> Int {
-  if @puzzles.get(name) is some(puzzle) and @spoilers.is_final(name) { puzzle.need() } else { 0 }
-}
+// How many people the puzzle called `name` needs held back, which is none unless it's a final.
+spec fn Hunt.need_of(self, name: Str, hold: Hold) -> Int {
+  puzzle = @puzzles.get(name) else return 0
+  if not @spoilers.is_final(name) { return 0 }
 
-spec fn Hunt.share_of(self, name: Str, hold: Hold) -> Int {
   match hold {
-    :in_full => @need_of(name)
-    :minimum => if @need_of(name) > 0 { @puzzles[name].minimum() } else { 0 }
+    :in_full => puzzle.need()
+    :minimum => puzzle.minimum()
   }
 }
 
@@ -165,7 +167,7 @@ spec fn Hunt.hold_against(self, name: Str) -> Hold {
 }
 
 spec fn Hunt.unfinished_finals(self) -> [PuzzleName] {
-  @puzzles.keys().filter(name => @need_of(name) > 0)
+  @puzzles.keys().filter(name => @need_of(name, :in_full) > 0)
 }
 
 // The finals that a test of the puzzle called `name` mustn't take people from.
@@ -201,37 +203,39 @@ spec fn Hunt.held_for(self, final: Str, finals: [PuzzleName], hold: Hold) -> Int
 
 // How many of the people who are held back for `final` are there for `other`, which may be itself.
 spec fn Hunt.room_for(self, other: Str, final: Str, hold: Hold) -> Int {
-  if other == final { return @share_of(final, hold) }
-  if @earmarked_count(final) >= @share_of(final, hold) { return 0 }
-  max(@share_of(other, hold) - @earmarked_count(other), 0)
+  if other == final { return @need_of(final, hold) }
+  if @earmarked_count(final) >= @need_of(final, hold) { return 0 }
+  max(@need_of(other, hold) - @earmarked_count(other), 0)
 }
 
-// How many of the people whom `final` counts on a test of the puzzle called `name` may take.
-spec fn Hunt.spare_of(self, final: Str, name: Str, hold: Hold) -> Int {
+// How many more people `final` has than are held back for it. A test of the puzzle called `name`
+// may take that many.
+spec fn Hunt.surplus_of(self, final: Str, name: Str, hold: Hold) -> Int {
   max(@head_count(final) - @held_for(final, @finals_besides(name), hold), 0)
 }
 
 // Whether putting `members` on the puzzle called `name` takes nobody who's held for another final.
-spec fn Hunt.can_spare(self, members: [Person], name: Str, hold: Hold) -> Bool {
+spec fn Hunt.takes_only_surplus(self, members: [Person], name: Str, hold: Hold) -> Bool {
   every final in @finals_besides(name) {
     if @spoilers.share_an_answer(name, final) {
-      members.count(person => not @has_lost(person, final)) <= @spare_of(final, name, hold)
+      members.count(person => not @has_lost(person, final)) <= @surplus_of(final, name, hold)
     }
   }
 }
 
 spec fn Hunt.are_needs_of(self, needs: [Need], finals: [PuzzleName]) -> Bool {
-  needs.map(need => need.final) == finals and every need in needs { @is_right(need) }
+  needs.map(need => need.final) == finals and every need in needs { @is_current_need(need) }
 }
 
-spec fn Hunt.is_right(self, need: Need) -> Bool {
-  need.in_full == @share_of(need.final, :in_full)
-    and need.minimum == @share_of(need.final, :minimum)
+// Whether `need` has the counts that its final has now.
+spec fn Hunt.is_current_need(self, need: Need) -> Bool {
+  need.in_full == @need_of(need.final, :in_full)
+    and need.minimum == @need_of(need.final, :minimum)
     and need.earmarked == @earmarked_count(need.final)
 }
 
 spec fn Hunt.fits(self, group: [Person], quotas: [Quota]) -> Bool {
   every quota in quotas {
-    group.count(person => not @has_lost(person, quota.final)) <= quota.spare
+    group.count(person => not @has_lost(person, quota.final)) <= quota.surplus
   }
 }

@@ -75,7 +75,7 @@ spec fn Hunt.may_swap(self, id: TestId, leaver: Str, newcomer: Str, at: Moment) 
 }
 
 spec fn Hunt.may_step_in(self, person: Str, name: Str, at: Moment) -> Bool {
-  @may_join(person, name, at) and @can_spare([person], name, @hold_against(name))
+  @may_join(person, name, at) and @takes_only_surplus([person], name, @hold_against(name))
 }
 
 // Fails unless `person` may join a test of the puzzle called `name`.
@@ -98,7 +98,7 @@ fn Hunt.check_newcomer(self, person: Str, name: Str, at: Moment) fails Problem {
   // The editors chose this person, so a final's test goes straight to the others' spare groups.
   hold: Hold = if @spoilers.is_final(name) { :minimum } else { :in_full }
   for quota in @quotas(name, active, @needs(active), hold) {
-    if quota.spare == 0 and @is_usable(person, quota.final, active) {
+    if quota.surplus == 0 and @is_usable(person, quota.final, active) {
       fail :held_back_for(quota.final)
     }
   }

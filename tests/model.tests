@@ -154,7 +154,8 @@ fn Model.list_earmarks(self, puzzle: Int) -> List<ListedEarmark> {
   listed
 }
 
-fn Model.refusal(self, person: Int, puzzle: Int) -> Problem? {
+// Returns why `person` can't be earmarked for `puzzle`, if there's a reason.
+fn Model.earmark_refusal(self, person: Int, puzzle: Int) -> Problem? {
   if @earmarks.has((person, puzzle)) { return none }
   if not @free_until.has(person) { return :not_a_volunteer("{person}") }
   if not @is_fresh(person, puzzle) {
@@ -249,11 +250,11 @@ fn Model.rivals(self, final: Int) -> List<Int> {
   })
 }
 
-fn Model.spares(self, members: [Int], puzzle: Int, keep: Keep) -> Bool {
-  @finals_near(puzzle).all(final => @is_spared_by(final, members, puzzle, keep))
+fn Model.leaves_enough(self, members: [Int], puzzle: Int, keep: Keep) -> Bool {
+  @finals_near(puzzle).all(final => @leaves_enough_for(final, members, puzzle, keep))
 }
 
-fn Model.is_spared_by(self, final: Int, members: [Int], puzzle: Int, keep: Keep) -> Bool {
+fn Model.leaves_enough_for(self, final: Int, members: [Int], puzzle: Int, keep: Keep) -> Bool {
   if @uncovered(final, keep) <= 0 { return true }
 
   rivals = @rivals(final).filter(other => other != puzzle)
@@ -272,7 +273,7 @@ fn Model.reserves(self) -> List<Reserve> {
 
 // Tries every way to fill `group` from `people`.
 fn Model.can_fill(self, group: [Int], people: [Int], puzzle: Int, keep: Keep) -> Bool {
-  if not @spares(group, puzzle, keep) { return false }
+  if not @leaves_enough(group, puzzle, keep) { return false }
   if group.size == @drafts[puzzle].policy.group_size { return true }
 
   for i, person in people {
@@ -302,8 +303,8 @@ fn Model.staffing_order(self) -> List<Int> {
   finals + all_puzzles().filter(puzzle => not finals.has(puzzle))
 }
 
-// Returns the people who are first in line, leaving out any whom the finals can't spare. The first
-// search that fills a group decides.
+// Returns the people who are first in line, leaving out any whom the finals can't do without. The
+// first search that fills a group decides.
 fn Model.first_in_line(self, puzzle: Int) -> List<Int>? {
   usable = @finals_near(puzzle).map(final => @fresh_for(final))
   line = @free_until.keys().filter(person => @can_join(person, puzzle)).sorted_by(person => {
@@ -315,7 +316,7 @@ fn Model.first_in_line(self, puzzle: Int) -> List<Int>? {
   for keep in @searches(puzzle) {
     var group = List<Int>()
     for person in line {
-      if @spares(group + [person], puzzle, keep) { group.push(person) }
+      if @leaves_enough(group + [person], puzzle, keep) { group.push(person) }
       if group.size == @drafts[puzzle].policy.group_size { return group }
     }
   }
@@ -348,7 +349,7 @@ fn Model.swap_refusal(self, attempt: Attempt, leaver: Int, newcomer: Int, at: Mo
 
   keep = @searches(puzzle).last() else panic("there's always a search")
   finals = @finals_near(puzzle)
-  short = try finals.first_where(final => not @is_spared_by(final, [newcomer], puzzle, keep))
+  short = try finals.first_where(final => not @leaves_enough_for(final, [newcomer], puzzle, keep))
   :held_back_for("{short}")
 }
 
@@ -379,7 +380,7 @@ fn form_group(edit hunt: Hunt, edit model: Model) {
   expect model.verdict(puzzle) == :needs_test and group.version == model.drafts[puzzle].version
   expect Set.of(members).size == model.drafts[puzzle].policy.group_size
   expect members.all(person => model.can_join(person, puzzle))
-  expect model.searches(puzzle).any(keep => model.spares(members, puzzle, keep))
+  expect model.searches(puzzle).any(keep => model.leaves_enough(members, puzzle, keep))
   expect members == model.first_in_line(puzzle)
 
   for person in members {
@@ -493,7 +494,7 @@ fn change_earmarks(edit hunt: Hunt, edit model: Model, edit rng: random.Rng) {
     return
   }
 
-  refusal = model.refusal(person, puzzle)
+  refusal = model.earmark_refusal(person, puzzle)
   hunt.earmark("{person}", "{puzzle}") catch problem {
     expect refusal == problem
     return

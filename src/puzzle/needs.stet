@@ -2,7 +2,7 @@
 part of puzzle
 
 // How many more fresh people it takes to pass this puzzle, with its spare groups.
-pub fn Puzzle.people_needed(self) -> Size {
+pub fn Puzzle.count_need(self) -> Size {
   claim result == @need()
 
   // A puzzle that's waiting for a group is never said to need less than one.
@@ -21,8 +21,8 @@ pub fn Puzzle.people_needed(self) -> Size {
 }
 
 // How many more fresh people it takes to pass this puzzle, without its spare groups. A running test
-// may fail, so it only counts as far as `people_needed` already relies on it.
-pub fn Puzzle.minimum_people(self) -> Size {
+// may fail, so it only counts as far as `count_need` already relies on it.
+pub fn Puzzle.count_minimum(self) -> Size {
   claim result == @minimum()
 
   // While no group could be solving it, only the spare groups are left out.
@@ -36,7 +36,7 @@ pub fn Puzzle.minimum_people(self) -> Size {
     :needs_test | :being_tested => if @is_going_back() { 0 } else { @clean_solves() }
   }
 
-  min((@policy.required_solves - solves) * @policy.group_size, @people_needed())
+  min((@policy.required_solves - solves) * @policy.group_size, @count_need())
 }
 
 // The draft's clean solves, and one more if a group could still make one. There are none to count
