@@ -39,13 +39,8 @@ export fn Hunt.earmark(edit self, person: Str, puzzle: Str) fails Problem {
 
   active = @find_active(theirs)
   proof earmarks_are_personal(self, @earmarks, person)
-  if active.all.first_where(other => @spoilers.are_related(other.puzzle, puzzle)) is some(other) {
-    prove active.all.has(other)
-    prove theirs.has(other) by { active_are_among(self, theirs) }
-    prove other.person == person and other.puzzle != puzzle and @active_earmarks().has(other)
-    fail :earmarked_elsewhere(other)
-  }
-
+  proof active_are_among(self, theirs)
+  @check_earmarks(person, puzzle, active)
   @earmarks.push(earmark)
 }
 
@@ -117,23 +112,35 @@ fn Hunt.earmark_state(self, earmark: Earmark, older: ActiveEarmarks) -> EarmarkS
 
   if not @spoilers.is_fresh(earmark.person, earmark.puzzle) { return :spent }
   if @puzzles.get(earmark.puzzle)?.verdict() is some(:passed | :withdrawn) { return :resting }
-  if @is_kept_elsewhere(earmark.person, earmark.puzzle, older) { :waiting } else { :active }
+  if @kept_for(earmark.person, earmark.puzzle, older) is none { :active } else { :waiting }
 }
 
-fn Hunt.is_kept_elsewhere(self, person: Str, name: Str, active: ActiveEarmarks) -> Bool {
-  claim result == @is_kept_from(person, name, active.all)
+// Finds the oldest active earmark that keeps `person` from the puzzle called `name`, and returns
+// the puzzle that it's for.
+fn Hunt.kept_for(self, person: Str, name: Str, active: ActiveEarmarks) -> read PuzzleName? {
+  claim (result is not none) == @is_kept_from(person, name, active.all)
 
-  puzzles = active.puzzles_of.get(person) else return false
+  puzzles = try active.puzzles_of.get(person)
   prove every other in puzzles { active.all.has(Earmark { person, puzzle: other }) }
-  puzzles.any(other => other != name and @spoilers.are_related(other, name))
+  puzzles.first_where(other => other != name and @spoilers.are_related(other, name))
 }
 
+// Fails if there's an earmark like that.
+fn Hunt.check_earmarks(self, person: Str, name: Str, active: ActiveEarmarks) fails Problem {
+  claim fails == @is_kept_from(person, name, active.all)
+
+  if @kept_for(person, name, active) is some(puzzle) {
+    fail :earmarked_elsewhere(Earmark { person, puzzle })
+  }
+}
+
+// Whether the puzzle called `name` could still use `person`, free or not.
 fn Hunt.is_usable(self, person: Str, name: Str, active: ActiveEarmarks) -> Bool {
   claim if active.all == @active_earmarks() { result == not @has_lost(person, name) }
 
   // This is asked of every volunteer many times over, so a hunt with no earmarks skips the lookup.
   @spoilers.is_fresh(person, name)
-    and (active.all.is_empty() or not @is_kept_elsewhere(person, name, active))
+    and (active.all.is_empty() or @kept_for(person, name, active) is none)
 }
 
 // The rest of this file is rules for the claims. They're written apart from the code above.

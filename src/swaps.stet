@@ -89,11 +89,7 @@ fn Hunt.check_newcomer(self, person: Str, name: Str, at: Moment) fails Problem {
   if not availability.lasts_a_session(@puzzles[name].policy, at) { fail :not_free(person) }
 
   active = @find_active(@earmarks)
-  kept = active.all.first_where(other => {
-    other.person == person and other.puzzle != name and @spoilers.are_related(other.puzzle, name)
-  })
-
-  if kept is some(other) { fail :earmarked_elsewhere(other) }
+  @check_earmarks(person, name, active)
 
   // The editors chose this person, so a final's test goes straight to the others' spare groups.
   hold: Hold = if @spoilers.is_final(name) { :minimum } else { :in_full }
