@@ -4,6 +4,7 @@
 part src/changes
 part src/earmarks
 part src/groups
+part src/joining
 part src/marks
 part src/reserves
 part src/swaps
@@ -28,10 +29,6 @@ pub type Availability =
   | free_until(Moment)
   // They can't test now, but are expected back.
   | away
-
-fn Availability.lasts_a_session(self, policy: Policy, now: Moment) -> Bool {
-  self is :free_until(until) and until - now >= 1m * policy.session_minutes
-}
 
 // Names one test of a puzzle. Each puzzle's tests are numbered from 0.
 pub data TestId { puzzle: PuzzleName, number: Size }
@@ -333,136 +330,6 @@ spec fn Hunt.has_fair_solves(self, name: Str) -> Bool {
   })
 
   solves >= puzzle.policy.required_solves
-}
-
-// Starts the next test that can start now, if there is one. Call it until it returns none. The
-// members count as having seen the puzzle from this moment.
-export fn Hunt.form_group(edit self, now: Moment) -> Assignment? {
-  claim if result is some(group) {
-    (old self).may_test(group.members, group.test.puzzle, now)
-      and every person in group.members { @spoilers.has_seen(person, group.test.puzzle) }
-  }
-
-  claim if result is some(group) {
-    @puzzles[group.test.puzzle].tests[group.test.number].members == group.members
-      and @puzzles[group.test.puzzle].tests[group.test.number].version == group.version
-      and (old @puzzles)[group.test.puzzle].version == group.version
-  }
-
-  claim if result is some(group) {
-    @started_test(group.members, group.test.puzzle, now, old self)
-      and group.test.number == (old @puzzles)[group.test.puzzle].tests.size
-  }
-
-  claim if result is some(group) { (old @puzzles)[group.test.puzzle].verdict() is :needs_test }
-  claim if result is none { identical(self, old self) }
-
-  // A test waits only for people, or for the sake of a final.
-  claim if result is none {
-    every name, _ in @puzzles { not @is_ready(name, now) }
-  }
-
-  // It never waits while it has a whole group of its own earmarked people.
-  claim if result is none {
-    every name, _ in @puzzles { not @has_own_group(name, now) }
-  }
-
-  claim if result is some(group) { @keeps_earmarks(group.test.puzzle, old self) }
-  claim if result is some(group) { @keeps_reserves(group.test.puzzle, old self) }
-  claim if result is some(group) { @keeps_room(group.test.puzzle, old self) }
-
-  (name, members) = try @next_group(now)
-  @spoilers.expose_all(members, name, now)
-
-  edit puzzle = @puzzles.get(name) else panic("a group is only chosen for one of the puzzles")
-  number = puzzle.tests.size
-  puzzle.start_test(members, now)
-  version = puzzle.version
-  proof group_costs_only_members(old self, self, members, name)
-  proof reserves_are_kept(old self, self, members, name, (old self).hold_against(name))
-  proof group_keeps_step(old self, self, members, name, now)
-  Assignment { test: TestId { puzzle: name, number }, version, members }
-}
-
-// Whether, after more people began testing the puzzle called `name`, nobody is spoiled for another
-// puzzle for which they had an active earmark.
-spec fn Hunt.keeps_earmarks(self, name: Str, earlier: Hunt) -> Bool {
-  every earmark in earlier.active_earmarks() {
-    earmark.puzzle == name
-      or (not @spoilers.knows_too_much(earmark.person, earmark.puzzle)
-        and @active_earmarks().has(earmark))
-  }
-}
-
-// Whether every other final keeps the people that it needs, or its minimum if the test is of a
-// final, or all that it had if it was already below that.
-spec fn Hunt.keeps_reserves(self, name: Str, earlier: Hunt) -> Bool {
-  is_final = earlier.spoilers.is_final(name)
-  every final, other in earlier.puzzles {
-    if final != name and earlier.spoilers.is_final(final) {
-      kept = if is_final { other.minimum() } else { other.need() }
-      @head_count(final) >= min(earlier.head_count(final), kept)
-    }
-  }
-}
-
-// Whether it also keeps room for the related finals.
-spec fn Hunt.keeps_room(self, name: Str, earlier: Hunt) -> Bool {
-  finals = earlier.finals_besides(name)
-  every final in finals {
-    kept = earlier.held_for(final, finals, earlier.hold_against(name))
-    @head_count(final) >= min(earlier.head_count(final), kept)
-  }
-}
-
-// What has to be true of any group that's formed.
-spec fn Hunt.may_test(self, members: [Person], name: Str, now: Moment) -> Bool {
-  puzzle = @puzzles.get(name) else return false
-  members.size == puzzle.policy.group_size and every i, person in members {
-    not members[..i].has(person) and @may_join(person, name, now)
-  }
-}
-
-spec fn Hunt.may_join(self, person: Str, name: Str, now: Moment) -> Bool {
-  puzzle = @puzzles.get(name) else return false
-  not @spoilers.knows_too_much(person, name)
-    and not @is_kept_from(person, name, @active_earmarks())
-    and @is_free(person, puzzle.policy, now)
-}
-
-spec fn Hunt.is_free(self, person: Str, policy: Policy, now: Moment) -> Bool {
-  not @is_testing(person)
-    and @volunteers.get(person) is some(:free_until(until))
-    and until - now >= 1m * policy.session_minutes
-}
-
-// Whether a puzzle needs a test, has the people for one, and each related final has a surplus of
-// a whole group.
-spec fn Hunt.is_ready(self, name: Str, now: Moment) -> Bool {
-  puzzle = @puzzles.get(name) else return false
-  puzzle.verdict() is :needs_test
-    and @volunteers.keys().count(person => @may_join(person, name, now)) >= puzzle.policy.group_size
-    and every final in @finals_besides(name) {
-      if @spoilers.share_an_answer(name, final) {
-        @surplus_of(final, name, @hold_against(name)) >= puzzle.policy.group_size
-      }
-    }
-}
-
-// Whether a puzzle needs a test, and a whole group of its earmarked people are free for one.
-spec fn Hunt.has_own_group(self, name: Str, now: Moment) -> Bool {
-  puzzle = @puzzles.get(name) else return false
-  ready = @volunteers.keys().count(person => {
-    @is_earmarked(person, name) and @is_free(person, puzzle.policy, now)
-  })
-
-  puzzle.verdict() is :needs_test and ready >= puzzle.policy.group_size
-}
-
-spec fn Hunt.is_testing(self, person: Str) -> Bool {
-  any _, puzzle in @puzzles {
-    any test in puzzle.tests { test.ending is none and test.members.has(person) }
-  }
 }
 
 // Lists the tests that have no result yet, and says what to do about each. Call it every minute or

@@ -1,6 +1,55 @@
 // Chooses which puzzle to test next, and who tests it.
 part of fresheyes
 
+// Starts the next test that can start now, if there is one. Call it until it returns none. The
+// members count as having seen the puzzle from this moment.
+export fn Hunt.form_group(edit self, now: Moment) -> Assignment? {
+  claim if result is some(group) {
+    (old self).may_test(group.members, group.test.puzzle, now)
+      and every person in group.members { @spoilers.has_seen(person, group.test.puzzle) }
+  }
+
+  claim if result is some(group) {
+    @puzzles[group.test.puzzle].tests[group.test.number].members == group.members
+      and @puzzles[group.test.puzzle].tests[group.test.number].version == group.version
+      and (old @puzzles)[group.test.puzzle].version == group.version
+  }
+
+  claim if result is some(group) {
+    @started_test(group.members, group.test.puzzle, now, old self)
+      and group.test.number == (old @puzzles)[group.test.puzzle].tests.size
+  }
+
+  claim if result is some(group) { (old @puzzles)[group.test.puzzle].verdict() is :needs_test }
+  claim if result is none { identical(self, old self) }
+
+  // A test waits only for people, or for the sake of a final.
+  claim if result is none {
+    every name, _ in @puzzles { not @is_ready(name, now) }
+  }
+
+  // It never waits while it has a whole group of its own earmarked people.
+  claim if result is none {
+    every name, _ in @puzzles { not @has_own_group(name, now) }
+  }
+
+  claim if result is some(group) { @keeps_earmarks(group.test.puzzle, old self) }
+  claim if result is some(group) { @keeps_reserves(group.test.puzzle, old self) }
+  claim if result is some(group) { @keeps_room(group.test.puzzle, old self) }
+
+  (name, members) = try @next_group(now)
+  @spoilers.expose_all(members, name, now)
+
+  edit puzzle = @puzzles.get(name) else panic("a group is only chosen for one of the puzzles")
+  number = puzzle.tests.size
+  puzzle.start_test(members, now)
+  version = puzzle.version
+  proof group_costs_only_members(old self, self, members, name)
+  proof reserves_are_kept(old self, self, members, name, (old self).hold_against(name))
+  proof group_keeps_step(old self, self, members, name, now)
+  Assignment { test: TestId { puzzle: name, number }, version, members }
+}
+
 fn Hunt.next_group(self, now: Moment) -> (PuzzleName, List<Person>)? {
   claim if result is some((name, members)) {
     @may_test(members, name, now)
@@ -124,6 +173,70 @@ fn Hunt.first_within_quotas(
   if group.size == size { group } else { none }
 }
 
+// The rest of this file is rules for the claims. They're written apart from the code above.
+
+// What has to be true of any group that's formed.
+spec fn Hunt.may_test(self, members: [Person], name: Str, now: Moment) -> Bool {
+  puzzle = @puzzles.get(name) else return false
+  members.size == puzzle.policy.group_size and every i, person in members {
+    not members[..i].has(person) and @may_join(person, name, now)
+  }
+}
+
+// Whether, after more people began testing the puzzle called `name`, nobody is spoiled for another
+// puzzle for which they had an active earmark.
+spec fn Hunt.keeps_earmarks(self, name: Str, earlier: Hunt) -> Bool {
+  every earmark in earlier.active_earmarks() {
+    earmark.puzzle == name
+      or (not @spoilers.knows_too_much(earmark.person, earmark.puzzle)
+        and @active_earmarks().has(earmark))
+  }
+}
+
+// Whether every other final keeps the people that it needs, or its minimum if the test is of a
+// final, or all that it had if it was already below that.
+spec fn Hunt.keeps_reserves(self, name: Str, earlier: Hunt) -> Bool {
+  is_final = earlier.spoilers.is_final(name)
+  every final, other in earlier.puzzles {
+    if final != name and earlier.spoilers.is_final(final) {
+      kept = if is_final { other.minimum() } else { other.need() }
+      @head_count(final) >= min(earlier.head_count(final), kept)
+    }
+  }
+}
+
+// Whether it also keeps room for the related finals.
+spec fn Hunt.keeps_room(self, name: Str, earlier: Hunt) -> Bool {
+  finals = earlier.finals_besides(name)
+  every final in finals {
+    kept = earlier.held_for(final, finals, earlier.hold_against(name))
+    @head_count(final) >= min(earlier.head_count(final), kept)
+  }
+}
+
+// Whether a puzzle needs a test, has the people for one, and each related final has a surplus of
+// a whole group.
+spec fn Hunt.is_ready(self, name: Str, now: Moment) -> Bool {
+  puzzle = @puzzles.get(name) else return false
+  puzzle.verdict() is :needs_test
+    and @volunteers.keys().count(person => @may_join(person, name, now)) >= puzzle.policy.group_size
+    and every final in @finals_besides(name) {
+      if @spoilers.share_an_answer(name, final) {
+        @surplus_of(final, name, @hold_against(name)) >= puzzle.policy.group_size
+      }
+    }
+}
+
+// Whether a puzzle needs a test, and a whole group of its earmarked people are free for one.
+spec fn Hunt.has_own_group(self, name: Str, now: Moment) -> Bool {
+  puzzle = @puzzles.get(name) else return false
+  ready = @volunteers.keys().count(person => {
+    @is_earmarked(person, name) and @is_free(person, puzzle.policy, now)
+  })
+
+  puzzle.verdict() is :needs_test and ready >= puzzle.policy.group_size
+}
+
 spec fn Hunt.costs_nothing(self, person: Str, quotas: [Quota]) -> Bool {
   every quota in quotas { @has_lost(person, quota.final) }
 }
@@ -136,12 +249,4 @@ spec fn are_distinct(people: [Person]) -> Bool {
   every i in 0..people.size {
     every j in 0..i { people[i] != people[j] }
   }
-}
-
-fn Hunt.busy_people(self) -> Set<Person> {
-  claim every person: Person { result.has(person) == @is_testing(person) }
-
-  var busy = Set<Person>()
-  for _, puzzle in @puzzles { puzzle.add_current_testers(edit busy) }
-  busy
 }

@@ -62,7 +62,7 @@ export fn Hunt.swap(edit self, id: TestId, leaver: Str, newcomer: Str, at: Momen
   group
 }
 
-// The rule for a swap, written apart from the code that decides.
+// The rule for a swap. It's written apart from the code above.
 spec fn Hunt.may_swap(self, id: TestId, leaver: Str, newcomer: Str, at: Moment) -> Bool {
   if not @has_test(id) { return false }
 
@@ -72,30 +72,4 @@ spec fn Hunt.may_swap(self, id: TestId, leaver: Str, newcomer: Str, at: Moment) 
     and (every swap in test.swaps { at >= swap.at })
     and test.members.has(leaver)
     and @may_step_in(newcomer, id.puzzle, at)
-}
-
-spec fn Hunt.may_step_in(self, person: Str, name: Str, at: Moment) -> Bool {
-  @may_join(person, name, at) and @takes_only_surplus([person], name, @hold_against(name))
-}
-
-// Fails unless `person` may join a test of the puzzle called `name`.
-fn Hunt.check_newcomer(self, person: Str, name: Str, at: Moment) fails Problem {
-  require @puzzles.has(name)
-  claim succeeds == @may_step_in(person, name, at)
-
-  availability = @volunteers.get(person) else fail :not_a_volunteer(person)
-  if not @spoilers.is_fresh(person, name) { fail :not_fresh(Earmark { person, puzzle: name }) }
-  if @busy_people().has(person) { fail :busy(person) }
-  if not availability.lasts_a_session(@puzzles[name].policy, at) { fail :not_free(person) }
-
-  active = @find_active(@earmarks)
-  @check_earmarks(person, name, active)
-
-  // The editors chose this person, so a final's test goes straight to the others' spare groups.
-  hold: Hold = if @spoilers.is_final(name) { :minimum } else { :in_full }
-  for quota in @quotas(name, active, @needs(active), hold) {
-    if quota.surplus == 0 and @is_usable(person, quota.final, active) {
-      fail :held_back_for(quota.final)
-    }
-  }
 }
