@@ -153,23 +153,3 @@ proof fn others_are_still_kept(
     later.is_kept_from(who, what, now) == earlier.is_kept_from(who, what, was)
   }
 }
-
-proof fn own_people_are_candidates(hunt: Hunt, name: Str, candidates: [Person], now: Moment) {
-  require candidates == hunt.volunteers.keys().filter(person => hunt.may_join(person, name, now))
-  claim if hunt.has_own_group(name, now) {
-    candidates.count(person => hunt.is_earmarked(person, name))
-      >= hunt.puzzles[name].policy.group_size
-  }
-
-  active_earmarks_never_clash(hunt, hunt.earmarks)
-}
-
-// Every related final has already lost a puzzle's own earmarked people.
-proof fn own_people_cost_nothing(hunt: Hunt, name: Str, people: [Person], quotas: [Quota]) {
-  require every quota in quotas {
-    quota.final != name and hunt.spoilers.share_an_answer(name, quota.final)
-  }
-
-  claim people.count(person => hunt.costs_nothing(person, quotas))
-    >= people.count(person => hunt.is_earmarked(person, name))
-}

@@ -50,6 +50,7 @@ export fn Hunt.form_group(edit self, now: Moment) -> Assignment? {
   Assignment { test: TestId { puzzle: name, number }, version, members }
 }
 
+// Returns the first puzzle that gets a group, and that group.
 fn Hunt.next_group(self, now: Moment) -> (PuzzleName, List<Person>)? {
   claim if result is some((name, members)) {
     @may_test(members, name, now)
@@ -73,6 +74,7 @@ fn Hunt.next_group(self, now: Moment) -> (PuzzleName, List<Person>)? {
   none
 }
 
+// Returns a group for the puzzle called `name`, if it needs a test and one can be found.
 fn Hunt.group_for(
   self,
   name: Str,
@@ -89,42 +91,41 @@ fn Hunt.group_for(
   claim if result is not none { @puzzles[name].verdict() is :needs_test }
   claim if @is_ready(name, now) or @has_own_group(name, now) { result is not none }
 
+  proof minimums_are_within_needs(self, name)
+
   puzzle = try @puzzles.get(name)
   if puzzle.verdict() is not :needs_test { return none }
 
-  var candidates = List<Person>()
-  for person, availability in @volunteers {
-    invariant candidates == @volunteers.keys()[..@volunteers.size - _rest.size()]
-      .filter(done => @may_join(done, name, now))
+  size = puzzle.policy.group_size
+  var candidates = @candidates_for(name, busy, active, now)
+  if candidates.size < size { return none }
 
-    is_free = availability.lasts_a_session(puzzle.policy, now)
-    if is_free and not busy.has(person) and @is_usable(person, name, active) {
-      candidates.push(person)
-    }
-  }
-
-  proof own_people_are_candidates(self, name, candidates, now)
-  if candidates.size < puzzle.policy.group_size { return none }
-
-  // Its own earmarked people go first. Next are those whom the finals have already lost, which
-  // saves unspoiled people for later. Then come those who have seen least, which shares the work
-  // around.
   quotas = @quotas(name, active, needs, :in_full)
-  prove are_distinct(candidates)
-  candidates.sort_by(person => {
-    finals = quotas.count(quota => @is_usable(person, quota.final, active))
-    (not active.has(person, name), finals, @spoilers.seen_count(person))
-  })
-
-  prove are_distinct(candidates)
-  proof own_people_cost_nothing(self, name, candidates, quotas)
-  group = @first_within_quotas(candidates, puzzle.policy.group_size, quotas, active)
-  proof minimums_are_within_needs(self, name)
+  @rank(edit candidates, name, quotas, active)
+  group = @first_within_quotas(candidates, size, quotas, active)
   if group is not none or not @spoilers.is_final(name) { return group }
 
   // A test that a final needs now matters more than a spare group that another may never need.
-  minimums = @quotas(name, active, needs, :minimum)
-  @first_within_quotas(candidates, puzzle.policy.group_size, minimums, active)
+  @first_within_quotas(candidates, size, @quotas(name, active, needs, :minimum), active)
+}
+
+// Puts the puzzle's own earmarked people first. Next are those whom the finals have already lost,
+// which saves unspoiled people for later. Then come those who have seen least, which shares the
+// work around.
+fn Hunt.rank(self, edit people: List<Person>, name: Str, quotas: [Quota], active: ActiveEarmarks) {
+  proved require every quota in quotas {
+    quota.final != name and @spoilers.share_an_answer(name, quota.final)
+  }
+
+  claim is_permutation(people, old people)
+  claim people.count(person => @costs_nothing(person, quotas))
+    >= (old people).count(person => @is_earmarked(person, name))
+  claim if are_distinct(old people) { are_distinct(people) }
+
+  people.sort_by(person => {
+    finals = quotas.count(quota => @is_usable(person, quota.final, active))
+    (not active.has(person, name), finals, @spoilers.seen_count(person))
+  })
 }
 
 // Takes the first `size` people who fit within the quotas, or returns none if there aren't enough.

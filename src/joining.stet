@@ -1,7 +1,41 @@
 // Says who may join a test, in a new group or by a swap.
 part of fresheyes
 
-// Fails unless `person` may join a test of the puzzle called `name`.
+// Returns everyone who may join a test of the puzzle called `name`, in the order they volunteered.
+fn Hunt.candidates_for(
+  self,
+  name: Str,
+  busy: Set<Person>,
+  active: ActiveEarmarks,
+  now: Moment,
+) -> List<Person> {
+  require @puzzles.has(name)
+  proved require every person: Person { busy.has(person) == @is_testing(person) }
+  proved require active.all == @active_earmarks()
+  claim result == @volunteers.keys().filter(person => @may_join(person, name, now))
+  claim are_distinct(result)
+  claim if @has_own_group(name, now) {
+    result.count(person => @is_earmarked(person, name)) >= @puzzles[name].policy.group_size
+  }
+
+  policy = @puzzles[name].policy
+  var candidates = List<Person>()
+  for person, availability in @volunteers {
+    invariant candidates == @volunteers.keys()[..@volunteers.size - _rest.size()]
+      .filter(done => @may_join(done, name, now))
+
+    is_free = availability.lasts_a_session(policy, now)
+    if is_free and not busy.has(person) and @is_usable(person, name, active) {
+      candidates.push(person)
+    }
+  }
+
+  proof active_earmarks_never_clash(self, @earmarks)
+  candidates
+}
+
+// Asks the same of one person, and that the finals can do without them. It fails with the first
+// reason why they can't step in.
 fn Hunt.check_newcomer(self, person: Str, name: Str, at: Moment) fails Problem {
   require @puzzles.has(name)
   claim succeeds == @may_step_in(person, name, at)
