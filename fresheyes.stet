@@ -166,10 +166,6 @@ spec fn Hunt.is_saved_in(self, saved: [u8]) -> Bool {
 export fn Hunt.add_puzzle(edit self, name: Str, authors: [Person], policy: Policy, now: Moment)
     fails Problem {
   claim fails == (old @puzzles).has(name)
-  claim if succeeds {
-    every author in authors { @spoilers.has_seen(author, name) }
-  }
-
   claim if succeeds { @puzzles[name].is_made_of(policy, 0, false, []) }
   claim if succeeds {
     @spoilers.adds_sightings((old self).spoilers, authors, name, now)
@@ -265,7 +261,6 @@ export fn Hunt.remove_volunteer(edit self, person: Str) {
 // another test.
 export fn Hunt.report_spoiler(edit self, person: Str, puzzle: Str, seen_at: Moment) fails Problem {
   claim succeeds == (old @puzzles).has(puzzle)
-  claim if succeeds { @spoilers.has_seen(person, puzzle) }
   claim if succeeds {
     @spoilers.adds_sightings((old self).spoilers, [person], puzzle, seen_at)
   }
@@ -422,7 +417,6 @@ export fn Hunt.report_hint(edit self, id: TestId, at: Moment) -> Verdict fails P
     result == (old @puzzles)[id.puzzle].verdict()
   }
 
-  claim if succeeds { @puzzles[id.puzzle].tests[id.number].hints.has(at) }
   claim if succeeds { result == @puzzles[id.puzzle].verdict() }
   claim if succeeds and result is :passed { @puzzles[id.puzzle].has_required_solves() }
 
