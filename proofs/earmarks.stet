@@ -45,13 +45,17 @@ proof fn active_earmarks_never_clash(hunt: Hunt, earmarks: [Earmark]) {
 // Whether `later` is `earlier`, as far as an earmark can tell, after `members` saw the puzzle
 // called `name`.
 spec fn spoils_only(earlier: Hunt, later: Hunt, members: [Person], name: Str) -> Bool {
-  every a: Text {
-    later.is_done_with(a) == earlier.is_done_with(a) and every b: Text {
-      later.spoilers.share_an_answer(a, b) == earlier.spoilers.share_an_answer(a, b)
-        and later.spoilers.knows_too_much(a, b)
-          == (earlier.spoilers.knows_too_much(a, b)
-            or (members.has(a) and earlier.spoilers.share_an_answer(name, b)))
-    }
+  every puzzle: PuzzleName {
+    later.is_done_with(puzzle) == earlier.is_done_with(puzzle)
+      and (every other: PuzzleName {
+        later.spoilers.share_an_answer(other, puzzle)
+          == earlier.spoilers.share_an_answer(other, puzzle)
+      })
+      and every person: Person {
+        later.spoilers.knows_too_much(person, puzzle)
+          == (earlier.spoilers.knows_too_much(person, puzzle)
+            or (members.has(person) and earlier.spoilers.share_an_answer(name, puzzle)))
+      }
   }
 }
 
@@ -86,18 +90,23 @@ proof fn group_spends_own_earmarks(
   }
 }
 
-// So a final loses nobody but the group's members, and those only if it's related.
-proof fn group_costs_only_members(earlier: Hunt, later: Hunt, members: [Person], name: Str) {
-  require spoils_only(earlier, later, members, name), later.earmarks == earlier.earmarks
-  require every person in members { not earlier.has_lost(person, name) }
-  claim every who: Person {
+// Whether each puzzle has lost just those whom it had already, and `members` too if it's related to
+// the one called `name`.
+spec fn costs_only(earlier: Hunt, later: Hunt, members: [Person], name: Str) -> Bool {
+  every who: Person {
     every what: PuzzleName {
       later.has_lost(who, what)
         == (earlier.has_lost(who, what)
           or (members.has(who) and earlier.spoilers.share_an_answer(name, what)))
     }
   }
+}
 
+// Since no earmark wakes, a final loses nobody but the group's members.
+proof fn group_costs_only_members(earlier: Hunt, later: Hunt, members: [Person], name: Str) {
+  require spoils_only(earlier, later, members, name), later.earmarks == earlier.earmarks
+  require every person in members { not earlier.has_lost(person, name) }
+  claim costs_only(earlier, later, members, name)
   claim every earmark: Earmark {
     later.active_earmarks().has(earmark)
       == (earlier.active_earmarks().has(earmark)
@@ -110,24 +119,14 @@ proof fn group_costs_only_members(earlier: Hunt, later: Hunt, members: [Person],
 
   group_spends_own_earmarks(earlier, later, members, name, earlier.earmarks)
   active_earmarks_never_clash(later, later.earmarks)
-  prove every who: Person {
-    every what: PuzzleName {
-      later.has_lost(who, what)
-        == (earlier.has_lost(who, what)
-          or (members.has(who) and earlier.spoilers.share_an_answer(name, what)))
-    }
-  } by {
-    others_are_still_kept(
-      earlier,
-      later,
-      members,
-      name,
-      who,
-      what,
-      earlier.active_earmarks(),
-      later.active_earmarks(),
-    )
-  }
+  others_are_still_kept(
+    earlier,
+    later,
+    members,
+    name,
+    earlier.active_earmarks(),
+    later.active_earmarks(),
+  )
 }
 
 proof fn others_are_still_kept(
@@ -135,21 +134,20 @@ proof fn others_are_still_kept(
   later: Hunt,
   members: [Person],
   name: Str,
-  who: Str,
-  what: Str,
   was: [Earmark],
   now: [Earmark],
 ) {
-  require every other: PuzzleName {
-    later.spoilers.share_an_answer(other, what) == earlier.spoilers.share_an_answer(other, what)
-  }
-
+  require spoils_only(earlier, later, members, name)
   require every earmark: Earmark {
     now.has(earmark)
       == (was.has(earmark) and not (earmark.puzzle == name and members.has(earmark.person)))
   }
 
-  claim if not (members.has(who) and earlier.spoilers.share_an_answer(name, what)) {
-    later.is_kept_from(who, what, now) == earlier.is_kept_from(who, what, was)
+  claim every who: Person {
+    every what: PuzzleName {
+      if not (members.has(who) and earlier.spoilers.share_an_answer(name, what)) {
+        later.is_kept_from(who, what, now) == earlier.is_kept_from(who, what, was)
+      }
+    }
   }
 }

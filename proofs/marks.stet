@@ -170,16 +170,8 @@ proof fn swap_needs_no_mark(
 
   prove earlier.shows(name, name)
   prove not joined_after(test, swap.newcomer, swap.at)
-  prove every person: Person {
-    every other: PuzzleName {
-      if earlier.share_an_answer(other, name)
-          and earlier.first_seen(person, other) is some(time)
-          and test.keeps_until(person, time)
-          and (other != name or joined_after(test, person, time)) {
-        saw_outside_test(was, name, earlier, person, time)
-      }
-    }
-  }
+
+  old_sightings_were_counted(was, test, name, earlier)
 }
 
 // New sightings leave a test in step, if it's marked for those that concern it.
@@ -203,7 +195,22 @@ proof fn test_allows_for(
 
   claim has_every_mark(test, name, later)
 
-  prove every person: Person {
+  old_sightings_were_counted(was, test, name, earlier)
+}
+
+// An old sighting that counts against `test` counted against `was` too, so long as nobody who knew
+// too much has joined it later or left it later.
+proof fn old_sightings_were_counted(was: Test, test: Test, name: Str, earlier: Spoilers) {
+  require every person: Person {
+    every at: Moment {
+      if earlier.knows_too_much(person, name) and test.keeps_until(person, at) {
+        was.keeps_until(person, at)
+          and if joined_after(test, person, at) { joined_after(was, person, at) }
+      }
+    }
+  }
+
+  claim every person: Person {
     every other: PuzzleName {
       if earlier.share_an_answer(other, name)
           and earlier.first_seen(person, other) is some(time)

@@ -4,14 +4,7 @@ part of fresheyes
 proof fn reserves_are_kept(earlier: Hunt, later: Hunt, members: [Person], name: Str, hold: Hold) {
   require earlier.takes_only_surplus(members, name, hold),
     identical(later.volunteers, earlier.volunteers)
-  require every who: Person {
-    every what: PuzzleName {
-      later.has_lost(who, what)
-        == (earlier.has_lost(who, what)
-          or (members.has(who) and earlier.spoilers.share_an_answer(name, what)))
-    }
-  }
-
+  require costs_only(earlier, later, members, name)
   claim every final in earlier.finals_besides(name) {
     later.head_count(final)
       >= min(earlier.head_count(final), earlier.held_for(final, earlier.finals_besides(name), hold))
@@ -59,12 +52,7 @@ proof fn minimum_holds_less(hunt: Hunt, final: Str, finals: [PuzzleName]) {
 
 proof fn loses_only_members(earlier: Hunt, later: Hunt, members: [Person], name: Str, final: Str) {
   require identical(later.volunteers, earlier.volunteers)
-  require every who: Person {
-    later.has_lost(who, final)
-      == (earlier.has_lost(who, final)
-        or (members.has(who) and earlier.spoilers.share_an_answer(name, final)))
-  }
-
+  require costs_only(earlier, later, members, name)
   claim later.head_count(final)
     >= earlier.head_count(final)
       - if earlier.spoilers.share_an_answer(name, final) {

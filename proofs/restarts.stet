@@ -32,12 +32,13 @@ proof fn copy_keeps_step(earlier: Hunt, later: Hunt) {
   }
 }
 
+// Whether the two have the same links and sightings.
 spec fn are_alike(earlier: Spoilers, later: Spoilers) -> Bool {
-  every a: Text {
-    every b: Text {
-      later.shows(a, b) == earlier.shows(a, b)
-        and later.first_seen(a, b) == earlier.first_seen(a, b)
-    }
+  every puzzle: PuzzleName {
+    (every answer: PuzzleName { later.shows(puzzle, answer) == earlier.shows(puzzle, answer) })
+      and every person: Person {
+        later.first_seen(person, puzzle) == earlier.first_seen(person, puzzle)
+      }
   }
 }
 
