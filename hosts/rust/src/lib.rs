@@ -3,6 +3,11 @@ use std::error::Error;
 use std::time::SystemTime;
 use stet_fresheyes::{stet, Advice, EarmarkState, Hunt, Outcome, Problem, TestId, Verdict};
 
+/// Has `cargo test` run the programs in README.md.
+#[cfg(doctest)]
+#[doc = include_str!("../../../README.md")]
+struct Readme;
+
 pub type Result<T> = std::result::Result<T, Box<dyn Error>>;
 
 /// Looks after the running tests and starts new ones. A service would call this every minute,
