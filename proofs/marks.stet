@@ -24,7 +24,7 @@ proof fn link_keeps_step(earlier: Hunt, later: Hunt, above: Str, feeder: Str) {
 
 // The recheck covers the other puzzles, and a link changes nothing about the tested one itself.
 proof fn test_is_rechecked(was: Test, test: Test, name: Str, earlier: Spoilers, later: Spoilers) {
-  require has_every_mark(was, name, earlier), keeps_mark(was, test)
+  require has_every_mark(was, name, earlier), only_gains_marks(was, test)
   require every person: Person {
     later.first_seen(person, name) == earlier.first_seen(person, name)
   }
@@ -40,7 +40,8 @@ proof fn test_is_rechecked(was: Test, test: Test, name: Str, earlier: Spoilers, 
   claim has_every_mark(test, name, later)
 }
 
-spec fn keeps_mark(was: Test, test: Test) -> Bool {
+// Whether `test` has the people and times of `was`, and each of its marks or an earlier one.
+spec fn only_gains_marks(was: Test, test: Test) -> Bool {
   test.members == was.members
     and test.swaps == was.swaps
     and test.started == was.started
@@ -185,7 +186,7 @@ proof fn test_allows_for(
   seen: Str,
   at: Moment,
 ) {
-  require has_every_mark(was, name, earlier), keeps_mark(was, test)
+  require has_every_mark(was, name, earlier), only_gains_marks(was, test)
   require later.adds_sightings(earlier, people, seen, at)
   require every person in people {
     if test.keeps_until(person, at) and earlier.share_an_answer(seen, name) {

@@ -50,10 +50,10 @@ proof fn copy_has_same_spoilers(earlier: Spoilers, later: Spoilers) {
 proof fn copy_has_same_marks(earlier: Puzzle, later: Puzzle) {
   require bytes.is_copy<Puzzle>(later, earlier)
   claim later.tests.size == earlier.tests.size
-  claim every i, test in later.tests { keeps_mark(earlier.tests[i], test) }
+  claim every i, test in later.tests { only_gains_marks(earlier.tests[i], test) }
 }
 
 proof fn test_is_copied(was: Test, test: Test, name: Str, earlier: Spoilers, later: Spoilers) {
-  require has_every_mark(was, name, earlier), keeps_mark(was, test), are_alike(earlier, later)
+  require has_every_mark(was, name, earlier), only_gains_marks(was, test), are_alike(earlier, later)
   claim has_every_mark(test, name, later)
 }
